@@ -1,0 +1,32 @@
+// The four photographs of a field, and the nights on which they're taken.
+import ./point { Point }
+
+pub const width = 800
+pub const height = 600
+
+// The player searches the first three. The fourth is exposed only to test a prediction.
+pub table Plate | numeral: Str {
+  first         | "I"
+  second        | "II"
+  third         | "III"
+  fourth        | "IV"
+}
+
+pub const searched: List<Plate> = [:first, :second, :third]
+
+// Whether a place is on the glass, and at least `margin` from each edge.
+pub fn is_inside(place: Point, margin: Int = 0) -> Bool {
+  margin <= place.x <= width - margin and margin <= place.y <= height - margin
+}
+
+// How many nights after the first plate each of the others is taken. Clouds make the gaps uneven.
+pub data Nights { second: Int, third: Int, fourth: Int } where 0 < second < third < fourth <= 12
+
+pub fn Nights.elapsed(self, plate: Plate) -> Int {
+  match plate {
+    :first => 0
+    :second => @second
+    :third => @third
+    :fourth => @fourth
+  }
+}

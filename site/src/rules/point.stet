@@ -1,0 +1,22 @@
+// Places are whole numbers of plate units, so that the rules about them are exact.
+
+// A place or a step, with y pointing down.
+pub data Point { x: Int = 0, y: Int = 0 }
+
+pub fn Point.plus(self, other: Point) -> Point { Point { x: @x + other.x, y: @y + other.y } }
+pub fn Point.minus(self, other: Point) -> Point { Point { x: @x - other.x, y: @y - other.y } }
+pub fn Point.times(self, factor: Int) -> Point { Point { x: @x * factor, y: @y * factor } }
+
+pub fn Point.squared_distance(self, other: Point) -> Int {
+  (@x - other.x) * (@x - other.x) + (@y - other.y) * (@y - other.y)
+}
+
+pub fn Point.is_within(self, distance: Int, other: Point) -> Bool {
+  @squared_distance(other) <= distance * distance
+}
+
+pub fn Point.length(self) -> F64 { F64(@squared_distance(Point {})).sqrt() }
+
+expect Point { x: 4, y: 6 }.is_within(5, Point { x: 1, y: 2 })
+expect not Point { x: 4, y: 7 }.is_within(5, Point { x: 1, y: 2 })
+expect Point { x: -3, y: 4 }.length() == 5.0
