@@ -4,6 +4,9 @@ import ./point { Point }
 pub const width = 800
 pub const height = 600
 
+// The sky goes on this far past each edge, so that a plate that's out of line has no bare strip.
+pub const overhang = 60
+
 // The player searches the first three. The fourth is exposed only to test a prediction.
 pub table Plate | numeral: Str {
   first         | "I"

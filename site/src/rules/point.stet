@@ -1,7 +1,10 @@
 // Places are whole numbers of plate units, so that the rules about them are exact.
 
+// The range is far wider than a plate, and shows that no squared distance can overflow.
+pub type Coordinate = Int where -1_000_000 <= it <= 1_000_000
+
 // A place or a step, with y pointing down.
-pub data Point { x: Int = 0, y: Int = 0 }
+pub data Point { x: Coordinate = 0, y: Coordinate = 0 }
 
 pub fn Point.plus(self, other: Point) -> Point { Point { x: @x + other.x, y: @y + other.y } }
 pub fn Point.minus(self, other: Point) -> Point { Point { x: @x - other.x, y: @y - other.y } }

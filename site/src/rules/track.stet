@@ -1,5 +1,5 @@
 // Steady motion: the wanderer's own, and whatever could be mistaken for it.
-import ./plate { Nights, Plate }
+import ./plate { Nights, Plate, is_inside }
 import ./point { Point }
 
 // Three specks pass for a wanderer if the middle one is this close to where it ought to be.
@@ -7,6 +7,7 @@ pub const run_tolerance = 12
 
 // The wanderer takes the same step every night.
 pub data Track { start: Point, step: Point, nights: Nights }
+  where is_inside(start) and step.x.abs() <= 100 and step.y.abs() <= 100
 
 pub fn Track.place_on(self, plate: Plate) -> Point {
   @start.plus(@step.times(@nights.elapsed(plate)))
@@ -16,9 +17,11 @@ pub fn Track.place_on(self, plate: Plate) -> Point {
 pub fn is_run(first: Point, second: Point, third: Point, nights: Nights) -> Bool {
   if first == second and second == third { return false }
 
-  // Both places are scaled up by the nights from the first plate to the third, to avoid dividing.
-  expected = first.times(nights.third - nights.second).plus(third.times(nights.second))
-  second.times(nights.third).is_within(run_tolerance * nights.third, expected)
+  // These are scaled up by the nights from the first plate to the third, to avoid dividing.
+  error_x = (second.x - first.x) * nights.third - (third.x - first.x) * nights.second
+  error_y = (second.y - first.y) * nights.third - (third.y - first.y) * nights.second
+  allowed = run_tolerance * nights.third
+  error_x * error_x + error_y * error_y <= allowed * allowed
 }
 
 // Whatever really does move steadily is recognized, however slow it is.

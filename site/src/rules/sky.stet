@@ -1,0 +1,99 @@
+// One field of sky. The brief's rules are claims on the type, so no Sky can break them.
+import ./light { Light, Radius }
+import ./plate { Plate, is_inside }
+import ./point { Point }
+import ./track { Track, is_run }
+
+// The wanderer keeps this far from the edges, and leaves this much empty sky around its image.
+pub const edge_margin = 40
+pub const clearance = 6
+
+pub data Wanderer { track: Track, radius: Radius }
+
+pub fn Wanderer.place_on(self, plate: Plate) -> Point { @track.place_on(plate) }
+
+// It has to move, and stay on the glass.
+pub fn Wanderer.is_findable(self) -> Bool {
+  @track.step != Point {} and Plate.all.all(plate => is_inside(@place_on(plate), edge_margin))
+}
+
+pub type Sky { pub readonly wanderer: Wanderer, pub readonly lights: List<Light> }
+  claim @wanderer.is_findable()
+  // Nothing ever hides the wanderer.
+  claim every light in @lights { leaves_in_view(light, @wanderer) }
+  // No two lights touch, so nothing on another plate can pass for the same speck of dust.
+  claim every later in 0..@lights.size {
+    every earlier in 0..later { are_apart(@lights[earlier], @lights[later]) }
+  }
+  // No choice of specks passes for a second wanderer.
+  claim not has_false_run(@wanderer, @lights)
+
+pub fn Sky.new(wanderer: Wanderer) -> Sky {
+  require wanderer.is_findable()
+  claim result.wanderer == wanderer and result.lights.is_empty()
+
+  Sky { wanderer, lights: [] }
+}
+
+// Adds a light, unless that would break one of the rules above.
+pub fn Sky.admit(edit self, light: Light) -> ignorable Bool {
+  spec has_room = leaves_in_view(light, old @wanderer)
+    and every other in old @lights { are_apart(other, light) }
+  claim result == (has_room and not has_false_run(@wanderer, old @lights + [light]))
+  claim @lights == if result { old @lights + [light] } else { old @lights }
+  claim @wanderer == old @wanderer
+
+  if not leaves_in_view(light, @wanderer) { return false }
+  if not @lights.all(other => are_apart(other, light)) { return false }
+
+  // A steady star never winks, so it can't be part of a run, and the search can be skipped.
+  if light.nature is not :star and has_false_run(@wanderer, @lights + [light]) { return false }
+  @lights.push(light)
+  true
+}
+
+fn leaves_in_view(light: Light, wanderer: Wanderer) -> Bool {
+  Plate.all.all(plate => light.is_clear_of(wanderer.place_on(plate), wanderer.radius, clearance))
+}
+
+fn are_apart(a: Light, b: Light) -> Bool { a.is_clear_of(b.place, b.radius) }
+
+// The places that wink on a plate: the variable stars, its own dust and the wanderer.
+fn suspects(wanderer: Wanderer, lights: [Light], plate: Plate) -> List<Point> {
+  lights.filter(light => light.winks_on(plate)).map(light => light.place)
+    + [wanderer.place_on(plate)]
+}
+
+// A false run may borrow one or two of the wanderer's own places.
+fn has_false_run(wanderer: Wanderer, lights: [Light]) -> Bool {
+  firsts = suspects(wanderer, lights, :first)
+  seconds = suspects(wanderer, lights, :second)
+  thirds = suspects(wanderer, lights, :third)
+  firsts.any(a => seconds.any(b => thirds.any(c => is_false_run(wanderer, a, b, c))))
+}
+
+fn is_false_run(wanderer: Wanderer, a: Point, b: Point, c: Point) -> Bool {
+  is_run(a, b, c, wanderer.track.nights) and not wanderer.passes_through(a, b, c)
+}
+
+pub fn Wanderer.passes_through(self, a: Point, b: Point, c: Point) -> Bool {
+  a == @place_on(:first) and b == @place_on(:second) and c == @place_on(:third)
+}
+
+// Whether something winks at this very place. The claim below uses this, and not `suspects`.
+spec fn winks_at(sky: Sky, place: Point, plate: Plate) -> Bool {
+  place == sky.wanderer.place_on(plate)
+    or any light in sky.lights { light.place == place and light.winks_on(plate) }
+}
+
+// A player who finds three winking specks in a steady line has found the wanderer.
+pub proof fn only_the_wanderer_moves_steadily(sky: Sky, a: Point, b: Point, c: Point) {
+  require sky.lights.size <= 1_000_000  // Far fewer fit on a plate.
+  require winks_at(sky, a, :first) and winks_at(sky, b, :second) and winks_at(sky, c, :third)
+  claim is_run(a, b, c, sky.wanderer.track.nights) == sky.wanderer.passes_through(a, b, c)
+
+  prove suspects(sky.wanderer, sky.lights, :first).has(a)
+  prove suspects(sky.wanderer, sky.lights, :second).has(b)
+  prove suspects(sky.wanderer, sky.lights, :third).has(c)
+  prove not is_false_run(sky.wanderer, a, b, c)
+}
