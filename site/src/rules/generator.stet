@@ -1,0 +1,101 @@
+// Makes up a field's sky. It only proposes lights, and the Sky throws out those that break a rule.
+import math { tau }
+import random { Rng }
+import ./field { Field, Level }
+import ./light { Light, Nature, Percent, Radius }
+import ./plate { Nights, Plate, height, overhang, width }
+import ./point { Point }
+import ./sky { Sky, Wanderer, edge_margin }
+import ./track { Track }
+
+// How many places a light is offered before it's dropped.
+const tries_per_light = 40
+
+// Dust and variable stars are of the wanderer's own size, so that size doesn't give it away.
+table suspect_radii(level: Level) -> (Radius, Radius) {
+  :bright => (9, 12)
+  :survey => (7, 10)
+  :deep   => (6, 8)
+}
+
+pub fn generate(field: Field) -> Sky {
+  var rng = random.new(field.seed())
+  level = field.level
+  var sky = Sky(random_wanderer(edit rng, level))
+
+  for _ in 0..level.variables {
+    scatter(edit sky, edit rng, suspect_radius(edit rng, level), :variable(light_curve(edit rng)))
+  }
+
+  // The plates take turns, or the last would get only the places that the others had left safe.
+  for _ in 0..level.dust {
+    for plate in Plate.all {
+      scatter(edit sky, edit rng, suspect_radius(edit rng, level), :dust(plate))
+    }
+  }
+
+  for rank in 0..level.stars {
+    scatter(edit sky, edit rng, star_radius(edit rng, rank), :star)
+  }
+
+  sky
+}
+
+fn scatter(edit sky: Sky, edit rng: Rng, radius: Radius, nature: Nature) {
+  // Only steady stars go past the edge, since an impostor is wasted there.
+  inset = if nature is :star { -overhang } else { edge_margin / 2 }
+  for _ in 0..tries_per_light {
+    place = Point { x: rng.between(inset, width - inset), y: rng.between(inset, height - inset) }
+    if sky.admit(Light { place, radius, nature }) { return }
+  }
+}
+
+fn random_wanderer(edit rng: Rng, level: Level) -> Wanderer {
+  nights = random_nights(edit rng, level)
+  heading = rng.float() * tau
+  speed = F64(level.speed) * (1.0 + 0.4 * rng.float())
+  step = Point { x: whole(speed * heading.cos()), y: whole(speed * heading.sin()) }
+  travel = step.times(nights.fourth)
+  start = Point {
+    x: random_start(edit rng, travel.x, width),
+    y: random_start(edit rng, travel.y, height),
+  }
+
+  Wanderer { track: Track { start, step, nights }, radius: suspect_radius(edit rng, level) }
+}
+
+// A start along one axis, from which the whole journey stays inside the margins.
+fn random_start(edit rng: Rng, travel: Int, extent: Int) -> Int {
+  rng.between(edge_margin - min(travel, 0), extent - edge_margin - max(travel, 0))
+}
+
+fn random_nights(edit rng: Rng, level: Level) -> Nights {
+  second = rng.between(1, level.longest_gap)
+  third = second + rng.between(1, level.longest_gap)
+  Nights { second, third, fourth: third + rng.between(1, level.longest_gap + 1) }
+}
+
+fn whole(number: F64) -> Int {
+  number.round().to_int() else panic("a step is a small number")
+}
+
+fn suspect_radius(edit rng: Rng, level: Level) -> Radius {
+  (smallest, largest) = suspect_radii(level)
+  rng.between(smallest, largest)
+}
+
+// The brightest stars come first, while there's still room for them.
+fn star_radius(edit rng: Rng, rank: Int) -> Radius {
+  match rank {
+    0..=3 => rng.between(23, 30)
+    4..=15 => rng.between(14, 20)
+    else => if rng.chance(0.3) { rng.between(8, 12) } else { rng.between(4, 7) }
+  }
+}
+
+// A variable star flares on one of the three plates that are searched, and fades on another.
+fn light_curve(edit rng: Rng) -> [Percent; 4] {
+  var searched: [Percent; 3] = [100, rng.between(15, 25), rng.between(25, 90)]
+  rng.shuffle(edit searched)
+  [searched[0], searched[1], searched[2], rng.between(15, 100)]
+}

@@ -1,0 +1,53 @@
+fn places_on(sky: Sky, plate: Plate) -> List<Point> {
+  var places: List<Point> = [sky.wanderer.place_on(plate)]
+  for light in sky.lights {
+    if light.nature is :variable(_) or light.nature == :dust(plate) { places.push(light.place) }
+  }
+
+  places
+}
+
+// This finds runs as a player would, with a ruler, and shares no arithmetic with the sky.
+fn count_runs(sky: Sky) -> Int {
+  nights = sky.wanderer.track.nights
+  share = F64(nights.second) / F64(nights.third)
+  seconds = places_on(sky, :second)
+  places_on(sky, :first).sum(a => places_on(sky, :third).sum(c => {
+    (x, y) = (F64(a.x) + share * F64(c.x - a.x), F64(a.y) + share * F64(c.y - a.y))
+    if a == c {
+      0
+    } else {
+      seconds.count(b => (F64(b.x) - x).hypot(F64(b.y) - y) < 11.99)
+    }
+  }))
+}
+
+test "a generated sky has exactly one run, and nearly all the lights that its level asks for" {
+  set_time_limit(120s)
+  level = each(Level.bright, Level.survey, Level.deep)
+  for number in 1..=12 {
+    sky = generate(Field { level, number })
+    expect count_runs(sky) == 1
+    expect sky.lights.count(light => light.nature is :star) == level.stars
+    expect sky.lights.count(light => light.nature is :variable(_)) == level.variables
+    for plate in Plate.all {
+      expect level.dust - 1 <= sky.lights.count(light => light.nature == :dust(plate)) <= level.dust
+    }
+  }
+}
+
+test "every field's wanderer stays on the glass, and moves far enough to be seen to" {
+  set_time_limit(120s)
+  level = each(Level.bright, Level.survey, Level.deep)
+  for number in 1..=field.most_fields {
+    var rng = random.new(Field { level, number }.seed())
+    wanderer = random_wanderer(edit rng, level)
+    expect wanderer.is_findable() and wanderer.track.step.length() > 19.0
+  }
+}
+
+test "a field is the same each time, and differs from the next" {
+  sky = generate(Field { level: :survey, number: 7 })
+  expect generate(Field { level: :survey, number: 7 }) == sky
+  expect generate(Field { level: :survey, number: 8 }).wanderer != sky.wanderer
+}
