@@ -54,7 +54,7 @@ fn random_wanderer(edit rng: Rng, level: Level) -> Wanderer {
   nights = random_nights(edit rng, level)
   heading = rng.float() * tau
   speed = F64(level.speed) * (1.0 + 0.4 * rng.float())
-  step = Point { x: whole(speed * heading.cos()), y: whole(speed * heading.sin()) }
+  step = Point.nearest(speed * heading.cos(), speed * heading.sin())
   travel = step.times(nights.fourth)
   start = Point {
     x: random_start(edit rng, travel.x, width),
@@ -73,10 +73,6 @@ fn random_nights(edit rng: Rng, level: Level) -> Nights {
   second = rng.between(1, level.longest_gap)
   third = second + rng.between(1, level.longest_gap)
   Nights { second, third, fourth: third + rng.between(1, level.longest_gap + 1) }
-}
-
-fn whole(number: F64) -> Int {
-  number.round().to_int() else panic("a step is a small number")
 }
 
 fn suspect_radius(edit rng: Rng, level: Level) -> Radius {

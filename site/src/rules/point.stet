@@ -1,10 +1,16 @@
 // Places are whole numbers of plate units, so that the rules about them are exact.
 
 // The range is far wider than a plate, and shows that no squared distance can overflow.
-pub type Coordinate = Int where -1_000_000 <= it <= 1_000_000
+const limit = 1_000_000
+
+pub type Coordinate = Int where -limit <= it <= limit
 
 // A place or a step, with y pointing down.
 pub data Point { x: Coordinate = 0, y: Coordinate = 0 }
+
+pub fn Point.nearest(x: F64, y: F64) -> Point {
+  Point { x: x.round().to_int_clamped(-limit, limit), y: y.round().to_int_clamped(-limit, limit) }
+}
 
 pub fn Point.plus(self, other: Point) -> Point { Point { x: @x + other.x, y: @y + other.y } }
 pub fn Point.minus(self, other: Point) -> Point { Point { x: @x - other.x, y: @y - other.y } }

@@ -1,0 +1,74 @@
+// How each night's plate differs from the others, and the images that it records.
+import math { tau }
+import random { Rng }
+import ./field { Field }
+import ./light { Light, Percent, Radius }
+import ./plate { Plate }
+import ./point { Point }
+import ./sky { Sky, clearance }
+
+// `depth` is how much light was gathered, and `blur` is how unsteady the air was.
+pub data Exposure { depth: Percent, blur: Percent }
+
+// The three plates that are searched always differ, since each takes another of these.
+const depths: [Percent; 3] = [100, 78, 58]
+const blurs: [Percent; 3] = [10, 50, 100]
+
+// There's one for each plate, in order.
+pub fn exposures(field: Field) -> [Exposure; 4] {
+  var rng = random.stream(field.seed(), 1)
+  var depth = depths, blur = blurs
+  rng.shuffle(edit depth)
+  rng.shuffle(edit blur)
+  [
+    Exposure { depth: depth[0], blur: blur[0] },
+    Exposure { depth: depth[1], blur: blur[1] },
+    Exposure { depth: depth[2], blur: blur[2] },
+    Exposure { depth: 95, blur: 25 },
+  ]
+}
+
+// How far each plate lies from the first when it's put in the comparator.
+pub fn misalignments(field: Field) -> [Point; 4] {
+  var rng = random.stream(field.seed(), 2)
+  [Point {}, random_shift(edit rng), random_shift(edit rng), Point {}]
+}
+
+fn random_shift(edit rng: Rng) -> Point {
+  heading = rng.float() * tau
+  distance = 13.0 + 9.0 * rng.float()
+  Point.nearest(distance * heading.cos(), distance * heading.sin())
+}
+
+// A spot to paint. Nothing of it may be painted further than `radius` from its place.
+pub data Image { place: Point, radius: Radius, brightness: Percent, blur: Percent }
+
+// The wanderer's image is last, and is made as a star's is.
+pub fn images(sky: Sky, plate: Plate, exposure: Exposure) -> List<Image> {
+  spec place = sky.wanderer.place_on(plate)
+  claim result.size == sky.lights.count(light => light.shows_on(plate)) + 1
+  claim result[result.size - 1].place == place
+  claim result[result.size - 1].radius == sky.wanderer.radius
+  claim every image in result[..result.size - 1] {
+    not image.place.is_within(image.radius + sky.wanderer.radius + clearance, place)
+  }
+
+  wanderer = Image {
+    place: sky.wanderer.place_on(plate),
+    radius: sky.wanderer.radius,
+    brightness: exposure.depth,
+    blur: exposure.blur,
+  }
+
+  shown = sky.lights.filter(light => light.shows_on(plate))
+  shown.map(light => image_of(light, plate, exposure)) + [wanderer]
+}
+
+fn image_of(light: Light, plate: Plate, exposure: Exposure) -> Image {
+  brightness = match light.nature {
+    :variable(curve) => (exposure.depth * curve[Int(plate)]).ceil_div(100)
+    :star | :dust(_) => exposure.depth
+  }
+
+  Image { place: light.place, radius: light.radius, brightness, blur: exposure.blur }
+}
