@@ -1,6 +1,7 @@
 import ./field { Field }
 import ./hunt { Hunt }
 import ./plate { Plate, searched }
+import ./point { Point }
 
 pub fn aligned_hunt(field: Field = Field { level: :survey, number: 12 }) -> Hunt {
   var hunt = Hunt(field)
@@ -10,4 +11,17 @@ pub fn aligned_hunt(field: Field = Field { level: :survey, number: 12 }) -> Hunt
 
 pub fn mark_wanderer(edit hunt: Hunt, plates: [Plate] = searched) {
   for plate in plates { hunt.mark(plate, hunt.sky.wanderer.place_on(plate)) }
+}
+
+pub fn confirmed_hunt(field: Field = Field { level: :survey, number: 12 }) -> Hunt {
+  var hunt = aligned_hunt(field)
+  mark_wanderer(edit hunt)
+  hunt.report()
+  hunt
+}
+
+// Aims this far to the right of the true place, and exposes the plate.
+pub fn expose_beside(edit hunt: Hunt, error: Int) {
+  hunt.aim_at(hunt.sky.wanderer.place_on(:fourth).plus(Point { x: error }))
+  hunt.expose()
 }

@@ -2,6 +2,7 @@
 import ./exposure
 import ./field { Field }
 import ./generator
+import ./hint { Region, most_hints }
 import ./light { Light }
 import ./plate { Plate, is_inside, overhang, searched }
 import ./point { Point }
@@ -12,6 +13,10 @@ pub const seating_distance = 4
 
 // A mark jumps to the nearest speck, if there's one this close.
 pub const marking_reach = 22
+
+// The telescope sees this far from where it's aimed, and there's time for this many exposures.
+pub const telescope_radius = 14
+pub const most_exposures = 3
 
 pub type Stage = aligning | searching | predicting | discovered | lost
 
@@ -26,10 +31,27 @@ pub type Hunt {
   marks: [Point?; 4] = [none, none, none, none],
   pub readonly mistakes: List<Mistake> = [],
   pub readonly false_alarms: Int = 0,
+  pub readonly hints: Int = 0,
+  pub readonly aim: Point? = none,
+  pub readonly misses: List<Point> = [],
 }
   // Nothing is marked until the plates are in line, so marks are places in the sky.
-  claim @stage == :aligning or @is_aligned()
-  claim if @stage is :predicting | :discovered { @has_marked_wanderer() }
+  claim @stage == :aligning or are_in_line(@offsets)
+  claim if @stage is :predicting | :discovered { are_on_wanderer(@marks, @sky) }
+  claim if @stage == :discovered { is_on_target(@aim, @sky) }
+  claim @misses.size < most_exposures or @stage == :lost
+  claim 0 <= @hints <= most_hints
+
+fn are_in_line(offsets: [Point; 4]) -> Bool { offsets.all(offset => offset == Point {}) }
+
+fn are_on_wanderer(marks: [Point?; 4], sky: Sky) -> Bool {
+  [some(first), some(second), some(third), _] = marks else return false
+  sky.wanderer.passes_through(first, second, third)
+}
+
+fn is_on_target(aim: Point?, sky: Sky) -> Bool {
+  aim is some(place) and place.is_within(telescope_radius, sky.wanderer.place_on(:fourth))
+}
 
 pub fn Hunt.new(field: Field) -> Hunt {
   Hunt { field, sky: generator.generate(field), offsets: exposure.misalignments(field) }
@@ -37,13 +59,10 @@ pub fn Hunt.new(field: Field) -> Hunt {
 
 pub fn Hunt.offset_of(self, plate: Plate) -> Point { @offsets[Int(plate)] }
 pub fn Hunt.is_seated(self, plate: Plate) -> Bool { @offset_of(plate) == Point {} }
-pub fn Hunt.is_aligned(self) -> Bool { searched.all(plate => @is_seated(plate)) }
 pub fn Hunt.mark_on(self, plate: Plate) -> Point? { @marks[Int(plate)] }
 pub fn Hunt.is_fully_marked(self) -> Bool { searched.all(plate => @mark_on(plate) is not none) }
 
-pub fn Hunt.has_marked_wanderer(self) -> Bool {
-  searched.all(plate => @mark_on(plate) == some(@sky.wanderer.place_on(plate)))
-}
+pub fn Hunt.is_over(self) -> Bool { @stage is :discovered | :lost }
 
 // Where a nudge would leave a plate. It can't go so far that the sky runs out.
 pub fn Hunt.offset_after(self, plate: Plate, step: Point) -> Point {
@@ -69,7 +88,7 @@ pub fn Hunt.nudge(edit self, plate: Plate, step: Point) {
     offset
   }
 
-  if @is_aligned() { @stage = :searching }
+  if are_in_line(@offsets) { @stage = :searching }
 }
 
 // Marks the speck that's nearest to a place, or unmarks it if it's marked already.
@@ -81,8 +100,16 @@ pub fn Hunt.mark(edit self, plate: Plate, near: Point) {
 
 // This treats the wanderer like any other speck, so a mark gives nothing away.
 pub fn Hunt.speck_near(self, plate: Plate, near: Point) -> Point? {
+  // A click on the wanderer is never stolen by a neighbor.
+  spec wanderer = @sky.wanderer.place_on(plate)
+  claim if near.is_within(7, wanderer) { result == some(wanderer) }
+
   var nearest = @sky.wanderer.place_on(plate)
   for light in @sky.lights {
+    invariant if near.is_within(7, wanderer) { nearest == wanderer }
+
+    prove not light.place.is_within(14, wanderer)
+    proof point.no_shortcut(light.place, near, wanderer)
     is_nearer = light.place.squared_distance(near) < nearest.squared_distance(near)
     if is_nearer and light.shows_on(plate) and is_inside(light.place) { nearest = light.place }
   }
@@ -92,10 +119,12 @@ pub fn Hunt.speck_near(self, plate: Plate, near: Point) -> Point? {
 
 // Checks all three marks. A wrong one is rubbed out, and what it was on is noted.
 pub fn Hunt.report(edit self) {
-  claim if old @stage == :searching { (@stage == :predicting) == (old self).has_marked_wanderer() }
+  claim if old @stage == :searching {
+    (@stage == :predicting) == are_on_wanderer(old @marks, old @sky)
+  }
 
   if @stage != :searching or not @is_fully_marked() { return }
-  if @has_marked_wanderer() {
+  if are_on_wanderer(@marks, @sky) {
     @stage = :predicting
     return
   }
@@ -105,5 +134,65 @@ pub fn Hunt.report(edit self) {
     light = @sky.lights.first_where(it => @mark_on(plate) == some(it.place)) else continue
     @mistakes.push(Mistake { plate, light })
     @marks[Int(plate)] = none
+  }
+}
+
+pub fn Hunt.aim_at(edit self, place: Point) {
+  if @stage == :predicting and is_inside(place) { @aim = place }
+}
+
+// Exposes the fourth plate, which shows whether the prediction was right.
+pub fn Hunt.expose(edit self) {
+  claim if old @stage == :predicting { (@stage == :discovered) == is_on_target(old @aim, old @sky) }
+
+  if @stage != :predicting { return }
+  aim = @aim else return
+  if is_on_target(@aim, @sky) {
+    @stage = :discovered
+    return
+  }
+
+  @misses.push(aim)
+  @aim = none
+  if @misses.size == most_exposures { @stage = :lost }
+}
+
+// A player who carries the marks on at the same pace arrives exactly where the wanderer will be.
+pub proof fn the_marks_point_to_the_fourth_place(hunt: Hunt, first: Point, third: Point) {
+  require hunt.stage == :predicting
+  require hunt.mark_on(:first) == some(first) and hunt.mark_on(:third) == some(third)
+
+  spec nights = hunt.sky.wanderer.track.nights
+  spec fourth = hunt.sky.wanderer.place_on(:fourth)
+  claim (fourth.x - first.x) * nights.third == (third.x - first.x) * nights.fourth
+  claim (fourth.y - first.y) * nights.third == (third.y - first.y) * nights.fourth
+}
+
+pub fn Hunt.can_take_hint(self) -> Bool { @stage == :searching and @hints < most_hints }
+
+pub fn Hunt.take_hint(edit self) {
+  if @can_take_hint() { @hints += 1 }
+}
+
+pub fn Hunt.hinted_region(self) -> Region? {
+  if @stage == :searching and @hints > 0 { hint.region(@sky.wanderer, @hints) } else { none }
+}
+
+// The plates are put in line, so that the player can see what they missed.
+pub fn Hunt.give_up(edit self) {
+  if @is_over() { return }
+  @offsets = [Point {}; 4]
+  @aim = none
+  @stage = :lost
+}
+
+pub type Rating = Int where 1 <= it <= 3
+
+// Hints, false alarms and empty exposures all count alike.
+pub fn Hunt.rating(self) -> Rating {
+  match @hints + @false_alarms + @misses.size {
+    0 => 3
+    1..=2 => 2
+    else => 1
   }
 }

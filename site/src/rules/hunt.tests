@@ -1,4 +1,4 @@
-import ./helpers { aligned_hunt, mark_wanderer }
+import ./helpers { aligned_hunt, confirmed_hunt, expose_beside, mark_wanderer }
 
 fn Hunt.dust_on(self, plate: Plate) -> Light {
   @sky.lights.first_where(light => light.nature == :dust(plate)) else panic("there's no dust")
@@ -56,4 +56,50 @@ test "a false alarm rubs out only the wrong mark, and says what it was on" {
   mark_wanderer(edit hunt, [:second])
   hunt.report()
   expect hunt.stage == :predicting
+}
+
+test "a prediction may be out by fourteen units, and no more" {
+  var hunt = confirmed_hunt()
+  expose_beside(edit hunt, 15)
+  expect hunt.stage == :predicting and hunt.misses.size == 1
+  expose_beside(edit hunt, 14)
+  expect hunt.stage == :discovered and hunt.rating() == 2
+}
+
+test "exposing twice doesn't waste a second plate on the same miss" {
+  var hunt = confirmed_hunt()
+  expose_beside(edit hunt, 30)
+  hunt.expose()
+  expect hunt.misses.size == 1
+}
+
+test "after three misses the wanderer is lost for good" {
+  var hunt = confirmed_hunt()
+  for _ in 0..3 { expose_beside(edit hunt, 30) }
+  expose_beside(edit hunt, 0)
+  expect hunt.stage == :lost
+}
+
+test "a discovery can't be given up, and a field that's given up can't be won" {
+  var won = confirmed_hunt(), abandoned = confirmed_hunt()
+  expose_beside(edit won, 0)
+  won.give_up()
+  abandoned.give_up()
+  expose_beside(edit abandoned, 0)
+  expect won.stage == :discovered and abandoned.stage == :lost
+}
+
+test "each hint is inside the one before, and costs some of the rating" {
+  var hunt = aligned_hunt(Field { level: :deep, number: each(1..=5) })
+  var outer = Region { left: 0, top: 0, right: 800, bottom: 600 }
+  expect hunt.hinted_region() is none and hunt.rating() == 3
+  for rating in [2, 2, 1] {
+    hunt.take_hint()
+    inner = hunt.hinted_region() else panic("there's no hint")
+    expect inner != outer and outer.has(Point { x: inner.left, y: inner.top })
+    expect outer.has(Point { x: inner.right, y: inner.bottom }) and hunt.rating() == rating
+    outer = inner
+  }
+
+  expect not hunt.can_take_hint()
 }
