@@ -4,8 +4,8 @@ import json { Json }
 // `dust` is for each plate, `speed` is the wanderer's slowest, and `longest_gap` is in nights.
 pub table Level | title: Str | stars: Int | variables: Int | dust: Int | speed: Int
     | longest_gap: Int {
-  bright | "Bright field" | 150 | 3  | 3  | 38 | 1
-  survey | "Survey field" | 300 | 7  | 9  | 26 | 2
+  bright | "Bright field" | 280 | 3  | 3  | 38 | 1
+  survey | "Survey field" | 520 | 7  | 9  | 26 | 2
   deep   | "Deep field"   | 520 | 12 | 16 | 20 | 3
 }
 

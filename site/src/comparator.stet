@@ -1,0 +1,40 @@
+// The instrument's own settings: which plate is in the eyepiece, and how it's shown.
+import ./game
+import ./rules/plate { Plate, searched }
+
+pub var shown = Plate.first
+
+pub var is_blinking = false
+
+// The fastest is kept to three flips a second, since faster flicker can be harmful.
+pub const slowest_pace = 1
+pub const fastest_pace = 6
+
+// In flips every two seconds.
+pub var pace = 4
+
+// The fourth plate stays sealed until the hunt is over.
+pub live available: List<Plate> = if game.hunt.is_over() { Plate.all } else { searched }
+
+pub fn show(plate: Plate) {
+  if not @available.has(plate) { return }
+  @is_blinking = false
+  @shown = plate
+}
+
+pub fn flip() { show(next_plate()) }
+
+fn next_plate() -> Plate { @available[(Int(@shown) + 1) % @available.size] }
+
+pub fn toggle_blinking() { @is_blinking = not @is_blinking }
+
+pub fn set_pace(flips: Int) { @pace = flips.clamp(slowest_pace, fastest_pace) }
+
+task blink {
+  run while @is_blinking
+
+  loop {
+    await sleep(2s / @pace)
+    @shown = next_plate()
+  }
+}

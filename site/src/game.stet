@@ -1,0 +1,10 @@
+// The hunt that's under way.
+import router
+import ./rules/field { Field, Level, most_fields }
+import ./rules/hunt { Hunt }
+
+pub var hunt = Hunt(linked_field() else random_field(:bright))
+
+fn linked_field() -> Field? { Field.from_code(try router.query("field")) }
+
+fn random_field(level: Level) -> Field { Field { level, number: 1 + Random.below(most_fields) } }

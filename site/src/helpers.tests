@@ -1,0 +1,29 @@
+// What the page's tests share.
+import test_tabs { BrowserTab, TestColor, css, open_tab }
+import ./rules/field { Field }
+import ./rules/hunt { Hunt }
+import ./rules/point { Point }
+
+pub const test_field = Field { level: :survey, number: 20 }
+
+// The same puzzle as the page has, from which a test can read the answers.
+pub fn answers() -> Hunt { Hunt(test_field) }
+
+pub fn open_field() -> BrowserTab { open_tab("/?field={test_field.code()}") }
+
+pub fn shown_plate(tab: BrowserTab) -> Text {
+  tab.texts(css(".plate[aria-pressed=true] b")).join(" ")
+}
+
+// Where a place on the plate is in the viewer, while that isn't zoomed in.
+pub fn pixel_of(tab: BrowserTab, place: Point) -> (F64, F64) {
+  scale = tab.bounding_box(css("#viewer")).width / 800.0
+  (F64(place.x) * scale, F64(place.y) * scale)
+}
+
+pub fn color_at(tab: BrowserTab, place: Point) -> TestColor {
+  (x, y) = pixel_of(tab, place)
+  tab.color_at(css("#photograph"), x, y)
+}
+
+pub fn is_lit(tab: BrowserTab, place: Point) -> Bool { color_at(tab, place).g > 110 }

@@ -1,0 +1,29 @@
+.rack { display: grid; grid-template-columns: repeat(4, 1fr); gap: 0.5rem; }
+
+.plate {
+  display: flex;
+  align-items: center;
+  gap: 0.6rem;
+  height: 2.6rem;
+  padding: 0 0.8rem;
+  border: 1px solid var(--line);
+  border-radius: 4px;
+  background: var(--panel);
+  color: var(--muted-foreground);
+  white-space: nowrap;
+  transition: none;
+}
+
+.plate b { font: 600 1.2rem var(--font-heading); color: var(--foreground); }
+.plate:hover:enabled { border-color: var(--brass); }
+.plate:disabled { border-style: dashed; background: none; opacity: 0.75; }
+.plate[aria-pressed="true"] { border-color: var(--brass); background: #33291a; color: var(--foreground); }
+.plate[aria-pressed="true"] b { color: var(--brass); }
+
+.toolbar { display: flex; flex-wrap: wrap; align-items: center; gap: 0.5rem; }
+.toolbar [aria-pressed="true"] { border-color: var(--brass); color: var(--brass); }
+.flip { min-width: 6.5rem; }
+
+.pace { display: flex; align-items: center; gap: 0.5rem; margin: 0 auto 0 0.4rem; font-weight: 400; }
+.pace span { color: var(--muted-foreground); }
+.pace input { width: 6rem; }

@@ -1,0 +1,46 @@
+// The controls above and below the eyepiece.
+import icons { Icon }
+import ../comparator { fastest_pace, slowest_pace }
+import ../game
+import ../rules/plate { Plate }
+
+pub view PlateRack() {
+  <div class="rack" role="group" aria-label="Plates">
+    for plate in Plate.all { <PlateButton plate={plate}/> }
+  </div>
+}
+
+view PlateButton(plate: Plate) {
+  live night = 1 + game.hunt.sky.wanderer.track.nights.elapsed(plate)
+
+  <button
+    class="plain plate"
+    aria-label="Plate {plate.numeral}, night {@night}"
+    aria-pressed={comparator.shown == plate}
+    disabled={not comparator.available.has(plate)}
+    on.click={comparator.show(plate)}
+  >
+    <b>{plate.numeral}</b>
+    <span class="night">"Night {@night}"</span>
+  </button>
+}
+
+pub view Toolbar() {
+  <div class="toolbar">
+    <button class="flip" on.click={comparator.flip()}><Icon name={icons.repeat}/>"Flip"</button>
+    <button aria-pressed={comparator.is_blinking} on.click={comparator.toggle_blinking()}>
+      <Icon name={if comparator.is_blinking { icons.pause } else { icons.play }}/>
+      "Blink"
+    </button>
+    <label class="pace">
+      <span>"Pace"</span>
+      <input
+        type="range"
+        min={slowest_pace}
+        max={fastest_pace}
+        value={comparator.pace}
+        on.input={comparator.set_pace(value)}
+      />
+    </label>
+  </div>
+}

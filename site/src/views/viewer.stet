@@ -1,0 +1,34 @@
+// The eyepiece.
+import browser
+import extra/zoomable/zoom { Zoom }
+import ../comparator
+import ../game
+import ../paint/pen
+import ../paint/photograph { Photograph }
+
+pub view Viewer() {
+  live photograph = Photograph {
+    field: game.hunt.field,
+    sky: game.hunt.sky,
+    plate: comparator.shown,
+    offset: game.hunt.offset_of(comparator.shown),
+  }
+
+  task paint_photograph {
+    restart on @photograph
+
+    await next_draw()
+    canvas = document.element("canvas#photograph")
+    @photograph.paint(pen.begin(canvas, Zoom()) else return)
+  }
+
+  <div id="viewer" class="viewer" role="application" aria-label="Eyepiece" tabindex="0">
+    <canvas
+      id="photograph"
+      width="1600"
+      height="1200"
+      role="img"
+      aria-label="The stars on plate {comparator.shown.numeral}"
+    ></canvas>
+  </div>
+}
