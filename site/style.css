@@ -18,10 +18,13 @@
 
 body { min-height: 100dvh; background: radial-gradient(90rem 50rem at 35% 30%, #151a28, #090b12); }
 
+h2, h3 { font-family: var(--font-heading); letter-spacing: 0; }
+
 .observatory {
   max-width: calc(var(--bench-width) + 27rem);
   margin: 0 auto;
   padding: 0 1.25rem 1rem;
+  background: none;
 }
 
 .masthead { display: flex; align-items: center; gap: 0.5rem 1rem; min-height: 4.2rem; }

@@ -1,4 +1,5 @@
 import ./views/controls { PlateRack, Toolbar }
+import ./views/logbook { Logbook }
 import ./views/viewer { Viewer }
 
 view Page() {
@@ -12,6 +13,7 @@ view Page() {
         <Viewer/>
         <Toolbar/>
       </section>
+      <Logbook/>
     </main>
   </div>
 }

@@ -1,8 +1,11 @@
 // The instrument's own settings: which plate is in the eyepiece, and how it's shown.
 import ./game
 import ./rules/plate { Plate, searched }
+import ./rules/point { Point }
 
-pub var shown = Plate.first
+pub var shown = game.hunt.next_loose_plate() else Plate.first
+
+pub live is_loose = not game.hunt.is_seated(@shown)
 
 pub var is_blinking = false
 
@@ -37,4 +40,18 @@ task blink {
     await sleep(2s / @pace)
     @shown = next_plate()
   }
+}
+
+pub fn nudge(plate: Plate, step: Point) {
+  if game.hunt.is_seated(plate) { return }
+  game.play(:nudge(plate, step))
+  if game.hunt.is_seated(plate) { move_on_from(plate) }
+}
+
+// The pause lets the player see the doubled stars become one.
+action move_on_from(plate: Plate) {
+  restart if running
+
+  await sleep(700ms)
+  if @shown == plate { @shown = game.hunt.next_loose_plate() else :first }
 }

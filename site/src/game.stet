@@ -2,8 +2,11 @@
 import router
 import ./rules/field { Field, Level, most_fields }
 import ./rules/hunt { Hunt }
+import ./rules/move { Move }
 
 pub var hunt = Hunt(linked_field() else random_field(:bright))
+
+pub fn play(made: Move) { move.apply(edit @hunt, made) }
 
 fn linked_field() -> Field? { Field.from_code(try router.query("field")) }
 

@@ -1,7 +1,8 @@
 // What the page's tests share.
-import test_tabs { BrowserTab, TestColor, css, open_tab }
+import test_tabs { BrowserTab, TestColor, css, open_tab, wait }
 import ./rules/field { Field }
 import ./rules/hunt { Hunt }
+import ./rules/plate { Plate }
 import ./rules/point { Point }
 
 pub const test_field = Field { level: :survey, number: 20 }
@@ -27,3 +28,29 @@ pub fn color_at(tab: BrowserTab, place: Point) -> TestColor {
 }
 
 pub fn is_lit(tab: BrowserTab, place: Point) -> Bool { color_at(tab, place).g > 110 }
+
+pub fn point_at(tab: BrowserTab, place: Point) {
+  (x, y) = pixel_of(tab, place)
+  tab.point_at(css("#viewer"), x, y)
+}
+
+pub fn drag_by(tab: BrowserTab, step: Point) {
+  start = Point { x: 400, y: 300 }
+  point_at(tab, start)
+  tab.pointer_down()
+  point_at(tab, start.plus(step))
+  tab.pointer_up()
+}
+
+pub fn align(tab: BrowserTab) {
+  for plate in [Plate.second, Plate.third] {
+    drag_by(tab, answers().offset_of(plate).times(-1))
+    wait(1s)
+  }
+}
+
+pub fn open_aligned() -> BrowserTab {
+  tab = open_field()
+  align(tab)
+  tab
+}

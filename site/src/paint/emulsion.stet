@@ -26,8 +26,8 @@ pub fn paint_clouds(pen: Pen, field: Field, exposure: Exposure) {
     radius = 70.0 + 150.0 * rng.float()
     color = "{hue + rng.between(-25, 45)} 55% 58%"
     cloud = pen.create_radial_gradient(x, y, 0, x, y, radius)
-    cloud.add_color_stop(0, "hsl({color} / {F64(exposure.depth) * 0.00075})")
-    cloud.add_color_stop(0.5, "hsl({color} / {F64(exposure.depth) * 0.0003})")
+    cloud.add_color_stop(0, "hsl({color} / {F64(exposure.depth) * 0.0011})")
+    cloud.add_color_stop(0.5, "hsl({color} / {F64(exposure.depth) * 0.00045})")
     cloud.add_color_stop(1, "hsl({color} / 0)")
     pen.fill_style = cloud
     pen.fill_rect(x - radius, y - radius, 2.0 * radius, 2.0 * radius)

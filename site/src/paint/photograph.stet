@@ -11,7 +11,11 @@ import ./stars
 
 const starlight = "240 238 232"
 
-pub data Photograph { field: Field, sky: Sky, plate: Plate, offset: Point }
+// These two add up to white, so the stars of a loose plate turn white as it comes into line.
+const blue = "30 130 255"
+const amber = "255 150 30"
+
+pub data Photograph { field: Field, sky: Sky, plate: Plate, offset: Point, is_loose: Bool }
 
 pub fn Photograph.paint(self, pen: Pen) {
   conditions = exposure.exposures(@field)[Int(@plate)]
@@ -22,7 +26,12 @@ pub fn Photograph.paint(self, pen: Pen) {
   pen.restore()
   emulsion.paint_vignette(pen)
   emulsion.paint_grain(pen, @plate)
-  @paint_stars(pen, @plate, @offset, starlight)
+  if @is_loose {
+    @paint_stars(pen, :first, Point {}, blue)
+    @paint_stars(pen, @plate, @offset, amber)
+  } else {
+    @paint_stars(pen, @plate, @offset, starlight)
+  }
 }
 
 fn Photograph.paint_stars(self, pen: Pen, plate: Plate, offset: Point, ink: Str) {

@@ -6,7 +6,7 @@ pub table Level | title: Str | stars: Int | variables: Int | dust: Int | speed: 
     | longest_gap: Int {
   bright | "Bright field" | 280 | 3  | 3  | 38 | 1
   survey | "Survey field" | 520 | 7  | 9  | 26 | 2
-  deep   | "Deep field"   | 520 | 12 | 16 | 20 | 3
+  deep   | "Deep field"   | 820 | 12 | 16 | 20 | 3
 }
 
 pub Level is Json

@@ -85,7 +85,7 @@ fn star_radius(edit rng: Rng, rank: Int) -> Radius {
   match rank {
     0..=3 => rng.between(23, 30)
     4..=15 => rng.between(14, 20)
-    else => if rng.chance(0.3) { rng.between(8, 12) } else { rng.between(4, 7) }
+    else => if rng.chance(0.18) { rng.between(8, 12) } else { rng.between(4, 7) }
   }
 }
 

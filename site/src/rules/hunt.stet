@@ -62,6 +62,10 @@ pub fn Hunt.is_seated(self, plate: Plate) -> Bool { @offset_of(plate) == Point {
 pub fn Hunt.mark_on(self, plate: Plate) -> Point? { @marks[Int(plate)] }
 pub fn Hunt.is_fully_marked(self) -> Bool { searched.all(plate => @mark_on(plate) is not none) }
 
+pub fn Hunt.next_loose_plate(self) -> Plate? {
+  searched.first_where(plate => not @is_seated(plate))
+}
+
 pub fn Hunt.is_over(self) -> Bool { @stage is :discovered | :lost }
 
 // Where a nudge would leave a plate. It can't go so far that the sky runs out.

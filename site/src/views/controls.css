@@ -20,6 +20,8 @@
 .plate[aria-pressed="true"] { border-color: var(--brass); background: #33291a; color: var(--foreground); }
 .plate[aria-pressed="true"] b { color: var(--brass); }
 
+.tag { color: var(--brass); font: italic 0.95rem var(--font-heading); }
+
 .toolbar { display: flex; flex-wrap: wrap; align-items: center; gap: 0.5rem; }
 .toolbar [aria-pressed="true"] { border-color: var(--brass); color: var(--brass); }
 .flip { min-width: 6.5rem; }

@@ -22,6 +22,11 @@ view PlateButton(plate: Plate) {
   >
     <b>{plate.numeral}</b>
     <span class="night">"Night {@night}"</span>
+    if not game.hunt.is_seated(plate) {
+      <span class="tag">"loose"</span>
+    } else if not comparator.available.has(plate) {
+      <Icon name={icons.lock}/>
+    }
   </button>
 }
 

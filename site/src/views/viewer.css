@@ -10,6 +10,8 @@
   -webkit-user-select: none;
 }
 
+.loose { cursor: grab; }
+.loose:active { cursor: grabbing; }
 .viewer:focus-visible { outline: 2px solid var(--brass); outline-offset: 1px; }
 
 canvas { position: absolute; inset: 0; width: 100%; height: 100%; }

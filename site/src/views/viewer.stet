@@ -2,6 +2,7 @@
 import browser
 import extra/zoomable/zoom { Zoom }
 import ../comparator
+import ../eyepiece
 import ../game
 import ../paint/pen
 import ../paint/photograph { Photograph }
@@ -11,7 +12,8 @@ pub view Viewer() {
     field: game.hunt.field,
     sky: game.hunt.sky,
     plate: comparator.shown,
-    offset: game.hunt.offset_of(comparator.shown),
+    offset: eyepiece.offset,
+    is_loose: comparator.is_loose,
   }
 
   task paint_photograph {
@@ -22,7 +24,18 @@ pub view Viewer() {
     @photograph.paint(pen.begin(canvas, Zoom()) else return)
   }
 
-  <div id="viewer" class="viewer" role="application" aria-label="Eyepiece" tabindex="0">
+  <div
+    id="viewer"
+    class="viewer"
+    role="application"
+    aria-label="Eyepiece"
+    tabindex="0"
+    class.loose={comparator.is_loose}
+    on.pointerdown={eyepiece.press(event)}
+    on.pointermove={eyepiece.move(event)}
+    on.pointerup={eyepiece.lift(event)}
+    on.pointercancel={eyepiece.cancel(event)}
+  >
     <canvas
       id="photograph"
       width="1600"

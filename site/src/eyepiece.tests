@@ -1,0 +1,77 @@
+import test_tabs { css, wait }
+import ./helpers {
+  answers, color_at, drag_by, is_lit, open_aligned, open_field, point_at, shown_plate,
+}
+
+with test_tabs
+
+fn brightest_star() -> Point {
+  answers().sky.lights.filter(it => plate.is_inside(it.place, 60)).max_by(it => it.radius)?.place
+    else panic("there are no stars")
+}
+
+test "a loose plate is amber, over the first plate in blue" {
+  tab = open_field()
+  expect shown_plate(tab) == "II"
+  fixed = color_at(tab, brightest_star())
+  loose = color_at(tab, brightest_star().plus(answers().offset_of(:second)))
+  expect fixed.b > fixed.r + 100 and loose.r > loose.b + 100
+}
+
+test "dragging each plate home seats it, and brings up the next" {
+  tab = open_field()
+  drag_by(tab, answers().offset_of(:second).times(-1))
+  expect tab.is_visible("Plate II is in place. Plate III still needs lining up.")
+  wait(1s)
+  expect shown_plate(tab) == "III"
+  drag_by(tab, answers().offset_of(:third).times(-1))
+  wait(1s)
+  expect shown_plate(tab) == "I" and tab.count(css(".logbook .done")) == 1
+}
+
+test "the buttons move a plate the way that they point" {
+  tab = open_field()
+  for _ in 0..4 { tab.click("Nudge right") }
+  for _ in 0..5 { tab.click("Nudge up") }
+  moved = answers().offset_of(:second).plus(Point { x: 12, y: -15 })
+  expect color_at(tab, brightest_star().plus(moved)).r > 200
+}
+
+test "a drag that's interrupted puts the plate back" {
+  tab = open_field()
+  start = brightest_star().plus(answers().offset_of(:second))
+  tab.finger_down(css("#viewer"), 300.0, 300.0)
+  tab.finger_move(css("#viewer"), 330.0, 270.0)
+  expect color_at(tab, start).r < 200
+  tab.cancel_touch()
+  expect color_at(tab, start).r > 200
+}
+
+test "a drag stays with the plate that it began on, and the first plate never moves" {
+  tab = open_field()
+  tab.click(css(".plate:first-child"))
+  drag_by(tab, Point { x: 40, y: 40 })
+  expect is_lit(tab, answers().sky.wanderer.place_on(:first)) and tab.is_disabled("Nudge up")
+
+  tab.click("Flip")
+  point_at(tab, Point { x: 400, y: 300 })
+  tab.pointer_down()
+  tab.press_in("Flip", "enter")
+  point_at(tab, Point { x: 400, y: 300 }.minus(answers().offset_of(:second)))
+  tab.pointer_up()
+  expect shown_plate(tab) == "III" and tab.is_enabled("Nudge up")
+  tab.click(css(".plate:nth-child(2)"))
+  expect tab.is_visible("Plate II is in place. Plate III still needs lining up.")
+}
+
+test "once they're in line, each plate shows the wanderer in its own place and no other" {
+  tab = open_aligned()
+  wanderer = answers().sky.wanderer
+  for shown in plate.searched {
+    for other in Plate.all {
+      expect is_lit(tab, wanderer.place_on(other)) == (other == shown)
+    }
+
+    tab.click("Flip")
+  }
+}

@@ -1,0 +1,43 @@
+.logbook {
+  display: flex;
+  flex-direction: column;
+  gap: 1rem;
+  padding: 1.1rem 1.25rem;
+  border: 1px solid var(--line);
+  border-radius: 6px;
+  background: var(--panel);
+}
+
+h2 { margin: 0; font-size: 1.35rem; font-weight: 500; }
+h2 span { color: var(--muted-foreground); font-style: italic; }
+header p { margin: 0.3rem 0 0; color: var(--muted-foreground); }
+
+ol { margin: 0; padding: 0; list-style: none; }
+li { margin: 0; padding: 0.7rem 0; border-top: 1px solid var(--line); }
+
+h3 {
+  display: flex;
+  align-items: center;
+  gap: 0.65rem;
+  margin: 0;
+  color: var(--muted-foreground);
+  font-size: 1.1rem;
+  font-weight: 500;
+}
+
+.count {
+  display: grid;
+  place-items: center;
+  width: 1.55rem;
+  height: 1.55rem;
+  border: 1px solid var(--line);
+  border-radius: 50%;
+  font: 600 0.8rem var(--font-sans);
+}
+
+[aria-current] h3 { color: var(--foreground); }
+[aria-current] .count { border-color: var(--brass); background: var(--brass); color: #1b1405; }
+.done .count { color: var(--good); }
+
+.instructions { display: grid; gap: 0.8rem; padding: 0.7rem 0 0.3rem; line-height: 1.5; }
+.instructions :global(p) { margin: 0; }

@@ -1,0 +1,33 @@
+// The panel beside the eyepiece, which says what to do next.
+import icons { Icon }
+import ../game
+import ../rules/hunt { Stage }
+import ./aligning { Aligning }
+
+pub view Logbook() {
+  <aside class="logbook" aria-label="Logbook">
+    <header>
+      <h2>"{game.hunt.field.level.title} " <span>"No. {game.hunt.field.number}"</span></h2>
+      <p>"Three nights, one patch of sky. One of these specks is a world that nobody has seen."</p>
+    </header>
+    <ol>
+      <Step stage={:aligning} title="Line up the plates"><Aligning/></Step>
+    </ol>
+  </aside>
+}
+
+// Only the step that the player is on shows its instructions.
+view Step(stage: Stage, title: Str, children: view()) {
+  live is_current = game.hunt.stage == stage
+  live is_done = Int(stage) < Int(game.hunt.stage)
+
+  <li aria-current={if @is_current { "step" }} class.done={@is_done}>
+    <h3>
+      <span class="count">
+        if @is_done { <Icon name={icons.check}/> } else { "{Int(stage) + 1}" }
+      </span>
+      {title}
+    </h3>
+    if @is_current { <div class="instructions">children()</div> }
+  </li>
+}
