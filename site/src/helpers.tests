@@ -54,3 +54,30 @@ pub fn open_aligned() -> BrowserTab {
   align(tab)
   tab
 }
+
+pub fn note_at(tab: BrowserTab, place: Point) -> TestColor {
+  (x, y) = pixel_of(tab, place)
+  tab.color_at(css("#notes"), x, y)
+}
+
+// Whether there's a bold stroke here.
+pub fn is_inked(tab: BrowserTab, place: Point) -> Bool { note_at(tab, place).a > 220 }
+
+pub fn true_places() -> List<Point> {
+  wanderer = answers().sky.wanderer
+  Plate.all.map(plate => wanderer.place_on(plate))
+}
+
+pub fn click_at(tab: BrowserTab, place: Point) {
+  point_at(tab, place)
+  tab.pointer_down()
+  tab.pointer_up()
+}
+
+// Clicks a place on each of the three plates, which ends with the first in view again.
+pub fn mark_each(tab: BrowserTab, places: [Point]) {
+  for place in places {
+    click_at(tab, place)
+    tab.click("Flip")
+  }
+}

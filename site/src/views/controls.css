@@ -21,6 +21,7 @@
 .plate[aria-pressed="true"] b { color: var(--brass); }
 
 .tag { color: var(--brass); font: italic 0.95rem var(--font-heading); }
+.marked { color: var(--brass); }
 
 .toolbar { display: flex; flex-wrap: wrap; align-items: center; gap: 0.5rem; }
 .toolbar [aria-pressed="true"] { border-color: var(--brass); color: var(--brass); }

@@ -26,6 +26,8 @@ view PlateButton(plate: Plate) {
       <span class="tag">"loose"</span>
     } else if not comparator.available.has(plate) {
       <Icon name={icons.lock}/>
+    } else if game.hunt.mark_on(plate) is not none {
+      <Icon name={icons.circle_dot} class="marked"/>
     }
   </button>
 }

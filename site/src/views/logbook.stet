@@ -3,6 +3,7 @@ import icons { Icon }
 import ../game
 import ../rules/hunt { Stage }
 import ./aligning { Aligning }
+import ./searching { Searching }
 
 pub view Logbook() {
   <aside class="logbook" aria-label="Logbook">
@@ -12,6 +13,7 @@ pub view Logbook() {
     </header>
     <ol>
       <Step stage={:aligning} title="Line up the plates"><Aligning/></Step>
+      <Step stage={:searching} title="Find the wanderer"><Searching/></Step>
     </ol>
   </aside>
 }

@@ -5,6 +5,7 @@
   border-radius: 4px;
   background: #05070d;
   box-shadow: 0 0 0 1px #000, 0 0 0 3px #4d4029, 0 18px 50px #000a;
+  cursor: crosshair;
   touch-action: none;
   user-select: none;
   -webkit-user-select: none;

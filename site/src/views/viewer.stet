@@ -4,8 +4,11 @@ import extra/zoomable/zoom { Zoom }
 import ../comparator
 import ../eyepiece
 import ../game
+import ../paint/ink { Ink }
+import ../paint/notes { Notes }
 import ../paint/pen
 import ../paint/photograph { Photograph }
+import ../rules/plate { width }
 
 pub view Viewer() {
   live photograph = Photograph {
@@ -16,12 +19,26 @@ pub view Viewer() {
     is_loose: comparator.is_loose,
   }
 
+  live notes = Notes { hunt: game.hunt, plate: comparator.shown, cursor: eyepiece.cursor }
+
   task paint_photograph {
     restart on @photograph
 
     await next_draw()
     canvas = document.element("canvas#photograph")
     @photograph.paint(pen.begin(canvas, Zoom()) else return)
+  }
+
+  task paint_notes {
+    restart on @notes
+
+    await next_draw()
+    loop {
+      canvas = document.element("canvas#notes")
+      pixel = F64(width) / F64(max(canvas.client_width, 1))
+      @notes.paint(Ink { pen: pen.begin(canvas, Zoom()) else return, pixel })
+      await Window.wait_for(["resize"])
+    }
   }
 
   <div
@@ -34,6 +51,7 @@ pub view Viewer() {
     on.pointerdown={eyepiece.press(event)}
     on.pointermove={eyepiece.move(event)}
     on.pointerup={eyepiece.lift(event)}
+    on.pointerleave={eyepiece.leave()}
     on.pointercancel={eyepiece.cancel(event)}
   >
     <canvas
@@ -43,5 +61,6 @@ pub view Viewer() {
       role="img"
       aria-label="The stars on plate {comparator.shown.numeral}"
     ></canvas>
+    <canvas id="notes" width="1600" height="1200" aria-hidden="true"></canvas>
   </div>
 }

@@ -1,0 +1,56 @@
+// The strokes that the player's notes are made of. They keep their weight at any size or zoom.
+import browser
+import math { tau }
+import ../rules/point { Point }
+import ./pen { Pen }
+
+pub table Color | css: Str {
+  brass         | "#f0c26c"
+  chalk         | "#cfd8ea"
+  blue          | "#6cb8ff"
+  red           | "#ff8a78"
+  green         | "#86dcae"
+}
+
+pub type Weight = bold | faint | dashed
+
+// `pixel` is the size of one of the screen's pixels, in plate units.
+pub data Ink { pen: Pen, pixel: F64 }
+
+pub fn Ink.choose(self, color: Color, weight: Weight) {
+  @pen.stroke_style = color.css
+  @pen.fill_style = color.css
+  @pen.global_alpha = if weight == :bold { 1.0 } else { 0.65 }
+  @pen.line_width = @pixel * (if weight == :bold { 2.0 } else { 1.2 })
+  dashes: List<F64> = if weight == :dashed { [4.0 * @pixel, 4.0 * @pixel] } else { [] }
+  @pen.set_line_dash(dashes)
+}
+
+pub fn Ink.ring(self, center: Point, radius: Int) {
+  @pen.begin_path()
+  @pen.arc(center.x, center.y, radius, 0, tau)
+  @pen.stroke()
+}
+
+pub fn Ink.line(self, from: Point, to: Point) {
+  @pen.begin_path()
+  @pen.move_to(from.x, from.y)
+  @pen.line_to(to.x, to.y)
+  @pen.stroke()
+}
+
+// Four short strokes that point at a place from each of `directions`, and leave the place bare.
+pub fn Ink.rays(self, center: Point, directions: [Point], inner: Int, outer: Int) {
+  for ray in directions {
+    @line(center.plus(ray.times(inner)), center.plus(ray.times(outer)))
+  }
+}
+
+// Writes beside a place, `gap` units away in the direction of `side`.
+pub fn Ink.label(self, text: Str, place: Point, side: Point, gap: Int) {
+  distance = (F64(gap) + 12.0 * @pixel) / side.length()
+  @pen.font = "600 {14.0 * @pixel}px Palatino, Georgia, serif"
+  @pen.text_align = :center
+  @pen.text_baseline = :middle
+  @pen.fill_text(text, F64(place.x) + F64(side.x) * distance, F64(place.y) + F64(side.y) * distance)
+}

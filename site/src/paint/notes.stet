@@ -1,0 +1,59 @@
+// Paints the player's notes, on a clear sheet over the photograph.
+import browser
+import ../rules/hint { Region }
+import ../rules/hunt { Hunt }
+import ../rules/plate { Plate, searched }
+import ../rules/point { Point }
+import ./ink { Ink }
+import ./pen
+
+const mark_radius = 12
+const upward = Point { y: -1 }
+
+const diagonals = [
+  Point { x: 1, y: 1 },
+  Point { x: 1, y: -1 },
+  Point { x: -1, y: 1 },
+  Point { x: -1, y: -1 },
+]
+
+// `cursor` is where the pointer is, if it's over the plate.
+pub data Notes { hunt: Hunt, plate: Plate, cursor: Point? }
+
+pub fn Notes.paint(self, ink: Ink) {
+  match @hunt.stage {
+    :searching => @paint_search(ink)
+    else => return
+  }
+}
+
+fn Notes.paint_search(self, ink: Ink) {
+  if @hunt.hinted_region() is some(region) { paint_hint(ink, region) }
+
+  ink.choose(:red, :faint)
+  for mistake in @hunt.mistakes {
+    if mistake.plate == @plate { ink.rays(mistake.light.place, diagonals, 5, 10) }
+  }
+
+  for plate in searched {
+    mark = @hunt.mark_on(plate) else continue
+    ink.choose(:brass, if plate == @plate { :bold } else { :dashed })
+    ink.ring(mark, mark_radius)
+    ink.label(plate.numeral, mark, if mark.y < 40 { upward.times(-1) } else { upward }, mark_radius)
+  }
+
+  if @cursor is some(cursor) and @hunt.speck_near(@plate, cursor) is some(speck) {
+    ink.choose(:chalk, :faint)
+    ink.ring(speck, mark_radius + 3)
+  }
+}
+
+// Everything outside the hint is dimmed.
+fn paint_hint(ink: Ink, region: Region) {
+  (across, down) = (region.right - region.left, region.bottom - region.top)
+  ink.choose(:blue, :dashed)
+  ink.pen.fill_style = "rgb(4 6 12 / 0.8)"
+  pen.cover_plate(ink.pen)
+  ink.pen.clear_rect(region.left, region.top, across, down)
+  ink.pen.stroke_rect(region.left, region.top, across, down)
+}

@@ -1,0 +1,57 @@
+import test_tabs { BrowserTab, css }
+import ../helpers { answers, click_at, drag_by, is_inked, mark_each, open_aligned, true_places }
+import ../rules/point { Point }
+
+with test_tabs
+
+fn marks(tab: BrowserTab) -> List<Text> { tab.texts(css(".marks span")) }
+
+fn place_of(is_wanted: fn(Nature) -> Bool) -> Point {
+  answers().sky.lights
+      .first_where(it => is_wanted(it.nature) and plate.is_inside(it.place, 30))?.place
+    else panic("there's no such light")
+}
+
+test "a click rings the nearest speck on that plate, and a second click rubs the ring out" {
+  tab = open_aligned()
+  place = true_places()[0]
+  ring = place.plus(Point { x: 12 })
+  click_at(tab, place.plus(Point { x: -4, y: 4 }))
+  expect marks(tab) == ["Marked", "Not marked yet", "Not marked yet"]
+  expect is_inked(tab, ring) and tab.is_disabled("Report a wanderer")
+  click_at(tab, place)
+  expect marks(tab)[0] == "Not marked yet" and not is_inked(tab, ring)
+}
+
+test "a drag marks nothing, and no longer moves the plate" {
+  tab = open_aligned()
+  drag_by(tab, true_places()[0].minus(Point { x: 400, y: 300 }))
+  expect marks(tab)[0] == "Not marked yet"
+  expect helpers.is_lit(tab, true_places()[0])
+}
+
+test "a false alarm says what each mark was really on" {
+  tab = open_aligned()
+  star = place_of(nature => nature is :star)
+  dust = place_of(nature => nature == :dust(:second))
+  mark_each(tab, [star, dust, place_of(nature => nature is :variable(_))])
+  tab.click("Report a wanderer")
+  expect marks(tab) == [
+    "That was a star. It stays put.",
+    "That was dust. It's on no other plate.",
+    "That was a variable star. It only flickers.",
+  ]
+
+  mark_each(tab, true_places()[..3])
+  tab.click("Report a wanderer")
+  expect tab.count(css(".logbook .done")) == 2
+}
+
+test "hints dim the sky round the wanderer, and run out after three" {
+  tab = open_aligned()
+  corner = Point { x: 30, y: 30 }
+  expect tab.color_at(css("#notes"), 30.0, 30.0).a == 0
+  for left in [3, 2, 1] { tab.click("Hint ({left})") }
+  expect tab.is_disabled("Hint (0)") and helpers.note_at(tab, corner).a > 100
+  for place in true_places()[..3] { expect helpers.note_at(tab, place).a == 0 }
+}
