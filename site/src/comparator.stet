@@ -55,3 +55,14 @@ action move_on_from(plate: Plate) {
   await sleep(700ms)
   if @shown == plate { @shown = game.hunt.next_loose_plate() else :first }
 }
+
+// Each of the later stages begins with the plate that it's about.
+task follow_hunt {
+  restart on game.hunt.stage
+
+  match game.hunt.stage {
+    :aligning | :searching => return
+    :predicting => show(:third)
+    :discovered | :lost => show(:fourth)
+  }
+}

@@ -50,8 +50,12 @@ pub fn lift(event: PointerEvent) {
   if @drag.take() is some(held) {
     comparator.nudge(held.plate, held.step())
   } else if is_tap {
-    game.play(:mark(@pressed_plate, place_under(event)))
+    choose(@pressed_plate, place_under(event))
   }
+}
+
+fn choose(plate: Plate, place: Point) {
+  game.play(if game.hunt.stage == :predicting { :aim(place) } else { :mark(plate, place) })
 }
 
 pub fn leave() { @cursor = none }

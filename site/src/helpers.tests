@@ -5,7 +5,7 @@ import ./rules/hunt { Hunt }
 import ./rules/plate { Plate }
 import ./rules/point { Point }
 
-pub const test_field = Field { level: :survey, number: 20 }
+pub const test_field = Field { level: :survey, number: 13 }
 
 // The same puzzle as the page has, from which a test can read the answers.
 pub fn answers() -> Hunt { Hunt(test_field) }
@@ -80,4 +80,20 @@ pub fn mark_each(tab: BrowserTab, places: [Point]) {
     click_at(tab, place)
     tab.click("Flip")
   }
+}
+
+pub fn confirm(tab: BrowserTab) {
+  mark_each(tab, true_places()[..3])
+  tab.click("Report a wanderer")
+}
+
+pub fn open_confirmed() -> BrowserTab {
+  tab = open_aligned()
+  confirm(tab)
+  tab
+}
+
+pub fn expose_at(tab: BrowserTab, place: Point) {
+  click_at(tab, place)
+  tab.click("Expose plate IV")
 }

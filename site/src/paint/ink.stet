@@ -4,6 +4,16 @@ import math { tau }
 import ../rules/point { Point }
 import ./pen { Pen }
 
+pub const mark_radius = 12
+pub const compass = [Point { x: 1 }, Point { x: -1 }, Point { y: 1 }, Point { y: -1 }]
+
+pub const diagonals = [
+  Point { x: 1, y: 1 },
+  Point { x: 1, y: -1 },
+  Point { x: -1, y: 1 },
+  Point { x: -1, y: -1 },
+]
+
 pub table Color | css: Str {
   brass         | "#f0c26c"
   chalk         | "#cfd8ea"
@@ -39,7 +49,7 @@ pub fn Ink.line(self, from: Point, to: Point) {
   @pen.stroke()
 }
 
-// Four short strokes that point at a place from each of `directions`, and leave the place bare.
+// Short strokes that point at a place from each of `directions`, and leave the place bare.
 pub fn Ink.rays(self, center: Point, directions: [Point], inner: Int, outer: Int) {
   for ray in directions {
     @line(center.plus(ray.times(inner)), center.plus(ray.times(outer)))

@@ -4,26 +4,21 @@ import ../rules/hint { Region }
 import ../rules/hunt { Hunt }
 import ../rules/plate { Plate, searched }
 import ../rules/point { Point }
-import ./ink { Ink }
+import ./ink { Ink, diagonals, mark_radius }
+import ./path
 import ./pen
 
-const mark_radius = 12
 const upward = Point { y: -1 }
-
-const diagonals = [
-  Point { x: 1, y: 1 },
-  Point { x: 1, y: -1 },
-  Point { x: -1, y: 1 },
-  Point { x: -1, y: -1 },
-]
 
 // `cursor` is where the pointer is, if it's over the plate.
 pub data Notes { hunt: Hunt, plate: Plate, cursor: Point? }
 
 pub fn Notes.paint(self, ink: Ink) {
   match @hunt.stage {
+    :aligning => return
     :searching => @paint_search(ink)
-    else => return
+    :predicting => path.paint_prediction(ink, @hunt, @plate, @cursor)
+    :discovered | :lost => path.paint_outcome(ink, @hunt, @plate)
   }
 }
 

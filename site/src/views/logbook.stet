@@ -3,6 +3,8 @@ import icons { Icon }
 import ../game
 import ../rules/hunt { Stage }
 import ./aligning { Aligning }
+import ./ending { Discovery, Loss }
+import ./predicting { Predicting }
 import ./searching { Searching }
 
 pub view Logbook() {
@@ -11,11 +13,17 @@ pub view Logbook() {
       <h2>"{game.hunt.field.level.title} " <span>"No. {game.hunt.field.number}"</span></h2>
       <p>"Three nights, one patch of sky. One of these specks is a world that nobody has seen."</p>
     </header>
-    <ol>
-      <Step stage={:aligning} title="Line up the plates"><Aligning/></Step>
-      <Step stage={:searching} title="Find the wanderer"><Searching/></Step>
-    </ol>
+    if game.hunt.stage == :lost { <Loss/> } else { <Steps/> }
   </aside>
+}
+
+view Steps() {
+  <ol>
+    <Step stage={:aligning} title="Line up the plates"><Aligning/></Step>
+    <Step stage={:searching} title="Find the wanderer"><Searching/></Step>
+    <Step stage={:predicting} title="Predict its place"><Predicting/></Step>
+    <Step stage={:discovered} title="Name your world"><Discovery/></Step>
+  </ol>
 }
 
 // Only the step that the player is on shows its instructions.
