@@ -1,0 +1,40 @@
+import ./helpers { confirmed_hunt, expose_beside }
+
+const today = Date { year: 2027, month: 3, day: 1 }
+
+fn discovery(number: Int, misses: Int = 0) -> Hunt {
+  var hunt = confirmed_hunt(Field { level: :bright, number })
+  for _ in 0..misses { expose_beside(edit hunt, 30) }
+  expose_beside(edit hunt, 0)
+  hunt
+}
+
+test "marks without a prediction earn nothing, and nor does a wanderer that was lost" {
+  var catalog = Catalog()
+  catalog.enter(confirmed_hunt(), today)
+  catalog.enter(discovery(1, misses: 3), today)
+  expect catalog.entries.is_empty()
+}
+
+test "a field keeps its first entry, even if it's played better later" {
+  var catalog = Catalog()
+  for hunt in [discovery(1, misses: 1), discovery(2), discovery(1)] { catalog.enter(hunt, today) }
+  expect catalog.entries.map(entry => (entry.field.number, entry.rating)) == [(1, 2), (2, 3)]
+}
+
+test "a renamed catalog reads back from JSON" {
+  var catalog = Catalog()
+  catalog.enter(discovery(1), today)
+  catalog.rename(Field { level: :bright, number: 1 }, "Éowyn's \"rock\"")
+  expect json.try_decode<Catalog>(json.encode(catalog)) == catalog
+  expect catalog.entries[0].name == "Éowyn's \"rock\""
+}
+
+test "a name is trimmed, and has from 1 to 24 characters" {
+  expect read_name("  Far Hope ") == "Far Hope" and read_name(" \u{a0} ") is none
+  expect read_name("é".repeat(24)) is not none and read_name("a".repeat(25)) is none
+}
+
+test "a suggested name is one that could be typed" (field: Field) {
+  expect read_name(world.suggested_name(field)) is not none
+}
