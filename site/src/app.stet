@@ -1,3 +1,4 @@
+import widgets/toasts
 import ./views/controls { PlateRack, Toolbar }
 import ./views/logbook { Logbook }
 import ./views/viewer { Viewer }
@@ -15,5 +16,6 @@ view Page() {
       </section>
       <Logbook/>
     </main>
+    <toasts.ToastList/>
   </div>
 }

@@ -97,3 +97,10 @@ pub fn expose_at(tab: BrowserTab, place: Point) {
   click_at(tab, place)
   tab.click("Expose plate IV")
 }
+
+// Plays the test field from the start, without a slip.
+pub fn discover(tab: BrowserTab) {
+  align(tab)
+  confirm(tab)
+  expose_at(tab, true_places()[3])
+}

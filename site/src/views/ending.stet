@@ -1,9 +1,32 @@
 // What the logbook says once the hunt is over.
+import ../collection
 import ../game
+import ../rules/catalog { Entry }
 import ../rules/hunt
+import ../rules/world
+import ./entry { NameForm, Portrait, Stars }
 
 pub view Discovery() {
   <p role="status">"There it is on plate IV, just where you said. You've found a new world."</p>
+  if collection.catalog.entry_for(game.hunt.field) is some(entry) {
+    <World entry={entry}/>
+    <NameForm entry={entry}/>
+  }
+}
+
+view World(entry: Entry) {
+  <div class="world">
+    <Portrait field={entry.field}/>
+    <div>
+      <h4>{entry.name}</h4>
+      <Stars rating={entry.rating}/>
+    </div>
+  </div>
+  <dl class="facts">
+    <div><dt>"Motion"</dt><dd>"{entry.motion}\u{2033} a night"</dd></div>
+    <div><dt>"Distance"</dt><dd>"{world.distance(entry.motion)} AU"</dd></div>
+    <div><dt>"One orbit"</dt><dd>"{world.orbit_years(entry.motion)} years"</dd></div>
+  </dl>
 }
 
 pub view Loss() {

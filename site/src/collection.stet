@@ -1,0 +1,20 @@
+// The catalog that this browser keeps.
+import locale
+import storage
+import time
+import ./rules/catalog { Catalog, Name }
+import ./rules/field { Field }
+import ./rules/hunt { Hunt }
+
+live saved = storage.slot("speck-catalog", Catalog())
+
+pub live catalog = @saved.value
+
+// A discovery is saved before it's named, so that closing the tab can't lose it.
+pub fn record(hunt: Hunt) {
+  now = Clock.now()
+  today = locale.local_date(now) else time.date(now)
+  @saved.change(it => it.enter(hunt, today))
+}
+
+pub fn rename(field: Field, name: Name) { @saved.change(it => it.rename(field, name)) }

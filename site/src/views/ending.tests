@@ -1,0 +1,44 @@
+import test_tabs { css, open_tab }
+import ../helpers { align, confirm, discover, expose_at, open_confirmed, open_field, true_places }
+
+with test_tabs
+
+// The test field's wanderer goes 26 units across and 6 up each night, which is 53 arcseconds.
+test "a discovery shows the world's figures" {
+  tab = open_field()
+  discover(tab)
+  expect tab.texts(css(".facts dd")) == ["53\u{2033} a night", "67 AU", "548 years"]
+  expect tab.name_of(css(".logbook .stars")) == "3 of 3 stars"
+  expect tab.color_at(css(".logbook .portrait"), 45.0, 45.0).a == 255
+}
+
+test "a miss costs a star" {
+  tab = open_confirmed()
+  expose_at(tab, true_places()[0])
+  expose_at(tab, true_places()[3])
+  expect tab.texts(css(".logbook .stars")) == ["★★☆"]
+}
+
+test "a world can be given any name but a blank or a very long one" {
+  tab = open_field()
+  discover(tab)
+  for refused in ["   ", "An unreasonably long name"] {
+    tab.type("Name", refused)
+    expect tab.is_disabled("Save name") and tab.is_visible("A name has from 1 to 24 characters.")
+  }
+
+  tab.type("Name", " Far Hope ")
+  tab.press("enter")
+  expect tab.texts(css(".world h4")) == ["Far Hope"]
+}
+
+test "a second discovery of the same field finds the first one's entry" {
+  first = open_field()
+  discover(first)
+  first.type("Name", "Far Hope")
+  first.click("Save name")
+
+  second = open_field()
+  discover(second)
+  expect second.texts(css(".world h4")) == ["Far Hope"]
+}

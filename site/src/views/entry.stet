@@ -1,0 +1,45 @@
+// The pieces of a catalog entry, which the logbook and the catalog both show.
+import browser
+import widgets/toasts
+import ../collection
+import ../paint/portrait { paint_portrait }
+import ../rules/catalog { Entry, longest_name, read_name }
+import ../rules/field { Field }
+import ../rules/hunt { Rating }
+
+pub view Portrait(field: Field) {
+  <canvas
+    class="portrait"
+    key={field.code()}
+    width="240"
+    height="240"
+    aria-hidden="true"
+    on.mount={paint_portrait(element, field)}
+  ></canvas>
+}
+
+pub view Stars(rating: Rating) {
+  <span class="stars" role="img" aria-label="{rating} of 3 stars">
+    "{"★".repeat(rating)}{"☆".repeat(3 - rating)}"
+  </span>
+}
+
+pub view NameForm(entry: Entry, on.done) {
+  var typed: Text = entry.name
+  live name = read_name(@typed)
+
+  fn save() {
+    chosen = @name else return
+    collection.rename(entry.field, chosen)
+    toasts.show("{chosen} is in your catalog.", kind: :success)
+    on.done()
+  }
+
+  <form on.submit={save()}>
+    <input aria-label="Name" autocomplete="off" aria-invalid={@name is none} value={edit @typed}/>
+    <button disabled={@name is none}>"Save name"</button>
+    if @name is none {
+      <small class="danger">"A name has from 1 to {longest_name} characters."</small>
+    }
+  </form>
+}
