@@ -9,6 +9,13 @@
   --bad: #ff9484;
   --panel: #141824;
   --line: #2b3143;
+  --background: var(--panel);
+  --card: var(--panel);
+  --popover: #1a1f2e;
+  --secondary: #252b3c;
+  --muted: #1d2232;
+  --accent: #2b3246;
+  --border: var(--line);
   --radius: 5px;
   --font-heading: "Iowan Old Style", "Palatino Linotype", Palatino, Georgia, "Liberation Serif", serif;
 

@@ -1,21 +1,61 @@
+// The page's frame. It has two rooms, one with the plates and one with the catalog.
+import widgets/tabs
 import widgets/toasts
+import ./collection
+import ./views/catalog_page { CatalogPage }
 import ./views/controls { PlateRack, Toolbar }
 import ./views/logbook { Logbook }
 import ./views/viewer { Viewer }
 
+table Room | title: Str {
+  plates   | "Plates"
+  catalog  | "Catalog"
+}
+
+var room = Room.plates
+
 view Page() {
   <div class="observatory dark">
-    <header class="masthead">
-      <h1>"The Speck That " <em>"Moved"</em></h1>
-    </header>
-    <main class="desk">
-      <section class="bench" aria-label="Blink comparator">
-        <PlateRack/>
-        <Viewer/>
-        <Toolbar/>
-      </section>
-      <Logbook/>
+    <Masthead/>
+    <main>
+      <tabs.Panel id="rooms">
+        match @room {
+          :plates => <Desk/>
+          :catalog => <CatalogPage on.leave={@room = :plates}/>
+        }
+      </tabs.Panel>
     </main>
     <toasts.ToastList/>
+  </div>
+}
+
+view Masthead() {
+  <header class="masthead">
+    <h1>"The Speck That " <em>"Moved"</em></h1>
+    <tabs.Tabs
+      id="rooms"
+      aria-label="Rooms"
+      items={Room.all}
+      selected={@room}
+      on.select={@room = value}
+    >
+      view label(item) {
+        {item.title}
+        if item == :catalog {
+          <span class="badge">"{collection.catalog.entries.size}"</span>
+        }
+      }
+    </tabs.Tabs>
+  </header>
+}
+
+view Desk() {
+  <div class="desk">
+    <section class="bench" aria-label="Blink comparator">
+      <PlateRack/>
+      <Viewer/>
+      <Toolbar/>
+    </section>
+    <Logbook/>
   </div>
 }

@@ -1,0 +1,9 @@
+.catalog { display: grid; grid-template-columns: minmax(0, 1fr); gap: 1rem; }
+.catalog { padding: 1.25rem 1.5rem; border: 1px solid var(--line); border-radius: 6px; background: var(--panel); }
+.catalog > h2 { margin: 0; font-size: 1.5rem; font-weight: 500; }
+.catalog > p { margin: 0; }
+.empty { padding: 5rem 1rem; }
+
+.title { --portrait-size: 4rem; display: flex; align-items: center; gap: 0.9rem; }
+.title b { display: block; font: italic 500 1.3rem var(--font-heading); }
+.title small { color: var(--muted-foreground); font-weight: 400; }

@@ -1,0 +1,74 @@
+import test_tabs { BrowserTab, css, open_blank_tab, role }
+import ../helpers { discover, open_aligned, open_field }
+
+with test_tabs
+
+const two_worlds = `
+  {"entries": [
+    {"field": {"level": "deep", "number": 7}, "name": "Slowcoach", "found_on": "2027-01-02", "rating": 1, "motion": 40},
+    {"field": {"level": "bright", "number": 90}, "name": "Zip", "found_on": "2027-02-10", "rating": 3, "motion": 100}
+  ]}
+  `
+
+fn open_catalog(saved: Str) -> BrowserTab {
+  tab = open_blank_tab()
+  tab.store(:local, "speck-catalog", saved)
+  tab.visit("/?field=survey-13")
+  tab.click(css("[role=tab]:last-child"))
+  tab
+}
+
+fn names(tab: BrowserTab) -> List<Text> { tab.texts(css(".title b")) }
+
+test "the catalog lists each world's figures, newest first" {
+  tab = open_catalog(two_worlds)
+  expect names(tab) == ["Zip", "Slowcoach"] and tab.texts(css("[role=tab] .badge")) == ["2"]
+  expect tab.texts(css(".title small")) == ["Bright field No. 90", "Deep field No. 7"]
+  cells = tab.texts(css("tbody tr > *"))
+  expect cells[1..6] == ["No. 2", "35 AU", "207 years", "★★★", "Feb 10, 2027"]
+  expect cells[8..13] == ["No. 1", "89 AU", "840 years", "★☆☆", "Jan 2, 2027"]
+  tab.click("World")
+  expect names(tab) == ["Slowcoach", "Zip"]
+}
+
+test "renaming changes one world and lasts, and Cancel changes none" {
+  tab = open_catalog(two_worlds)
+  tab.click("Rename Zip")
+  tab.type("Name", "Oops")
+  tab.click("Cancel")
+  tab.click("Rename Slowcoach")
+  expect tab.value("Name") == "Slowcoach"
+  tab.type("Name", "Tortoise")
+  tab.click("Save name")
+  expect tab.count(role(:dialog)) == 0
+  tab.reload()
+  tab.click(css("[role=tab]:last-child"))
+  expect names(tab) == ["Zip", "Tortoise"]
+}
+
+test "a discovery is added to the others, even if it's never named" {
+  tab = open_catalog(two_worlds)
+  tab.click("Plates")
+  discover(tab)
+  tab.click(css("[role=tab]:last-child"))
+  expect names(tab) == ["Alaepe", "Zip", "Slowcoach"]
+  expect tab.texts(css("tbody tr > *"))[1..6]
+    == ["No. 3", "67 AU", "548 years", "★★★", "Mar 1, 2027"]
+}
+
+test "two tabs that are open at once both keep their discoveries" {
+  player = open_field()
+  librarian = open_catalog(two_worlds)
+  librarian.click("Rename Zip")
+  librarian.type("Name", "Hare")
+  discover(player)
+  librarian.click("Save name")
+  expect names(librarian) == ["Alaepe", "Hare", "Slowcoach"]
+}
+
+test "an empty catalog leads back to the plates, which are as they were left" {
+  tab = open_aligned()
+  tab.click(css("[role=tab]:last-child"))
+  tab.click("Back to the plates")
+  expect tab.count(css(".logbook .done")) == 1 and helpers.is_lit(tab, helpers.true_places()[0])
+}
