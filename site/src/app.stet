@@ -1,4 +1,6 @@
 // The page's frame. It has two rooms, one with the plates and one with the catalog.
+import site
+import widgets/dialog
 import widgets/tabs
 import widgets/toasts
 import ./collection
@@ -6,6 +8,9 @@ import ./views/catalog_page { CatalogPage }
 import ./views/controls { PlateRack, Toolbar }
 import ./views/logbook { Logbook }
 import ./views/viewer { Viewer }
+
+// The page works from any folder of a site.
+const config = site.Config { base: "./" }
 
 table Room | title: Str {
   plates   | "Plates"
@@ -25,6 +30,7 @@ view Page() {
         }
       </tabs.Panel>
     </main>
+    <dialog.ConfirmDialog/>
     <toasts.ToastList/>
   </div>
 }

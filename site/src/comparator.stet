@@ -3,7 +3,7 @@ import ./game
 import ./rules/plate { Plate, searched }
 import ./rules/point { Point }
 
-pub var shown = game.hunt.next_loose_plate() else Plate.first
+pub var shown = first_to_align()
 
 pub live is_loose = not game.hunt.is_seated(@shown)
 
@@ -42,6 +42,9 @@ task blink {
   }
 }
 
+// Once they're all in line, it's the first plate.
+fn first_to_align() -> Plate { game.hunt.next_loose_plate() else :first }
+
 pub fn nudge(plate: Plate, step: Point) {
   if game.hunt.is_seated(plate) { return }
   game.play(:nudge(plate, step))
@@ -53,15 +56,16 @@ action move_on_from(plate: Plate) {
   restart if running
 
   await sleep(700ms)
-  if @shown == plate { @shown = game.hunt.next_loose_plate() else :first }
+  if @shown == plate { @shown = first_to_align() }
 }
 
-// Each of the later stages begins with the plate that it's about.
+// Each stage begins with the plate that it's about.
 task follow_hunt {
-  restart on game.hunt.stage
+  restart on game.hunt.field, game.hunt.stage
 
   match game.hunt.stage {
-    :aligning | :searching => return
+    :aligning => show(first_to_align())
+    :searching => return
     :predicting => show(:third)
     :discovered | :lost => show(:fourth)
   }

@@ -4,6 +4,7 @@ import ../game
 import ../rules/hunt { Stage }
 import ./aligning { Aligning }
 import ./ending { Discovery, Loss }
+import ./field_actions { FieldActions }
 import ./predicting { Predicting }
 import ./searching { Searching }
 
@@ -14,6 +15,7 @@ pub view Logbook() {
       <p>"Three nights, one patch of sky. One of these specks is a world that nobody has seen."</p>
     </header>
     if game.hunt.stage == :lost { <Loss/> } else { <Steps/> }
+    <FieldActions/>
   </aside>
 }
 
