@@ -1,20 +1,38 @@
 // The hunt that's under way.
 import router
+import storage
 import widgets/toasts
 import ./collection
 import ./rules/field { Field, Level, most_fields }
 import ./rules/hunt { Hunt }
-import ./rules/move { Move }
+import ./rules/move { Journal, Move }
 
-pub var hunt = Hunt(linked_field() else random_field(:bright))
+// Each tab has a hunt of its own, which outlasts a reload.
+live saved = storage.slot<Journal?>("speck-hunt", none, area: :session, shows_notice: false)
+
+var journal = opening_journal(@saved.value)
+pub var hunt: Hunt = @journal.replay()
+
+fn opening_journal(earlier: Journal?) -> Journal {
+  field = linked_field() else earlier?.field else random_field(:bright)
+  if earlier is some(same) and same.field == field { same } else { Journal { field } }
+}
+
+task save {
+  restart on @journal
+
+  @saved.set(@journal)
+}
 
 pub fn play(made: Move) {
+  @journal.moves.push(made)
   move.apply(edit @hunt, made)
   if made == :expose and @hunt.stage == :discovered { collection.record(@hunt) }
 }
 
 pub fn start(level: Level) {
-  @hunt = Hunt(random_field(level))
+  @journal = Journal { field: random_field(level) }
+  @hunt = @journal.replay()
 
   // The address may still name the last field, which a reload would bring back.
   router.replace("/")

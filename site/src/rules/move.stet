@@ -1,4 +1,6 @@
-// Everything that a player can do to a hunt.
+// Everything that a player can do to a hunt, and a journal of what they've done.
+import json { Json }
+import ./field { Field }
 import ./hunt { Hunt }
 import ./plate { Plate }
 import ./point { Point }
@@ -11,6 +13,18 @@ pub type Move =
   | aim(place: Point)
   | expose
   | give_up
+
+pub Move is Json
+
+// A hunt is saved as its moves, so a saved one can't be in any state that play couldn't reach.
+pub data Journal { field: Field, moves: List<Move> = [] }
+pub Journal is Json
+
+pub fn Journal.replay(self) -> Hunt {
+  var hunt = Hunt(@field)
+  for move in @moves { apply(edit hunt, move) }
+  hunt
+}
 
 pub fn apply(edit hunt: Hunt, move: Move) {
   match move {

@@ -1,4 +1,5 @@
 // The four photographs of a field, and the nights on which they're taken.
+import json { Json }
 import ./point { Point }
 
 pub const width = 800
@@ -14,6 +15,8 @@ pub table Plate | numeral: Str {
   third         | "III"
   fourth        | "IV"
 }
+
+pub Plate is Json
 
 pub const searched: List<Plate> = [:first, :second, :third]
 

@@ -1,4 +1,5 @@
 // Places are whole numbers of plate units, so that the rules about them are exact.
+import json { Json }
 
 // The range is far wider than a plate, and shows that no squared distance can overflow.
 const limit = 1_000_000
@@ -7,6 +8,7 @@ pub type Coordinate = Int where -limit <= it <= limit
 
 // A place or a step, with y pointing down.
 pub data Point { x: Coordinate = 0, y: Coordinate = 0 }
+pub Point is Json
 
 pub fn Point.nearest(x: F64, y: F64) -> Point {
   Point { x: x.round().to_int_clamped(-limit, limit), y: y.round().to_int_clamped(-limit, limit) }
