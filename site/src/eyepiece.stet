@@ -1,8 +1,9 @@
 // What the pointer does in the eyepiece.
-import extra/gestures
+import extra/gestures { Motion }
 import ./comparator
 import ./game
-import ./rules/plate { Plate, height, width }
+import ./lens
+import ./rules/plate { Plate, width }
 import ./rules/point { Point }
 
 // A drag changes the hunt only when it's let go, so one that's interrupted leaves no trace.
@@ -37,12 +38,20 @@ pub fn press(event: PointerEvent) {
 
 pub fn move(event: PointerEvent) {
   @cursor = if event.touch { none } else { place_under(event) }
-  motion = @pointers.move(event) else return
+  motion = in_plate_units(@pointers.move(event) else return, event)
   if edit @drag is some(held) {
-    units_per_pixel = F64(width) / event.width
-    held.x += motion.dx * units_per_pixel
-    held.y += motion.dy * units_per_pixel
+    held.x += motion.dx / lens.zoom.scale
+    held.y += motion.dy / lens.zoom.scale
+  } else {
+    lens.follow(motion)
   }
+}
+
+// Until the view is zoomed in, a plain turn of the wheel is left to scroll the page.
+pub fn turn_wheel(event: PointerEvent) {
+  if not (lens.is_zoomed or event.ctrl or event.meta) { return }
+  event.prevent_default()
+  lens.follow(in_plate_units(gestures.wheel(event), event))
 }
 
 pub fn lift(event: PointerEvent) {
@@ -65,6 +74,19 @@ pub fn cancel(event: PointerEvent) {
   @drag = none
 }
 
+fn units_per_pixel(event: PointerEvent) -> F64 { F64(width) / event.width }
+
 fn place_under(event: PointerEvent) -> Point {
-  Point.nearest(event.x / event.width * F64(width), event.y / event.height * F64(height))
+  lens.place_at(event.x * units_per_pixel(event), event.y * units_per_pixel(event))
+}
+
+fn in_plate_units(motion: Motion, event: PointerEvent) -> Motion {
+  units = units_per_pixel(event)
+  Motion {
+    ..motion,
+    x: motion.x * units,
+    y: motion.y * units,
+    dx: motion.dx * units,
+    dy: motion.dy * units,
+  }
 }

@@ -82,9 +82,14 @@ pub fn mark_each(tab: BrowserTab, places: [Point]) {
   }
 }
 
+pub fn zoom_out(tab: BrowserTab) {
+  while tab.is_enabled("Zoom out") { tab.click("Zoom out") }
+}
+
 pub fn confirm(tab: BrowserTab) {
   mark_each(tab, true_places()[..3])
   tab.click("Report a wanderer")
+  zoom_out(tab)
 }
 
 pub fn open_confirmed() -> BrowserTab {

@@ -30,3 +30,6 @@
 .pace { display: flex; align-items: center; gap: 0.5rem; margin: 0 auto 0 0.4rem; font-weight: 400; }
 .pace span { color: var(--muted-foreground); }
 .pace input { width: 6rem; }
+
+/* These would float over a corner of the picture, where they could hide the wanderer. */
+.zoom > :global(*) { position: static; display: flex; flex-direction: row; }

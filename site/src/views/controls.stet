@@ -1,7 +1,9 @@
 // The controls above and below the eyepiece.
 import icons { Icon }
+import extra/zoomable/buttons
 import ../comparator { fastest_pace, slowest_pace }
 import ../game
+import ../lens
 import ../rules/plate { Plate }
 
 pub view PlateRack() {
@@ -49,5 +51,12 @@ pub view Toolbar() {
         on.input={comparator.set_pace(value)}
       />
     </label>
+    <div class="zoom">
+      <buttons.Buttons
+        can_zoom_in={lens.zoom.scale < lens.strongest}
+        can_zoom_out={lens.is_zoomed}
+        on.zoom={lens.magnify(value)}
+      />
+    </div>
   </div>
 }

@@ -29,6 +29,7 @@ test "carrying the line on at the same pace finds the wanderer on the fourth pla
   expect is_inked(tab, Point { x: 114, y: 100 })
   expose_at(tab, places[2].times(2).minus(places[1]))
   expect tab.has_text(css(".logbook"), "You've found a new world.")
+  helpers.zoom_out(tab)
   expect shown_plate(tab) == "IV" and is_lit(tab, places[3])
   tab.click("Flip")
   expect shown_plate(tab) == "I"

@@ -1,9 +1,9 @@
 // The eyepiece.
 import browser
-import extra/zoomable/zoom { Zoom }
 import ../comparator
 import ../eyepiece
 import ../game
+import ../lens
 import ../paint/ink { Ink }
 import ../paint/notes { Notes }
 import ../paint/pen
@@ -22,21 +22,21 @@ pub view Viewer() {
   live notes = Notes { hunt: game.hunt, plate: comparator.shown, cursor: eyepiece.cursor }
 
   task paint_photograph {
-    restart on @photograph
+    restart on @photograph, lens.zoom
 
     await next_draw()
     canvas = document.element("canvas#photograph")
-    @photograph.paint(pen.begin(canvas, Zoom()) else return)
+    @photograph.paint(pen.begin(canvas, lens.zoom) else return)
   }
 
   task paint_notes {
-    restart on @notes
+    restart on @notes, lens.zoom
 
     await next_draw()
     loop {
       canvas = document.element("canvas#notes")
-      pixel = F64(width) / F64(max(canvas.client_width, 1))
-      @notes.paint(Ink { pen: pen.begin(canvas, Zoom()) else return, pixel })
+      pixel = F64(width) / F64(max(canvas.client_width, 1)) / lens.zoom.scale
+      @notes.paint(Ink { pen: pen.begin(canvas, lens.zoom) else return, pixel })
       await Window.wait_for(["resize"])
     }
   }
@@ -51,6 +51,7 @@ pub view Viewer() {
     on.pointerdown={eyepiece.press(event)}
     on.pointermove={eyepiece.move(event)}
     on.pointerup={eyepiece.lift(event)}
+    on.wheel={eyepiece.turn_wheel(event)}
     on.pointerleave={eyepiece.leave()}
     on.pointercancel={eyepiece.cancel(event)}
   >

@@ -1,0 +1,57 @@
+// How far the eyepiece is zoomed in, and on what.
+import extra/gestures { Motion }
+import extra/zoomable/zoom { Extent, Zoom, point_at }
+import ./game
+import ./rules/plate { height, width }
+import ./rules/point { Point }
+
+pub const strongest = 4.0
+
+// Everything here is in plate units, as if the eyepiece were as large as a plate.
+const across = Extent(F64(width), F64(width))
+const down = Extent(F64(height), F64(height))
+
+pub var zoom = Zoom()
+
+pub live is_zoomed = @zoom.scale > 1.0
+
+pub fn follow(motion: Motion) { @zoom.follow(motion, across, down, strongest) }
+
+// A factor of 0 goes all the way out.
+pub fn magnify(factor: F64) {
+  scale = if factor == 0.0 { 1.0 / strongest } else { factor }
+  follow(Motion { x: F64(width) / 2.0, y: F64(height) / 2.0, scale })
+}
+
+// The place on the plate that's drawn at this point of the eyepiece.
+pub fn place_at(x: F64, y: F64) -> Point {
+  Point.nearest(
+    point_at(x, @zoom.x, @zoom.scale, across) * F64(width),
+    point_at(y, @zoom.y, @zoom.scale, down) * F64(height),
+  )
+}
+
+fn center_on(place: Point, scale: F64) {
+  @zoom = Zoom(scale, F64(place.x) / F64(width), F64(place.y) / F64(height))
+
+  // Following a motion, even one that goes nowhere, pulls the view back inside the plate's edges.
+  magnify(1.0)
+}
+
+// This leaves room for the path behind the third mark and for the prediction, whichever way they
+// go.
+fn close_in_on_path() {
+  track = game.hunt.sky.wanderer.track
+  nights = max(track.nights.third, track.nights.fourth - track.nights.third)
+  reach = track.step.times(nights).length() + 50.0
+  center_on(track.place_on(:third), F64(height) / 2.0 / reach)
+}
+
+task follow_hunt {
+  restart on game.hunt.field, game.hunt.stage
+
+  match game.hunt.stage {
+    :predicting | :discovered => close_in_on_path()
+    :aligning | :searching | :lost => @zoom = Zoom()
+  }
+}

@@ -1,0 +1,46 @@
+import test_tabs { css }
+import ./helpers { click_at, drag_by, is_lit, mark_each, open_aligned, true_places }
+
+with test_tabs
+
+const middle = Point { x: 400, y: 300 }
+
+// Where a place is drawn, when the view is twice the size and has `center` in its middle.
+fn doubled(place: Point, center: Point) -> Point { place.minus(center).times(2).plus(middle) }
+
+test "what's drawn and what's clicked still agree after zooming and panning" {
+  tab = open_aligned()
+  tab.click("Zoom in")
+  expect is_lit(tab, doubled(true_places()[0], middle))
+  drag_by(tab, Point { x: -100, y: 40 })
+  drawn = doubled(true_places()[0], Point { x: 450, y: 280 })
+  expect is_lit(tab, drawn)
+
+  click_at(tab, drawn)
+  tab.click("Zoom out")
+  expect helpers.is_inked(tab, true_places()[0].plus(Point { x: 12 }))
+}
+
+test "a pinch zooms, and neither moves a loose plate nor marks anything" {
+  tab = helpers.open_field()
+  tab.finger_down(css("#viewer"), 350.0, 300.0)
+  tab.finger_down(css("#viewer"), 450.0, 300.0, finger: 2)
+  tab.finger_move(css("#viewer"), 300.0, 300.0)
+  tab.finger_up(finger: 2)
+  tab.finger_up()
+  expect tab.is_enabled("Zoom out")
+  tab.click("Zoom out")
+  helpers.align(tab)
+  expect tab.texts(css(".marks span")).all(text => text == "Not marked yet")
+  expect tab.count(css(".logbook .done")) == 1
+}
+
+test "a confirmed report closes in on the third mark, and new plates zoom out again" {
+  tab = open_aligned()
+  mark_each(tab, true_places()[..3])
+  tab.click("Report a wanderer")
+  expect is_lit(tab, middle) and tab.is_enabled("Zoom out")
+  tab.click("New plates")
+  tab.click("Bright field")
+  expect tab.is_disabled("Zoom out")
+}
