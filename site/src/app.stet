@@ -4,6 +4,7 @@ import widgets/dialog
 import widgets/tabs
 import widgets/toasts
 import ./collection
+import ./keyboard
 import ./views/catalog_page { CatalogPage }
 import ./views/controls { PlateRack, Toolbar }
 import ./views/logbook { Logbook }
@@ -20,7 +21,7 @@ table Room | title: Str {
 var room = Room.plates
 
 view Page() {
-  <div class="observatory dark">
+  <div class="observatory dark" on.keydown={if @room == :plates { keyboard.press(event) }}>
     <Masthead/>
     <main>
       <tabs.Panel id="rooms">
@@ -56,7 +57,7 @@ view Masthead() {
 }
 
 view Desk() {
-  <div class="desk">
+  <div class="desk" on.click={keyboard.return_to_viewer(event)}>
     <section class="bench" aria-label="Blink comparator">
       <PlateRack/>
       <Viewer/>

@@ -1,4 +1,4 @@
-// What the pointer does in the eyepiece.
+// What the pointer and the arrow keys do in the eyepiece.
 import extra/gestures { Motion }
 import ./comparator
 import ./game
@@ -16,6 +16,9 @@ var drag: Drag? = none
 var pressed_plate = Plate.first
 
 pub var cursor: Point? = none
+
+// Whether the keys moved the cursor last, in which case it has to be drawn.
+pub var is_steering = false
 
 // Where the plate in the eyepiece lies, counting a drag that's under way.
 pub live offset = match @drag {
@@ -37,6 +40,7 @@ pub fn press(event: PointerEvent) {
 }
 
 pub fn move(event: PointerEvent) {
+  @is_steering = false
   @cursor = if event.touch { none } else { place_under(event) }
   motion = in_plate_units(@pointers.move(event) else return, event)
   if edit @drag is some(held) {
@@ -63,8 +67,8 @@ pub fn lift(event: PointerEvent) {
   }
 }
 
-fn choose(plate: Plate, place: Point) {
-  game.play(if game.hunt.stage == :predicting { :aim(place) } else { :mark(plate, place) })
+fn choose(pressed: Plate, place: Point) {
+  game.play(if game.hunt.stage == :predicting { :aim(place) } else { :mark(pressed, place) })
 }
 
 pub fn leave() { @cursor = none }
@@ -72,6 +76,42 @@ pub fn leave() { @cursor = none }
 pub fn cancel(event: PointerEvent) {
   @pointers.cancel(event)
   @drag = none
+}
+
+// The arrow keys move the loose plate, then the cursor, and then the telescope.
+pub fn steer(step: Point) {
+  match game.hunt.stage {
+    :aligning => comparator.nudge(comparator.shown, step)
+    :searching => {
+      place = plate.nearest_inside((@cursor else lens.center()).plus(step))
+      @cursor = place
+      @is_steering = true
+      lens.keep_in_view(place)
+    }
+    :predicting => {
+      from = game.hunt.aim else game.hunt.sky.wanderer.place_on(:third)
+      place = plate.nearest_inside(from.plus(step))
+      @cursor = none
+      game.play(:aim(place))
+      lens.keep_in_view(place)
+    }
+    :discovered | :lost => return
+  }
+}
+
+pub fn act_at_cursor() {
+  if game.hunt.stage == :predicting {
+    game.play(:expose)
+  } else if @cursor is some(place) {
+    game.play(:mark(comparator.shown, place))
+  }
+}
+
+// The cursor that the keys left on a speck would look like an aim, or stray onto new plates.
+task forget_cursor {
+  restart on game.hunt.field, game.hunt.stage
+
+  @cursor = none
 }
 
 fn units_per_pixel(event: PointerEvent) -> F64 { F64(width) / event.width }

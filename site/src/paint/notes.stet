@@ -4,14 +4,14 @@ import ../rules/hint { Region }
 import ../rules/hunt { Hunt }
 import ../rules/plate { Plate, searched }
 import ../rules/point { Point }
-import ./ink { Ink, diagonals, mark_radius }
+import ./ink { Ink, compass, diagonals, mark_radius }
 import ./path
 import ./pen
 
 const upward = Point { y: -1 }
 
-// `cursor` is where the pointer is, if it's over the plate.
-pub data Notes { hunt: Hunt, plate: Plate, cursor: Point? }
+// `cursor` is where the pointer is, or where the keys have put it.
+pub data Notes { hunt: Hunt, plate: Plate, cursor: Point?, shows_cursor: Bool }
 
 pub fn Notes.paint(self, ink: Ink) {
   match @hunt.stage {
@@ -37,10 +37,15 @@ fn Notes.paint_search(self, ink: Ink) {
     ink.label(plate.numeral, mark, if mark.y < 40 { upward.times(-1) } else { upward }, mark_radius)
   }
 
-  if @cursor is some(cursor) and @hunt.speck_near(@plate, cursor) is some(speck) {
-    ink.choose(:chalk, :faint)
-    ink.ring(speck, mark_radius + 3)
-  }
+  if @cursor is some(cursor) { @paint_cursor(ink, cursor) }
+}
+
+// The ring shows which speck a click would mark.
+fn Notes.paint_cursor(self, ink: Ink, cursor: Point) {
+  ink.choose(:chalk, :faint)
+  if @hunt.speck_near(@plate, cursor) is some(speck) { ink.ring(speck, mark_radius + 3) }
+  ink.choose(:chalk, :bold)
+  if @shows_cursor { ink.rays(cursor, compass, 5, 11) }
 }
 
 // Everything outside the hint is dimmed.

@@ -25,6 +25,10 @@ pub fn is_inside(place: Point, margin: Int = 0) -> Bool {
   margin <= place.x <= width - margin and margin <= place.y <= height - margin
 }
 
+pub fn nearest_inside(place: Point) -> Point {
+  Point { x: place.x.clamp(0, width), y: place.y.clamp(0, height) }
+}
+
 // How many nights after the first plate each of the others is taken. Clouds make the gaps uneven.
 pub data Nights { second: Int, third: Int, fourth: Int } where 0 < second < third < fourth <= 12
 

@@ -19,7 +19,12 @@ pub view Viewer() {
     is_loose: comparator.is_loose,
   }
 
-  live notes = Notes { hunt: game.hunt, plate: comparator.shown, cursor: eyepiece.cursor }
+  live notes = Notes {
+    hunt: game.hunt,
+    plate: comparator.shown,
+    cursor: eyepiece.cursor,
+    shows_cursor: eyepiece.is_steering,
+  }
 
   task paint_photograph {
     restart on @photograph, lens.zoom

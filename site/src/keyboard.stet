@@ -1,0 +1,93 @@
+// Playing by keys. One list of commands serves both the keys and the help sheet.
+import browser
+import widgets/shortcuts { Command }
+import ./comparator
+import ./eyepiece
+import ./game
+import ./lens
+import ./rules/direction { Direction }
+import ./rules/plate { Plate }
+
+pub type Order =
+  | flip
+  | show(Plate)
+  | blink
+  | steer(direction: Direction, is_far: Bool)
+  | choose
+  | report
+  | hint
+  | magnify(F64)
+
+// A control that has the focus needs these keys for itself.
+pub fn plate_commands() -> List<Command<Order>> {
+  var commands: List<Command<Order>> = [
+    Command { id: :flip, label: "Flip to the next plate", keys: "space" },
+    Command { id: :choose, label: "Mark a speck, or expose", keys: "enter" },
+  ]
+
+  for direction in Direction.all {
+    label = "Move {direction.name}"
+    commands.push(Command { id: :steer(direction, false), label, keys: direction.name })
+    commands.push(Command { id: :steer(direction, true), label, keys: "shift+{direction.name}" })
+  }
+
+  commands
+}
+
+pub fn letter_commands() -> List<Command<Order>> {
+  var commands: List<Command<Order>> = [
+    Command { id: :blink, label: "Start or stop blinking", keys: "b" },
+    Command { id: :report, label: "Report a wanderer", keys: "r" },
+    Command { id: :hint, label: "Take a hint", keys: "h" },
+    Command { id: :magnify(2.0), label: "Zoom in", keys: "plus" },
+    Command { id: :magnify(0.5), label: "Zoom out", keys: "-" },
+  ]
+
+  for plate in Plate.all {
+    commands.push(Command {
+      id: :show(plate),
+      label: "Plate {plate.numeral}",
+      keys: "{Int(plate) + 1}",
+    })
+  }
+
+  commands
+}
+
+var listener = shortcuts.Listener()
+
+pub fn press(event: KeyEvent) {
+  commands = if has_focus("button, input") {
+    letter_commands()
+  } else {
+    plate_commands() + letter_commands()
+  }
+
+  order = @listener.press(event, commands) else return
+
+  // A key that's held down would otherwise strobe the plates, or use up every hint.
+  if event.repeat and order is not :steer(_, _) { return }
+  obey(order)
+}
+
+fn obey(order: Order) {
+  match order {
+    :flip => comparator.flip()
+    :show(plate) => comparator.show(plate)
+    :blink => comparator.toggle_blinking()
+    :steer(direction, is_far) => eyepiece.steer(direction.step(if is_far { 20 } else { 4 }))
+    :choose => eyepiece.act_at_cursor()
+    :report => game.play(:report)
+    :hint => game.play(:take_hint)
+    :magnify(factor) => lens.magnify(factor)
+  }
+}
+
+// After a click on a button, Space should flip the plates, and not press that button again.
+pub fn return_to_viewer(event: PointerEvent) {
+  if event.click_count > 0 and not has_focus("form") {
+    document.element("div#viewer").focus(prevent_scroll: true)
+  }
+}
+
+fn has_focus(selector: Str) -> Bool { document.active_element?.closest(selector) is not none }

@@ -1,0 +1,71 @@
+import test_tabs { BrowserTab, css, wait }
+import ./helpers { answers, open_aligned, open_field, shown_plate, true_places }
+import ./rules/point { Point }
+
+with test_tabs
+
+// Presses the arrow keys to go as near as they can to a step, and returns how far they went.
+fn steer(tab: BrowserTab, step: Point) -> Point {
+  Point { x: steer_along(tab, step.x, "left", "right"), y: steer_along(tab, step.y, "up", "down") }
+}
+
+fn steer_along(tab: BrowserTab, distance: Int, backward: Str, forward: Str) -> Int {
+  key = if distance < 0 { backward } else { forward }
+  presses = (distance.abs() + 2) / 4
+  for _ in 0..presses / 5 { tab.press("shift+{key}") }
+  for _ in 0..presses % 5 { tab.press(key) }
+  presses * (if distance < 0 { -4 } else { 4 })
+}
+
+test "a whole field can be played with the keys" {
+  set_time_limit(120s)
+  tab = open_field()
+  for plate in [Plate.second, Plate.third] {
+    _ = steer(tab, answers().offset_of(plate).times(-1))
+    wait(1s)
+  }
+
+  var cursor = Point { x: 400, y: 300 }
+  for place in true_places()[..3] {
+    cursor = cursor.plus(steer(tab, place.minus(cursor)))
+    tab.press("enter")
+    tab.press("space")
+  }
+
+  tab.press("r")
+  _ = steer(tab, true_places()[3].minus(true_places()[2]))
+  tab.press("enter")
+  expect tab.texts(css(".logbook .stars")) == ["★★★"]
+
+  // The shortcuts leave the name's letters alone.
+  tab.type("Name", "b 1 r")
+  expect tab.value("Name") == "b 1 r" and shown_plate(tab) == "IV"
+}
+
+test "Space flips after a button is clicked, but presses one that was tabbed to" {
+  tab = open_aligned()
+  tab.click("Hint (3)")
+  tab.press("space")
+  expect shown_plate(tab) == "II" and tab.is_visible("Hint (2)")
+  tab.press_in("Hint (2)", "space")
+  expect shown_plate(tab) == "II" and tab.is_visible("Hint (1)")
+}
+
+test "a held key flips once, and 4 doesn't unseal the fourth plate" {
+  tab = open_field()
+  tab.key_down("space")
+  tab.key_repeat("space")
+  tab.key_up("space")
+  tab.press("4")
+  expect shown_plate(tab) == "III"
+  tab.press("1")
+  expect shown_plate(tab) == "I"
+}
+
+test "the keys do nothing to the plates from the catalog" {
+  tab = open_field()
+  tab.click(css("[role=tab]:last-child"))
+  tab.press("3")
+  tab.click("Plates")
+  expect shown_plate(tab) == "II"
+}
