@@ -10,6 +10,8 @@
   --panel: #141824;
   --line: #2b3143;
   --background: var(--panel);
+  --foreground: #f1eee6;
+  --muted-foreground: #a3aabd;
   --card: var(--panel);
   --popover: #1a1f2e;
   --secondary: #252b3c;
@@ -26,6 +28,7 @@
 body { min-height: 100dvh; background: radial-gradient(90rem 50rem at 35% 30%, #151a28, #090b12); }
 
 h2, h3 { font-family: var(--font-heading); letter-spacing: 0; }
+dialog h2 { font-size: 1.35rem; font-weight: 500; }
 
 .observatory {
   max-width: calc(var(--bench-width) + 27rem);

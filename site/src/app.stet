@@ -7,6 +7,7 @@ import ./collection
 import ./keyboard
 import ./views/catalog_page { CatalogPage }
 import ./views/controls { PlateRack, Toolbar }
+import ./views/help { HelpButton }
 import ./views/logbook { Logbook }
 import ./views/viewer { Viewer }
 
@@ -53,11 +54,12 @@ view Masthead() {
         }
       }
     </tabs.Tabs>
+    <HelpButton/>
   </header>
 }
 
 view Desk() {
-  <div class="desk" on.click={keyboard.return_to_viewer(event)}>
+  <div class="desk" role="presentation" on.click={keyboard.return_to_viewer(event)}>
     <section class="bench" aria-label="Blink comparator">
       <PlateRack/>
       <Viewer/>

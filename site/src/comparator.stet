@@ -9,6 +9,9 @@ pub live is_loose = not game.hunt.is_seated(@shown)
 
 pub var is_blinking = false
 
+// Real plates were negatives, and some people find dark specks on pale glass easier to follow.
+pub var is_negative = false
+
 // The fastest is kept to three flips a second, since faster flicker can be harmful.
 pub const slowest_pace = 1
 pub const fastest_pace = 6
@@ -30,6 +33,8 @@ pub fn flip() { show(next_plate()) }
 fn next_plate() -> Plate { @available[(Int(@shown) + 1) % @available.size] }
 
 pub fn toggle_blinking() { @is_blinking = not @is_blinking }
+
+pub fn toggle_negative() { @is_negative = not @is_negative }
 
 pub fn set_pace(flips: Int) { @pace = flips.clamp(slowest_pace, fastest_pace) }
 

@@ -12,6 +12,7 @@ pub type Order =
   | flip
   | show(Plate)
   | blink
+  | negative
   | steer(direction: Direction, is_far: Bool)
   | choose
   | report
@@ -37,6 +38,7 @@ pub fn plate_commands() -> List<Command<Order>> {
 pub fn letter_commands() -> List<Command<Order>> {
   var commands: List<Command<Order>> = [
     Command { id: :blink, label: "Start or stop blinking", keys: "b" },
+    Command { id: :negative, label: "Show the negative", keys: "n" },
     Command { id: :report, label: "Report a wanderer", keys: "r" },
     Command { id: :hint, label: "Take a hint", keys: "h" },
     Command { id: :magnify(2.0), label: "Zoom in", keys: "plus" },
@@ -75,6 +77,7 @@ fn obey(order: Order) {
     :flip => comparator.flip()
     :show(plate) => comparator.show(plate)
     :blink => comparator.toggle_blinking()
+    :negative => comparator.toggle_negative()
     :steer(direction, is_far) => eyepiece.steer(direction.step(if is_far { 20 } else { 4 }))
     :choose => eyepiece.act_at_cursor()
     :report => game.play(:report)

@@ -51,6 +51,14 @@ pub view Toolbar() {
         on.input={comparator.set_pace(value)}
       />
     </label>
+    <button
+      aria-label="Negative"
+      aria-pressed={comparator.is_negative}
+      on.click={comparator.toggle_negative()}
+    >
+      <Icon name={icons.contrast}/>
+      <span class="wide-only">"Negative"</span>
+    </button>
     <div class="zoom">
       <buttons.Buttons
         can_zoom_in={lens.zoom.scale < lens.strongest}

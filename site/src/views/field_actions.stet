@@ -51,7 +51,7 @@ action copy_link() {
 }
 
 table description(level: Level) -> Str {
-  :bright => "A quick, bright wanderer and clean glass. Start here."
+  :bright => "A quick, bright wanderer and little dust. Start here."
   :survey => "More dust, more variable stars, and uneven nights."
   :deep   => "A slow, faint speck in a crowd, through bad air."
 }
@@ -60,7 +60,7 @@ view LevelChooser(on.close) {
   <dialog.Dialog aria-label="New plates" on.close={on.close()}>
     <h2>"Where will you look next?"</h2>
     if not game.hunt.is_over() {
-      <p class="muted">"This leaves the plates that you're on now."</p>
+      <p class="muted">"You'll lose your progress on these plates."</p>
     }
     <div class="levels">
       for level in Level.all {

@@ -30,6 +30,11 @@ pub view Searching() {
   </div>
   if game.hunt.hints > 0 {
     <p class="muted">"On all three plates, it's inside the blue box."</p>
+  } else {
+    <p class="muted">
+      <span class="wide-only">"Tap " <kbd>"Space"</kbd> " to flip. "</span>
+      "Search one part of the sky at a time. The more nights between two plates, the longer its step."
+    </p>
   }
 }
 

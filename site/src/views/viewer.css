@@ -16,3 +16,6 @@
 .viewer:focus-visible { outline: 2px solid var(--brass); outline-offset: 1px; }
 
 canvas { position: absolute; inset: 0; width: 100%; height: 100%; }
+
+/* Turning the hues half way round undoes what inverting does to them, so amber is still amber. */
+.negative canvas { filter: invert(0.92) hue-rotate(180deg) saturate(1.6) sepia(0.2); }

@@ -53,6 +53,7 @@ pub view Viewer() {
     aria-label="Eyepiece"
     tabindex="0"
     class.loose={comparator.is_loose}
+    class.negative={comparator.is_negative}
     on.pointerdown={eyepiece.press(event)}
     on.pointermove={eyepiece.move(event)}
     on.pointerup={eyepiece.lift(event)}

@@ -1,0 +1,76 @@
+// The guide to the game: where it comes from, what each kind of speck does, and the keys.
+import icons { Icon }
+import widgets/dialog
+import widgets/shortcuts
+import ../keyboard
+import ../rules/plate { Plate, searched }
+
+table Specimen | title: Str        | habit: Str {
+  wanderer     | "The wanderer"    | "It takes the same step every night. There's exactly one."
+  dust         | "Dust"            | "It's on one plate only. Three specks of it never keep a steady line."
+  variable     | "A variable star" | "It flares and fades, but doesn't move."
+  star         | "A star"          | "It blurs and dims along with all the others."
+}
+
+pub view HelpButton() {
+  var is_open = false
+
+  <button class="ghost" aria-label="How to play" on.click={@is_open = true}>
+    <Icon name={icons.book_open}/>
+    <span class="wide-only">"How to play"</span>
+  </button>
+  if @is_open { <Help on.close={@is_open = false}/> }
+}
+
+view Help(on.close) {
+  live keys = keyboard.plate_commands().filter(command => command.id is not :steer(_, _))
+    + keyboard.letter_commands()
+
+  <dialog.Dialog class="help" aria-label="How to play" on.close={on.close()}>
+    <header>
+      <h2>"How to find a planet"</h2>
+      <button class="ghost icon" aria-label="Close" on.click={on.close()}>
+        <Icon name={icons.x}/>
+      </button>
+    </header>
+    <p>
+      "In 1930, Clyde Tombaugh found Pluto by flipping between photographs of the same stars, until "
+      "one speck jumped. Line up your three plates, flip between them, and mark the speck that "
+      "travels. Then say where it will be on a fourth night, and it's yours to name."
+    </p>
+    <ul class="specimens">
+      for specimen in Specimen.all {
+        <li>
+          <div class="frames" aria-hidden="true">
+            for plate in searched { <Frame specimen={specimen} plate={plate}/> }
+          </div>
+          <div><b>{specimen.title}</b><small>{specimen.habit}</small></div>
+        </li>
+      }
+    </ul>
+    <h3>"Keys"</h3>
+    <p>"The arrows move a loose plate, the cursor or the telescope. Hold Shift to go further."</p>
+    <shortcuts.Sheet class="keys" commands={@keys}/>
+  </dialog.Dialog>
+}
+
+view Frame(specimen: Specimen, plate: Plate) {
+  live speck = speck_of(specimen, Int(plate))
+
+  <svg viewBox="0 0 40 40">
+    <circle class="neighbor" cx="8" cy="9" r="1.2"/>
+    <circle class="neighbor" cx="33" cy="32" r="1.5"/>
+    <circle class="speck" cx={@speck.x} cy={@speck.y} r={@speck.radius}/>
+  </svg>
+}
+
+data Speck { x: Int = 20, y: Int = 20, radius: F64 = 2.5 }
+
+fn speck_of(specimen: Specimen, night: Int) -> Speck {
+  match specimen {
+    :wanderer => Speck { x: 9 + 11 * night, y: 29 - 9 * night }
+    :dust => Speck { radius: if night == 1 { 2.5 } else { 0.0 } }
+    :variable => Speck { radius: [1.2, 4.5, 2.0][night] }
+    :star => Speck { radius: [2.5, 2.9, 2.2][night] }
+  }
+}
