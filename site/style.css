@@ -9,15 +9,6 @@
   --bad: #ff9484;
   --panel: #141824;
   --line: #2b3143;
-  --background: var(--panel);
-  --foreground: #f1eee6;
-  --muted-foreground: #a3aabd;
-  --card: var(--panel);
-  --popover: #1a1f2e;
-  --secondary: #252b3c;
-  --muted: #1d2232;
-  --accent: #2b3246;
-  --border: var(--line);
   --radius: 5px;
   --font-heading: "Iowan Old Style", "Palatino Linotype", Palatino, Georgia, "Liberation Serif", serif;
 
@@ -30,7 +21,16 @@ body { min-height: 100dvh; background: radial-gradient(90rem 50rem at 35% 30%, #
 h2, h3 { font-family: var(--font-heading); letter-spacing: 0; }
 dialog h2 { font-size: 1.35rem; font-weight: 500; }
 
+/* The page is always dark, and its surfaces are the blue of the night sky. */
 .observatory {
+  --background: var(--panel);
+  --card: var(--panel);
+  --popover: #1a1f2e;
+  --secondary: #252b3c;
+  --muted: #1d2232;
+  --accent: #2b3246;
+  --border: var(--line);
+
   max-width: calc(var(--bench-width) + 27rem);
   margin: 0 auto;
   padding: 0 1.25rem 1rem;
@@ -43,3 +43,22 @@ dialog h2 { font-size: 1.35rem; font-weight: 500; }
 
 .desk { display: grid; grid-template-columns: minmax(0, 1fr) 22.5rem; gap: 2rem; }
 .bench { display: grid; grid-template-columns: minmax(0, 1fr); gap: 0.8rem; align-content: start; }
+
+@media (max-width: 60rem) {
+  .observatory { max-width: 50rem; }
+  .desk { grid-template-columns: minmax(0, 1fr); gap: 1rem; }
+}
+
+@media (max-width: 40rem) {
+  .observatory { padding: 0 0.6rem 1rem; }
+  .masthead { gap: 0.4rem; min-height: 3.6rem; }
+  .masthead h1 { font-size: 1.15rem; line-height: 1.1; }
+  .masthead > :not(h1) { flex: none; }
+  .bench { gap: 0.6rem; }
+}
+
+/* A phone on its side has room for the logbook beside the eyepiece, but not under it. */
+@media (max-width: 60rem) and (max-height: 30rem) and (orientation: landscape) {
+  .observatory { max-width: none; }
+  .desk { grid-template-columns: minmax(0, calc((100dvh - 6rem) * 4 / 3)) minmax(18rem, 1fr); }
+}

@@ -20,3 +20,16 @@ test "the negative is switched by its button and by its key" {
   tab.press("n")
   expect tab.count(css(".viewer.negative")) == 0
 }
+
+test "a whole field can be played on a phone, and nothing runs off the side" {
+  set_time_limit(120s)
+  tab = open_field()
+  tab.resize(360, 740)
+  expect not tab.overflows_horizontally(css("html"))
+  discover(tab)
+  tab.type("Name", "W".repeat(24))
+  tab.click("Save name")
+  expect not tab.overflows_horizontally(css("html"))
+  tab.click(css("[role=tab]:last-child"))
+  expect not tab.overflows_horizontally(css("html"))
+}

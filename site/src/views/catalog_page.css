@@ -7,3 +7,7 @@
 .title { --portrait-size: 4rem; display: flex; align-items: center; gap: 0.9rem; }
 .title b { display: block; font: italic 500 1.3rem var(--font-heading); }
 .title small { color: var(--muted-foreground); font-weight: 400; }
+
+@media (max-width: 40rem) {
+  .catalog { padding: 1rem 0.8rem; }
+}

@@ -23,8 +23,10 @@
 .tag { color: var(--brass); font: italic 0.95rem var(--font-heading); }
 .marked { color: var(--brass); }
 
-.toolbar { display: flex; flex-wrap: wrap; align-items: center; gap: 0.5rem; }
+.toolbar { position: relative; display: flex; flex-wrap: wrap; align-items: center; gap: 0.5rem; }
 .toolbar [aria-pressed="true"] { border-color: var(--brass); color: var(--brass); }
+/* Quick taps on Flip mustn't be taken for a double tap, which zooms a phone's page. */
+.toolbar, .rack { touch-action: manipulation; }
 .flip { min-width: 6.5rem; }
 
 .pace { display: flex; align-items: center; gap: 0.5rem; margin: 0 auto 0 0.4rem; font-weight: 400; }
@@ -33,3 +35,18 @@
 
 /* These would float over a corner of the picture, where they could hide the wanderer. */
 .zoom > :global(*) { position: static; display: flex; flex-direction: row; }
+
+@media (max-width: 40rem), (max-height: 30rem) {
+  .rack { gap: 0.3rem; }
+  .plate { position: relative; gap: 0.35rem; padding: 0 0.2rem; font-size: 0.8rem; }
+  .plate b { font-size: 1.05rem; }
+
+  /* There's no room for these beside the night, so they sit on the button's top edge. */
+  .plate > :global(svg), .tag { position: absolute; top: -0.5rem; right: 0.2rem; background: #0f121c; }
+  .tag { padding: 0 0.25rem; font-size: 0.8rem; }
+
+  .flip { flex: 1 1 50%; }
+  .flip + button { flex: 1 1 30%; }
+  .pace { flex: 1 1 6rem; }
+  .pace input { flex: 1; width: 3rem; }
+}

@@ -17,3 +17,7 @@
 @keyframes arrive {
   from { opacity: 0; filter: blur(10px); }
 }
+
+@media (max-width: 60rem) {
+  .loss { padding-bottom: 0.6rem; border-top: none; }
+}

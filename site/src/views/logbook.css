@@ -41,3 +41,12 @@ h3 {
 
 .instructions { display: grid; gap: 0.8rem; padding: 0.7rem 0 0.3rem; line-height: 1.5; }
 .instructions :global(p) { margin: 0; }
+
+/* Under the eyepiece, the current step has to come first, or it would be off the screen. */
+@media (max-width: 60rem) {
+  .logbook { gap: 0.4rem; padding: 0.3rem 1rem 1rem; }
+  header { order: 1; padding: 0.8rem 0 0.4rem; border-top: 1px solid var(--line); }
+  .logbook > :global(footer) { order: 2; }
+  li { border-top: none; }
+  li:not([aria-current]) { display: none; }
+}
