@@ -1,7 +1,7 @@
 // How each night's plate differs from the others, and the images that it records.
 import math { tau }
 import random { Rng }
-import ./field { Field }
+import ./field { Field, Level }
 import ./light { Light, Percent, Radius }
 import ./plate { Plate }
 import ./point { Point }
@@ -11,13 +11,22 @@ import ./sky { Sky, clearance }
 pub data Exposure { depth: Percent, blur: Percent }
 
 // The three plates that are searched always differ, since each takes another of these.
-const depths: [Percent; 3] = [100, 78, 58]
-const blurs: [Percent; 3] = [10, 50, 100]
+table depths(level: Level) -> [Percent; 3] {
+  :bright => [100, 90, 78]
+  :survey => [100, 84, 68]
+  :deep   => [100, 78, 58]
+}
+
+table blurs(level: Level) -> [Percent; 3] {
+  :bright => [10, 30, 50]
+  :survey => [10, 45, 75]
+  :deep   => [10, 55, 100]
+}
 
 // There's one for each plate, in order.
 pub fn exposures(field: Field) -> [Exposure; 4] {
   var rng = random.stream(field.seed(), 1)
-  var depth = depths, blur = blurs
+  var depth = depths(field.level), blur = blurs(field.level)
   rng.shuffle(edit depth)
   rng.shuffle(edit blur)
   [
