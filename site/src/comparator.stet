@@ -52,6 +52,7 @@ fn first_to_align() -> Plate { game.hunt.next_loose_plate() else :first }
 
 pub fn nudge(plate: Plate, step: Point) {
   if game.hunt.is_seated(plate) { return }
+  @is_blinking = false
   game.play(:nudge(plate, step))
   if game.hunt.is_seated(plate) { move_on_from(plate) }
 }

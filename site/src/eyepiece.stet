@@ -67,7 +67,9 @@ pub fn lift(event: PointerEvent) {
   }
 }
 
+// The blinking stops, so that the player can see what they chose.
 fn choose(pressed: Plate, place: Point) {
+  comparator.show(pressed)
   game.play(if game.hunt.stage == :predicting { :aim(place) } else { :mark(pressed, place) })
 }
 
@@ -103,14 +105,15 @@ pub fn act_at_cursor() {
   if game.hunt.stage == :predicting {
     game.play(:expose)
   } else if @cursor is some(place) {
-    game.play(:mark(comparator.shown, place))
+    choose(comparator.shown, place)
   }
 }
 
-// The cursor that the keys left on a speck would look like an aim, or stray onto new plates.
-task forget_cursor {
+// Neither a cursor that the keys left on a speck nor a drag should stray into the next stage.
+task let_go {
   restart on game.hunt.field, game.hunt.stage
 
+  @drag = none
   @cursor = none
 }
 

@@ -1,7 +1,10 @@
-import test_tabs { css, wait }
+import test_tabs { css, open_tab, wait }
 import ./helpers {
   answers, color_at, drag_by, is_lit, open_aligned, open_field, point_at, shown_plate,
 }
+import ./rules/exposure
+import ./rules/field { Field }
+import ./rules/hunt { Hunt }
 
 with test_tabs
 
@@ -73,5 +76,32 @@ test "once they're in line, each plate shows the wanderer in its own place and n
     }
 
     tab.click("Flip")
+  }
+}
+
+test "a click while the plates are blinking marks the one that was pressed, and stops on it" {
+  tab = open_aligned()
+  tab.click("Blink")
+  point_at(tab, helpers.true_places()[0])
+  tab.pointer_down()
+  wait(600ms)
+  expect shown_plate(tab) == "II"
+  tab.pointer_up()
+  wait(600ms)
+  expect shown_plate(tab) == "I" and tab.texts(css(".marks span"))[0] == "Marked"
+}
+
+test "the faintest wanderer can be seen on its worst plate" {
+  field = Field { level: :deep, number: 7 }
+  wanderer = Hunt(field).sky.wanderer
+  expect wanderer.radius == 6
+  expect exposure.exposures(field).any(night => night.depth == 58 and night.blur == 100)
+
+  tab = open_tab("/?field={field.code()}")
+  tab.click("Give up")
+  tab.click("Show me")
+  for shown in Plate.all {
+    tab.click("Flip")
+    expect is_lit(tab, wanderer.place_on(shown))
   }
 }

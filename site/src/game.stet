@@ -27,7 +27,13 @@ task save {
 pub fn play(made: Move) {
   @journal.moves.push(made)
   move.apply(edit @hunt, made)
-  if made == :expose and @hunt.stage == :discovered { collection.record(@hunt) }
+}
+
+// This runs after a reload too, in case the catalog couldn't be saved the first time.
+task record_discovery {
+  run while @hunt.stage == :discovered
+
+  collection.record(@hunt)
 }
 
 pub fn start(level: Level) {

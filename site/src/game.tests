@@ -39,3 +39,12 @@ test "the game can be played when what was saved is damaged, or nothing can be s
   helpers.discover(tab)
   expect tab.texts(css(".world h4")) == ["Alaepe"]
 }
+
+test "a discovery that the catalog has lost is entered again at a reload" {
+  tab = helpers.open_field()
+  helpers.discover(tab)
+  tab.store(:local, "speck-catalog", `{"entries": []}`)
+  expect tab.texts(css(".badge")) == ["0"]
+  tab.reload()
+  expect tab.texts(css(".badge")) == ["1"]
+}
