@@ -59,6 +59,10 @@ pub fn images(sky: Sky, plate: Plate, exposure: Exposure) -> List<Image> {
   claim result[result.size - 1].place == place
   claim result[result.size - 1].radius == sky.wanderer.radius
   claim every image in result[..result.size - 1] {
+    any light in sky.lights { light.shows_on(plate) and light.place == image.place }
+  }
+
+  claim every image in result[..result.size - 1] {
     not image.place.is_within(image.radius + sky.wanderer.radius + clearance, place)
   }
 

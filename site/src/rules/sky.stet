@@ -97,3 +97,16 @@ pub proof fn only_the_wanderer_moves_steadily(sky: Sky, a: Point, b: Point, c: P
   prove suspects(sky.wanderer, sky.lights, :third).has(c)
   prove not is_false_run(sky.wanderer, a, b, c)
 }
+
+// On every plate but its own, there's nothing at all where a speck of dust lies.
+pub proof fn dust_is_on_one_plate(sky: Sky, index: Int, own: Plate, plate: Plate) {
+  require 0 <= index < sky.lights.size and sky.lights[index].nature == :dust(own)
+
+  spec dust = sky.lights[index]
+  claim dust.shows_on(plate) == (plate == own)
+  claim every other in sky.lights {
+    if plate != own and other.shows_on(plate) { not other.place.is_within(dust.radius, dust.place) }
+  }
+
+  claim not dust.place.is_within(dust.radius, sky.wanderer.place_on(plate))
+}
