@@ -31,10 +31,6 @@ pub fn Point.length(self) -> F64 { F64(@squared_distance(Point {})).sqrt() }
 // The triangle inequality, in a form that needs no square roots.
 pub proof fn no_shortcut(from: Point, via: Point, to: Point) {
   claim from.squared_distance(to) <= 2 * from.squared_distance(via) + 2 * to.squared_distance(via)
-
-  spec x = from.x + to.x - 2 * via.x
-  spec y = from.y + to.y - 2 * via.y
-  prove x * x + y * y >= 0
 }
 
 expect Point { x: 4, y: 6 }.is_within(5, Point { x: 1, y: 2 })
