@@ -1,5 +1,6 @@
-import test_tabs { css, wait }
+import test_tabs { BrowserTab, css, wait }
 import ./helpers { answers, is_lit, open_field, shown_plate }
+import ./rules/exposure
 
 with test_tabs
 
@@ -38,4 +39,35 @@ test "the first plate shows its own dust and the wanderer, and nothing from the 
       expect is_lit(tab, light.place) == (plate == :first)
     }
   }
+}
+
+// How bright a place is on each of the three plates, once they're in line.
+fn brightness_by_plate(tab: BrowserTab, place: Point) -> List<Int> {
+  var seen = List<Int>()
+  for number in 1..=3 {
+    tab.press("{number}")
+    seen.push(helpers.color_at(tab, place).g)
+  }
+
+  seen
+}
+
+test "a variable star flares and fades on the plates that its light curve says" {
+  tab = helpers.open_aligned()
+  for light in answers().sky.lights.filter(it => it.nature is :variable(_))[..3] {
+    :variable(curve) = light.nature else continue
+    seen = brightness_by_plate(tab, light.place)
+    brightest = curve.find(100) else panic("it never flares")
+    faintest = curve.find_where(percent => percent <= 25) else panic("it never fades")
+    expect seen[brightest] > seen[faintest] + 60
+  }
+}
+
+test "a bright star's halo is widest on the plate with the worst blur" {
+  tab = helpers.open_aligned()
+  star = answers().sky.lights.first_where(it => it.radius > 22 and plate.is_inside(it.place, 40))
+    else panic("there's no bright star")
+  seen = brightness_by_plate(tab, star.place.plus(Point { x: 6, y: 6 }))
+  blurs = exposure.exposures(helpers.test_field).map(night => night.blur)
+  expect seen[blurs.find(75) else 0] > seen[blurs.find(10) else 0] + 10
 }

@@ -44,3 +44,10 @@ test "a confirmed report closes in on the third mark, and new plates zoom out ag
   tab.click("Bright field")
   expect tab.is_disabled("Zoom out")
 }
+
+test "a loose plate stays under the pointer when the view is zoomed in" {
+  tab = helpers.open_field()
+  tab.click("Zoom in")
+  drag_by(tab, helpers.answers().offset_of(:second).times(-2))
+  expect tab.is_visible("Plate II is in place. Plate III still needs lining up.")
+}

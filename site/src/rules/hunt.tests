@@ -50,7 +50,7 @@ test "a false alarm rubs out only the wrong mark, and says what it was on" {
   mark_wanderer(edit hunt, [:first, :third])
   hunt.mark(:second, dust.place)
   hunt.report()
-  expect hunt.stage == :searching and hunt.false_alarms == 1
+  expect hunt.stage == :searching and hunt.false_alarms == 1 and hunt.rating() == 2
   expect hunt.mistakes == [Mistake { plate: :second, light: dust }]
 
   mark_wanderer(edit hunt, [:second])

@@ -47,3 +47,17 @@ test "each miss uses up an exposure, and the third loses the wanderer" {
   expect tab.is_visible("This one got away") and shown_plate(tab) == "IV"
   expect is_inked(tab, true_places()[3].plus(Point { y: 12 }))
 }
+
+test "the line to the aim has a dot for the night between, and a miss stays ringed" {
+  tab = open_confirmed()
+  third = true_places()[2]
+  aim = third.plus(Point { y: 120 })
+  click_at(tab, aim)
+  dots =
+    [20, 24, 30, 40, 48, 60, 80].filter(y => note_at(tab, third.plus(Point { x: 2, y })).a > 100)
+  expect dots == [60]
+
+  tab.click("Expose plate IV")
+  ring = note_at(tab, aim.plus(Point { x: 10, y: 10 }))
+  expect ring.a > 50 and ring.r > ring.b
+}
