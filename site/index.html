@@ -6,6 +6,7 @@
   <title>The Speck That Moved</title>
   <meta name="description" content="Flip between star plates from different nights, and find the one speck that is a wandering planet.">
   <meta name="color-scheme" content="dark">
+  <link rel="icon" href="icon.svg">
   %SCRIPTS%
   %STYLES%
 </head>
