@@ -33,3 +33,10 @@ test "a whole field can be played on a phone, and nothing runs off the side" {
   tab.click(css("[role=tab]:last-child"))
   expect not tab.overflows_horizontally(css("html"))
 }
+
+test "nothing panics when the page is used at random, from the middle of a hunt" {
+  set_time_limit(120s)
+  tab = helpers.open_confirmed()
+  tab.set_frame_rate(4)
+  tab.run_random_steps(60)
+}

@@ -105,3 +105,20 @@ test "the faintest wanderer can be seen on its worst plate" {
     expect is_lit(tab, wanderer.place_on(shown))
   }
 }
+
+test "a finger drags the plates into line, and a tap marks a speck" {
+  tab = open_field()
+  for loose in [Plate.second, Plate.third] {
+    (x, y) = helpers.pixel_of(tab, Point { x: 400, y: 300 }.minus(answers().offset_of(loose)))
+    (start_x, start_y) = helpers.pixel_of(tab, Point { x: 400, y: 300 })
+    tab.finger_down(css("#viewer"), start_x, start_y)
+    tab.finger_move(css("#viewer"), x, y)
+    tab.finger_up()
+    wait(1s)
+  }
+
+  (x, y) = helpers.pixel_of(tab, helpers.true_places()[0])
+  tab.finger_down(css("#viewer"), x, y)
+  tab.finger_up()
+  expect helpers.is_inked(tab, helpers.true_places()[0].plus(Point { x: 12 }))
+}

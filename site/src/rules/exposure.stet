@@ -50,7 +50,7 @@ fn random_shift(edit rng: Rng) -> Point {
 }
 
 // A spot to paint. Nothing of it may be painted further than `radius` from its place.
-pub data Image { place: Point, radius: Radius, brightness: Percent, blur: Percent }
+pub data Image { place: Point, radius: Radius, brightness: Percent }
 
 // The wanderer's image is last, and is made as a star's is.
 pub fn images(sky: Sky, plate: Plate, exposure: Exposure) -> List<Image> {
@@ -70,7 +70,6 @@ pub fn images(sky: Sky, plate: Plate, exposure: Exposure) -> List<Image> {
     place: sky.wanderer.place_on(plate),
     radius: sky.wanderer.radius,
     brightness: exposure.depth,
-    blur: exposure.blur,
   }
 
   shown = sky.lights.filter(light => light.shows_on(plate))
@@ -83,5 +82,5 @@ fn image_of(light: Light, plate: Plate, exposure: Exposure) -> Image {
     :star | :dust(_) => exposure.depth
   }
 
-  Image { place: light.place, radius: light.radius, brightness, blur: exposure.blur }
+  Image { place: light.place, radius: light.radius, brightness }
 }

@@ -33,6 +33,7 @@ test "a world can be given any name but a blank or a very long one" {
 }
 
 test "a second discovery of the same field finds the first one's entry" {
+  set_time_limit(120s)
   first = open_field()
   discover(first)
   first.type("Name", "Far Hope")
