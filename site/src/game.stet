@@ -40,8 +40,8 @@ pub fn start(level: Level) {
   @journal = Journal { field: random_field(level) }
   @hunt = @journal.replay()
 
-  // The address may still name the last field, which a reload would bring back.
-  router.replace("/")
+  // A link's field would come back at a reload, so this empties the query and keeps the path.
+  if router.query("field") is not none { router.replace("?") }
 }
 
 task explain_bad_link {

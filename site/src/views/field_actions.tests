@@ -14,7 +14,7 @@ test "new plates start from the beginning, at the level that was chosen" {
   expect title(tab) == "Survey field No. 13"
   tab.click("New plates")
   tab.click("Deep field")
-  expect title(tab).starts_with("Deep field") and tab.address() == "/"
+  expect title(tab).starts_with("Deep field")
   expect shown_plate(tab) == "II" and tab.count(css(".logbook .done")) == 0
   expect tab.attribute("Blink", "aria-pressed") == "false"
 }
@@ -43,4 +43,14 @@ test "a damaged link says so, and opens a field anyway" {
   tab = open_tab("/?field=deep-oops")
   expect title(tab).starts_with("Bright field")
   expect tab.is_visible("That link doesn't name a field, so here's another.")
+}
+
+test "new plates outlast a reload, and keep the path of the link that was opened" {
+  tab = open_tab("/index.html?field=survey-13")
+  tab.click("New plates")
+  tab.click("Deep field")
+  chosen = title(tab)
+  expect tab.address() == "/index.html"
+  tab.reload()
+  expect title(tab) == chosen
 }
