@@ -1,4 +1,5 @@
 import ./generator
+import ./helpers { Fingerprint }
 
 test "dust is on one plate, a star is on all four, and only a variable star changes" {
   sky = generator.generate(Field { level: each(:bright, :deep), number: 3 })
@@ -21,4 +22,22 @@ test "the second and third plates start well out of line" (field: Field) {
   [first, second, third, fourth] = misalignments(field)
   expect first == Point {} and fourth == Point {}
   expect 12.0 < second.length() < 23.0 and 12.0 < third.length() < 23.0
+}
+
+fn fingerprint_of_plates(level: Level) -> Text {
+  var fingerprint = Fingerprint()
+  for number in 1..=99_999 {
+    field = Field { level, number }
+    fingerprint.add(exposures(field).map(night => "{night.depth},{night.blur}").join(" "))
+    fingerprint.add(misalignments(field).map(shift => "{shift.x},{shift.y}").join(" "))
+  }
+
+  fingerprint.text()
+}
+
+// A saved hunt's nudges line the plates up only if they start where they did. See generator.tests.
+test "every field's plates are exposed and misaligned as they were in the first version" {
+  set_time_limit(120s)
+  expect Level.all[..3].map(fingerprint_of_plates)
+    == ["58d273aa85bd1962", "a77d42c7f4b0c95a", "3ef8681195659ef1"]
 }

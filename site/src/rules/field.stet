@@ -2,6 +2,7 @@
 import json { Json }
 
 // `dust` is for each plate, `speed` is the wanderer's slowest, and `longest_gap` is in nights.
+// Links and saved hunts depend on these figures, so add a level rather than change one.
 pub table Level | title: Str | stars: Int | variables: Int | dust: Int | speed: Int
     | longest_gap: Int {
   bright | "Bright field" | 280 | 3  | 3  | 38 | 1
@@ -31,6 +32,12 @@ pub fn Field.seed(self) -> Int { @number * 10 + Int(@level) }
 
 test "a code reads back as the same field" (field: Field) {
   expect Field.from_code(field.code()) == field
+}
+
+test "a link from the first version names the same field" {
+  expect Field.from_code("bright-1") == Field { level: :bright, number: 1 }
+  expect Field.from_code("survey-4821") == Field { level: :survey, number: 4821 }
+  expect Field.from_code("deep-99999") == Field { level: :deep, number: 99_999 }
 }
 
 test "a damaged code isn't a field" {

@@ -1,3 +1,5 @@
+import ./helpers { Fingerprint }
+
 fn places_on(sky: Sky, plate: Plate) -> List<Point> {
   var places: List<Point> = [sky.wanderer.place_on(plate)]
   for light in sky.lights {
@@ -50,4 +52,57 @@ test "a field is the same each time, and differs from the next" {
   sky = generate(Field { level: :survey, number: 7 })
   expect generate(Field { level: :survey, number: 7 }) == sky
   expect generate(Field { level: :survey, number: 8 }).wanderer != sky.wanderer
+}
+
+// A link, a saved hunt and a catalog entry name a field only by its level and number. So if one of
+// the fingerprints below changes, people's fields have changed under them. Don't record the new
+// one: leave these levels as they are, and give the new skies a level of their own.
+
+fn describe_wanderer(wanderer: Wanderer) -> Text {
+  Track { start, step, nights } = wanderer.track
+  "from {start.x},{start.y} by {step.x},{step.y} radius {wanderer.radius} "
+    + "nights {nights.second},{nights.third},{nights.fourth}"
+}
+
+fn describe_light(light: Light) -> Text {
+  nature = match light.nature {
+    :star => "star"
+    :variable(curve) => "variable {curve[0]},{curve[1]},{curve[2]},{curve[3]}"
+    :dust(plate) => "dust {plate.numeral}"
+  }
+
+  "{nature} at {light.place.x},{light.place.y} radius {light.radius}"
+}
+
+fn fingerprint_of_skies(level: Level) -> Text {
+  var fingerprint = Fingerprint()
+  for number in [1, 2, 3, 4, 5, 6, 7, 13, 90, 4821, 65_536, 99_999] {
+    sky = generate(Field { level, number })
+    fingerprint.add(describe_wanderer(sky.wanderer))
+    for light in sky.lights { fingerprint.add(describe_light(light)) }
+  }
+
+  fingerprint.text()
+}
+
+fn fingerprint_of_wanderers(level: Level) -> Text {
+  var fingerprint = Fingerprint()
+  for number in 1..=99_999 {
+    var rng = random.new(Field { level, number }.seed())
+    fingerprint.add(describe_wanderer(random_wanderer(edit rng, level)))
+  }
+
+  fingerprint.text()
+}
+
+test "a field has the same sky as it had in the first version" {
+  set_time_limit(120s)
+  expect Level.all[..3].map(fingerprint_of_skies)
+    == ["16d473bf35b7d88f", "b614599de3ba641e", "77918d9404a6e476"]
+}
+
+test "every field has the same wanderer as it had in the first version" {
+  set_time_limit(120s)
+  expect Level.all[..3].map(fingerprint_of_wanderers)
+    == ["835701b15c826b5e", "dc3a8b1218191211", "8f702fca2bc8ceb6"]
 }

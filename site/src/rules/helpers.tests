@@ -1,3 +1,5 @@
+import codec
+import sha256 { Sha256 }
 import ./field { Field }
 import ./hunt { Hunt }
 import ./plate { Plate, searched }
@@ -25,3 +27,10 @@ pub fn expose_beside(edit hunt: Hunt, error: Int) {
   hunt.aim_at(hunt.sky.wanderer.place_on(:fourth).plus(Point { x: error }))
   hunt.expose()
 }
+
+// Stands for more lines of text than a test could spell out.
+pub type Fingerprint { hash: Sha256 }
+
+pub fn Fingerprint.new() -> Fingerprint { Fingerprint { hash: Sha256() } }
+pub fn Fingerprint.add(edit self, line: Str) { @hash.add("{line}\n") }
+pub fn Fingerprint.text(self) -> Text { codec.hex(@hash.digest()[..8]) }

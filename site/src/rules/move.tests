@@ -13,3 +13,22 @@ test "no moves at all can take a world away once it's discovered" (moves: List<M
   for move in moves { apply(edit hunt, move) }
   expect hunt == discovered
 }
+
+// This has every kind of move but giving up, and some of them only just succeed.
+const first_version_hunt = `
+  {"field": {"level": "deep", "number": 4821}, "moves": [
+    {"nudge": ["second", {"x": -10, "y": 3}]}, {"nudge": ["third", {"x": 5, "y": -11}]},
+    {"mark": ["first", {"x": 434, "y": 345}]}, {"mark": ["second", {"x": 151, "y": 389}]},
+    {"mark": ["third", {"x": 321, "y": 366}]}, "report", "take_hint",
+    {"mark": ["second", {"x": 365, "y": 355}]}, "report",
+    {"aim": {"x": 233, "y": 382}}, "expose", {"aim": {"x": 219, "y": 367}}, "expose"
+  ]}
+  `
+
+test "a hunt that the first version saved still ends as it did" {
+  journal = json.try_decode<Journal>(first_version_hunt) else panic("it can't be read")
+  hunt = journal.replay()
+  expect hunt.stage == :discovered and hunt.hints == 1 and hunt.false_alarms == 1
+  expect hunt.misses == [Point { x: 233, y: 382 }]
+  expect hunt.mistakes.map(mistake => mistake.light.nature) == [:dust(:second)]
+}

@@ -31,6 +31,21 @@ test "the catalog lists each world's figures, newest first" {
   expect names(tab) == ["Slowcoach", "Zip"]
 }
 
+// An entry doesn't keep its portrait, which is painted again from its field each time.
+test "a world has the portrait that the first version gave it" {
+  tab = open_catalog(two_worlds)
+  for (row, x, y, red, green, blue) in [
+    (1, 20.8, 20.8, 180, 161, 122),
+    (1, 18.2, 31.2, 200, 182, 136),
+    (2, 20.8, 20.8, 206, 192, 162),
+    (2, 18.2, 31.2, 178, 171, 110),
+  ] {
+    // Browsers round their blending differently.
+    seen = tab.color_at(css("tbody tr:nth-child({row}) .portrait"), x, y)
+    expect (seen.r - red).abs() <= 4 and (seen.g - green).abs() <= 4 and (seen.b - blue).abs() <= 4
+  }
+}
+
 test "renaming changes one world and lasts, and Cancel changes none" {
   tab = open_catalog(two_worlds)
   tab.click("Rename Zip")
