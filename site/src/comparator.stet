@@ -1,5 +1,6 @@
 // The instrument's own settings: which plate is in the eyepiece, and how it's shown.
 import ./game
+import ./rules/pace { Pace, fastest_pace, pause, slowest_pace }
 import ./rules/plate { Plate, searched }
 import ./rules/point { Point }
 
@@ -12,12 +13,7 @@ pub var is_blinking = false
 // Real plates were negatives, and some people find dark specks on pale glass easier to follow.
 pub var is_negative = false
 
-// The fastest is kept to three flips a second, since faster flicker can be harmful.
-pub const slowest_pace = 1
-pub const fastest_pace = 6
-
-// In flips every two seconds.
-pub var pace = 4
+pub var pace: Pace = 4
 
 // The fourth plate stays sealed until the hunt is over.
 pub live available: List<Plate> = if game.hunt.is_over() { Plate.all } else { searched }
@@ -42,7 +38,7 @@ task blink {
   run while @is_blinking
 
   loop {
-    await sleep(2s / @pace)
+    await sleep(pause(@pace))
     @shown = next_plate()
   }
 }
@@ -62,7 +58,9 @@ action move_on_from(plate: Plate) {
   restart if running
 
   await sleep(700ms)
-  if @shown == plate { @shown = first_to_align() }
+
+  // If Blink has been started meanwhile, this would be a flip on top of its own.
+  if @shown == plate and not @is_blinking { @shown = first_to_align() }
 }
 
 // Each stage begins with the plate that it's about.

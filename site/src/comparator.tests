@@ -29,6 +29,63 @@ test "Blink flips at the pace that's set, until a plate is chosen by hand" {
   expect shown_plate(tab) == "I"
 }
 
+// Watches the eyepiece closely enough to see each flip.
+fn count_flips(tab: BrowserTab, time: Duration) -> Int {
+  var flips = 0, last = shown_plate(tab)
+  for _ in 0..time / 20ms {
+    wait(20ms)
+    now = shown_plate(tab)
+    if now != last { flips += 1 }
+    last = now
+  }
+
+  flips
+}
+
+fn blink_at_full_pace(tab: BrowserTab) {
+  tab.type("Pace", tab.attribute("Pace", "max") else panic("the slider has no end"))
+  tab.click("Blink")
+}
+
+test "at the end of its slider, Blink flips three times in a second" {
+  tab = open_field()
+  blink_at_full_pace(tab)
+  wait(320ms)
+  expect count_flips(tab, 1s) == 3
+}
+
+test "moving on from a plate that has just been seated doesn't add a flip to Blink's" {
+  tab = open_field()
+  helpers.drag_by(tab, answers().offset_of(:second).times(-1))
+  wait(400ms)
+  blink_at_full_pace(tab)
+  wait(280ms)
+  expect count_flips(tab, 1s) == 3
+}
+
+test "Blink doesn't start by itself at any stage, or after a reload" {
+  set_time_limit(120s)
+  tab = open_field()
+  expect is_still(tab)
+  helpers.align(tab)
+  expect is_still(tab)
+  helpers.confirm(tab)
+  expect is_still(tab)
+  helpers.expose_at(tab, helpers.true_places()[3])
+  expect is_still(tab)
+  tab.click("Blink")
+  expect not is_still(tab)
+  tab.reload()
+  expect is_still(tab)
+}
+
+// Blink would flip once in this time, at the pace that the page opens with.
+fn is_still(tab: BrowserTab) -> Bool {
+  before = shown_plate(tab)
+  wait(600ms)
+  shown_plate(tab) == before and tab.attribute("Blink", "aria-pressed") == "false"
+}
+
 test "the first plate shows its own dust and the wanderer, and nothing from the other nights" {
   tab = open_field()
   tab.click(css(".plate:first-child"))

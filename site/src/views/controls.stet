@@ -1,9 +1,10 @@
 // The controls above and below the eyepiece.
 import icons { Icon }
 import extra/zoomable/buttons
-import ../comparator { fastest_pace, slowest_pace }
+import ../comparator
 import ../game
 import ../lens
+import ../rules/pace { fastest_pace, slowest_pace }
 import ../rules/plate { Plate }
 
 pub view PlateRack() {
