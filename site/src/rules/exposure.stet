@@ -5,7 +5,7 @@ import ./field { Field, Level }
 import ./light { Light, Percent, Radius }
 import ./plate { Plate }
 import ./point { Point }
-import ./sky { Sky, clearance }
+import ./sky { Sky }
 
 // `depth` is how much light was gathered, and `blur` is how unsteady the air was.
 pub data Exposure { depth: Percent, blur: Percent }
@@ -52,18 +52,47 @@ fn random_shift(edit rng: Rng) -> Point {
 // A spot to paint. Nothing of it may be painted further than `radius` from its place.
 pub data Image { place: Point, radius: Radius, brightness: Percent }
 
+// Only a variable star differs from the wanderer in brightness, by the share that its curve gives.
+spec fn is_image_of(image: Image, light: Light, plate: Plate, exposure: Exposure) -> Bool {
+  image.place == light.place and image.radius == light.radius and match light.nature {
+    :star => image.brightness == exposure.depth
+    :dust(own) => own == plate and image.brightness == exposure.depth
+    :variable(curve) => 0 <= 100 * image.brightness - exposure.depth * curve[Int(plate)] < 100
+  }
+}
+
 // The wanderer's image is last, and is made as a star's is.
 pub fn images(sky: Sky, plate: Plate, exposure: Exposure) -> List<Image> {
-  spec place = sky.wanderer.place_on(plate)
+  spec place = sky.wanderer.track.place_on(plate)
   claim result.size == sky.lights.count(light => light.shows_on(plate)) + 1
-  claim result[result.size - 1].place == place
-  claim result[result.size - 1].radius == sky.wanderer.radius
+  claim result[result.size - 1]
+    == Image { place, radius: sky.wanderer.radius, brightness: exposure.depth }
+
+  // The others are the plate's own lights, and all of them.
   claim every image in result[..result.size - 1] {
-    any light in sky.lights { light.shows_on(plate) and light.place == image.place }
+    any light in sky.lights {
+      light.shows_on(plate) and is_image_of(image, light, plate, exposure)
+    }
   }
 
+  claim every light in sky.lights {
+    if light.shows_on(plate) {
+      any image in result { is_image_of(image, light, plate, exposure) }
+    }
+  }
+
+  // Nothing hides the wanderer.
   claim every image in result[..result.size - 1] {
-    not image.place.is_within(image.radius + sky.wanderer.radius + clearance, place)
+    not image.place.is_within(image.radius + sky.wanderer.radius + 6, place)
+  }
+
+  // Nothing is painted where another plate has a speck of dust.
+  claim every dust in sky.lights {
+    if dust.nature is :dust(own) and own != plate {
+      every image in result {
+        not image.place.is_within(image.radius + dust.radius, dust.place)
+      }
+    }
   }
 
   wanderer = Image {

@@ -13,6 +13,8 @@ pub type Nature = star | variable([Percent; 4]) | dust(Plate)
 pub data Light { place: Point, radius: Radius, nature: Nature } where is_inside(place, -overhang)
 
 pub fn Light.shows_on(self, plate: Plate) -> Bool {
+  claim result == (@nature is not :dust(_) or @nature == :dust(plate))
+
   match @nature {
     :star | :variable(_) => true
     :dust(own) => own == plate

@@ -22,6 +22,8 @@ pub const searched: List<Plate> = [:first, :second, :third]
 
 // Whether a place is on the glass, and at least `margin` from each edge.
 pub fn is_inside(place: Point, margin: Int = 0) -> Bool {
+  claim result == (min(place.x, 800 - place.x) >= margin and min(place.y, 600 - place.y) >= margin)
+
   margin <= place.x <= width - margin and margin <= place.y <= height - margin
 }
 

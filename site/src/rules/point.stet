@@ -22,7 +22,15 @@ pub fn Point.squared_distance(self, other: Point) -> Int {
   (@x - other.x) * (@x - other.x) + (@y - other.y) * (@y - other.y)
 }
 
-pub fn Point.is_within(self, distance: Int, other: Point) -> Bool {
+pub type Distance = Int where 0 <= it <= limit
+
+// Most of the game's claims measure with this, so its own claim doesn't call the code.
+pub fn Point.is_within(self, distance: Distance, other: Point) -> Bool {
+  spec across = other.x - @x
+  spec down = other.y - @y
+  claim result == (across * across + down * down <= distance * distance)
+  claim never panics
+
   @squared_distance(other) <= distance * distance
 }
 

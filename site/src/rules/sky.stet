@@ -37,8 +37,16 @@ pub fn Sky.new(wanderer: Wanderer) -> Sky {
 
 // Adds a light, unless that would break one of the rules above.
 pub fn Sky.admit(edit self, light: Light) -> ignorable Bool {
-  spec has_room = leaves_in_view(light, old @wanderer)
-    and every other in old @lights { are_apart(other, light) }
+  spec wanderer = old @wanderer
+  spec crowds_wanderer = any plate: Plate {
+    light.place.is_within(light.radius + wanderer.radius + 6, wanderer.track.place_on(plate))
+  }
+
+  spec touches_another = any other in old @lights {
+    light.place.is_within(light.radius + other.radius, other.place)
+  }
+
+  spec has_room = not crowds_wanderer and not touches_another
   claim result == (has_room and not has_false_run(@wanderer, old @lights + [light]))
   claim @lights == if result { old @lights + [light] } else { old @lights }
   claim @wanderer == old @wanderer
@@ -80,17 +88,36 @@ pub fn Wanderer.passes_through(self, a: Point, b: Point, c: Point) -> Bool {
   a == @place_on(:first) and b == @place_on(:second) and c == @place_on(:third)
 }
 
-// Whether something winks at this very place. The claim below uses this, and not `suspects`.
+// The lemmas below give the rules in the README's own figures, and without the helpers above, so
+// that a slip in one of those can't change a rule along with the code.
+
+// The whole of its image is on the glass, however large that is.
+pub proof fn the_wanderer_moves_and_is_never_hidden(sky: Sky, plate: Plate, other: Plate) {
+  spec place = sky.wanderer.track.place_on(plate)
+  claim 30 <= place.x <= 770 and 30 <= place.y <= 570
+  claim (place == sky.wanderer.track.place_on(other)) == (plate == other)
+  claim every light in sky.lights {
+    not light.place.is_within(light.radius + sky.wanderer.radius + 6, place)
+  }
+}
+
+// Whether the wanderer, a variable star or this plate's dust is at this very place.
 spec fn winks_at(sky: Sky, place: Point, plate: Plate) -> Bool {
-  place == sky.wanderer.place_on(plate)
-    or any light in sky.lights { light.place == place and light.winks_on(plate) }
+  place == sky.wanderer.track.place_on(plate) or any light in sky.lights {
+    light.place == place and (light.nature is :variable(_) or light.nature == :dust(plate))
+  }
 }
 
 // A player who finds three winking specks in a steady line has found the wanderer.
 pub proof fn only_the_wanderer_moves_steadily(sky: Sky, a: Point, b: Point, c: Point) {
   require sky.lights.size <= 1_000_000  // Far fewer fit on a plate.
   require winks_at(sky, a, :first) and winks_at(sky, b, :second) and winks_at(sky, c, :third)
-  claim is_run(a, b, c, sky.wanderer.track.nights) == sky.wanderer.passes_through(a, b, c)
+
+  spec track = sky.wanderer.track
+  claim is_run(a, b, c, track.nights)
+    == (a == track.place_on(:first)
+      and b == track.place_on(:second)
+      and c == track.place_on(:third))
 
   prove suspects(sky.wanderer, sky.lights, :first).has(a)
   prove suspects(sky.wanderer, sky.lights, :second).has(b)
