@@ -10,6 +10,7 @@ pub type Pace = Int where slowest_pace <= it <= fastest_pace
 pub fn pause(pace: Pace) -> Duration {
   // No second holds more than three flips, since faster flicker can be harmful.
   claim 3 * result.ms() > 1000
+  claim 2000 <= pace * result.ms() < 2000 + pace
 
   Duration.from_ms(2000.ceil_div(pace))
 }
