@@ -36,11 +36,44 @@ pub type Hunt {
   pub readonly misses: List<Point> = [],
 }
   // Nothing is marked until the plates are in line, so marks are places in the sky.
-  claim @stage == :aligning or are_in_line(@offsets)
-  claim if @stage is :predicting | :discovered { are_on_wanderer(@marks, @sky) }
-  claim if @stage == :discovered { is_on_target(@aim, @sky) }
-  claim @misses.size < most_exposures or @stage == :lost
-  claim 0 <= @hints <= most_hints
+  claim @stage == :aligning or every offset in @offsets { offset == Point {} }
+  // A discovery takes three right marks and a right prediction, before the third miss.
+  claim if @stage is :predicting | :discovered { are_all_right(@marks, @sky) }
+  claim if @stage == :discovered { is_right_prediction(@aim, @sky) }
+  claim @misses.size < 3 or (@misses.size == 3 and @stage == :lost)
+  claim 0 <= @hints <= 3 and @false_alarms >= 0
+  // The claims below hold for each move, including any that's added later.
+  claim every method { @field == old @field and identical(@sky, old @sky) }
+  claim every method {
+    if old @stage is :discovered | :lost { identical(self, old self) }
+  }
+  claim every method { Int(@stage) >= Int(old @stage) }
+  // A plate that has clicked into place can't be knocked out again.
+  claim every method {
+    every i in 0..4 {
+      if old @offsets[i] == Point {} { @offsets[i] == Point {} }
+    }
+  }
+  // Nothing else changes what counts against the rating, or wins or loses the hunt.
+  claim every method except [take_hint] { @hints == old @hints }
+  claim every method except [report] { @false_alarms == old @false_alarms }
+  claim every method except [expose] { @misses == old @misses }
+  claim every method except [expose] { (@stage == :discovered) == (old @stage == :discovered) }
+  claim every method except [expose, give_up] { (@stage == :lost) == (old @stage == :lost) }
+
+// The claims judge by these, and the code by the functions below them, so that a slip in one
+// can't change the other.
+spec fn is_right(marks: [Point?; 4], sky: Sky, plate: Plate) -> Bool {
+  marks[Int(plate)] == some(sky.wanderer.track.place_on(plate))
+}
+
+spec fn are_all_right(marks: [Point?; 4], sky: Sky) -> Bool {
+  is_right(marks, sky, :first) and is_right(marks, sky, :second) and is_right(marks, sky, :third)
+}
+
+spec fn is_right_prediction(aim: Point?, sky: Sky) -> Bool {
+  aim is some(place) and place.is_within(14, sky.wanderer.track.place_on(:fourth))
+}
 
 fn are_in_line(offsets: [Point; 4]) -> Bool { offsets.all(offset => offset == Point {}) }
 
@@ -54,6 +87,10 @@ fn is_on_target(aim: Point?, sky: Sky) -> Bool {
 }
 
 pub fn Hunt.new(field: Field) -> Hunt {
+  claim result.field == field and result.stage == :aligning
+  claim result.hints == 0 and result.false_alarms == 0 and result.misses.is_empty()
+  claim every mark in result.marks { mark is none }
+
   Hunt { field, sky: generator.generate(field), offsets: exposure.misalignments(field) }
 }
 
@@ -79,10 +116,20 @@ pub fn Hunt.offset_after(self, plate: Plate, step: Point) -> Point {
 }
 
 pub fn Hunt.nudge(edit self, plate: Plate, step: Point) {
-  // A plate that has clicked into place can't be knocked out again.
-  claim every other: Plate {
-    if (old self).is_seated(other) { @is_seated(other) }
+  spec from = old @offsets[Int(plate)]
+  spec x = min(max(from.x + step.x, -60), 60)
+  spec y = min(max(from.y + step.y, -60), 60)
+  claim if from != Point {} {
+    @offset_of(plate) == if x * x + y * y <= 4 * 4 { Point {} } else { Point { x, y } }
   }
+
+  claim every other: Plate { other == plate or @offset_of(other) == old @offset_of(other) }
+  claim @stage
+    == if old @stage == :aligning and every other: Plate { @is_seated(other) } {
+      :searching
+    } else {
+      old @stage
+    }
 
   if @stage != :aligning { return }
   offset = @offset_after(plate, step)
@@ -124,7 +171,7 @@ pub fn Hunt.speck_near(self, plate: Plate, near: Point) -> Point? {
 // Checks all three marks. A wrong one is rubbed out, and what it was on is noted.
 pub fn Hunt.report(edit self) {
   claim if old @stage == :searching {
-    (@stage == :predicting) == are_on_wanderer(old @marks, old @sky)
+    (@stage == :predicting) == are_all_right(old @marks, old @sky)
   }
 
   if @stage != :searching or not @is_fully_marked() { return }
@@ -142,12 +189,26 @@ pub fn Hunt.report(edit self) {
 }
 
 pub fn Hunt.aim_at(edit self, place: Point) {
+  spec is_allowed = old @stage == :predicting and is_inside(place)
+  claim identical(self, Hunt { ..old self, aim: if is_allowed { place } else { old @aim } })
+
   if @stage == :predicting and is_inside(place) { @aim = place }
 }
 
 // Exposes the fourth plate, which shows whether the prediction was right.
 pub fn Hunt.expose(edit self) {
-  claim if old @stage == :predicting { (@stage == :discovered) == is_on_target(old @aim, old @sky) }
+  claim if old @stage == :predicting and old @aim is some(aim) {
+    if is_right_prediction(aim, @sky) {
+      @stage == :discovered and @misses == old @misses
+    } else {
+      // The aim is cleared, so that a second press can't waste another plate on it.
+      @misses == old @misses + [aim]
+        and @aim is none
+        and @stage == if @misses.size == 3 { :lost } else { :predicting }
+    }
+  } else {
+    identical(self, old self)
+  }
 
   if @stage != :predicting { return }
   aim = @aim else return
@@ -184,6 +245,8 @@ pub fn Hunt.hinted_region(self) -> Region? {
 
 // The plates are put in line, so that the player can see what they missed.
 pub fn Hunt.give_up(edit self) {
+  claim @stage == if old @stage == :discovered { :discovered } else { :lost }
+
   if @is_over() { return }
   @offsets = [Point {}; 4]
   @aim = none
@@ -194,6 +257,9 @@ pub type Rating = Int where 1 <= it <= 3
 
 // Hints, false alarms and empty exposures all count alike.
 pub fn Hunt.rating(self) -> Rating {
+  spec slips = @hints + @false_alarms + @misses.size
+  claim (result == 3) == (slips == 0) and (result == 1) == (slips > 2)
+
   match @hints + @false_alarms + @misses.size {
     0 => 3
     1..=2 => 2
