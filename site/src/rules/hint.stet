@@ -2,6 +2,7 @@
 import ./plate { height, searched, width }
 import ./point { Point }
 import ./sky { Wanderer }
+import ./track { Track }
 
 pub const most_hints = 3
 
@@ -15,6 +16,17 @@ table slack(hints: Int) -> Int {
   1    => 300
   2    => 130
   else => 20
+}
+
+// Whether a place is well inside a box, so that the box's edge doesn't cut through a speck there.
+pub spec fn surrounds(box: Region, place: Point) -> Bool {
+  box.left + 16 <= place.x <= box.right - 16 and box.top + 16 <= place.y <= box.bottom - 16
+}
+
+// Whether a box is at most `spare` wider and taller than the path from plate I to plate III.
+pub spec fn is_snug(box: Region, track: Track, spare: Int) -> Bool {
+  box.right - box.left <= track.step.x.abs() * track.nights.third + spare
+    and box.bottom - box.top <= track.step.y.abs() * track.nights.third + spare
 }
 
 pub fn region(wanderer: Wanderer, hints: Int) -> Region {

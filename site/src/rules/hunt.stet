@@ -37,6 +37,10 @@ pub type Hunt {
 }
   // Nothing is marked until the plates are in line, so marks are places in the sky.
   claim @stage == :aligning or every offset in @offsets { offset == Point {} }
+  claim every plate: Plate {
+    if @marks[Int(plate)] is some(mark) { plate != :fourth and is_speck(mark, @sky, plate) }
+  }
+
   // A discovery takes three right marks and a right prediction, before the third miss.
   claim if @stage is :predicting | :discovered { are_all_right(@marks, @sky) }
   claim if @stage == :discovered { is_right_prediction(@aim, @sky) }
@@ -63,6 +67,15 @@ pub type Hunt {
 
 // The claims judge by these, and the code by the functions below them, so that a slip in one
 // can't change the other.
+spec fn is_speck(place: Point, sky: Sky, plate: Plate) -> Bool {
+  place == sky.wanderer.track.place_on(plate)
+    or any light in sky.lights { light.place == place and can_be_seen(light, plate) }
+}
+
+spec fn can_be_seen(light: Light, plate: Plate) -> Bool {
+  light.shows_on(plate) and is_inside(light.place)
+}
+
 spec fn is_right(marks: [Point?; 4], sky: Sky, plate: Plate) -> Bool {
   marks[Int(plate)] == some(sky.wanderer.track.place_on(plate))
 }
@@ -144,6 +157,21 @@ pub fn Hunt.nudge(edit self, plate: Plate, step: Point) {
 
 // Marks the speck that's nearest to a place, or unmarks it if it's marked already.
 pub fn Hunt.mark(edit self, plate: Plate, near: Point) {
+  spec can_mark = old @stage == :searching and plate != :fourth
+  spec wanderer = (old @sky).wanderer.track.place_on(plate)
+  spec before = old @mark_on(plate)
+  claim if can_mark and near.is_within(7, wanderer) {
+    @mark_on(plate) == if before == some(wanderer) { none } else { some(wanderer) }
+  }
+
+  claim @mark_on(plate) == match (old self).speck_near(plate, near) {
+    some(speck) if can_mark => if before == some(speck) { none } else { some(speck) }
+    else => before
+  }
+
+  claim every other: Plate { other == plate or @mark_on(other) == old @mark_on(other) }
+  claim identical(self, Hunt { ..old self, marks: @marks })
+
   if @stage != :searching or plate == :fourth { return }
   speck = @speck_near(plate, near) else return
   @marks[Int(plate)] = if @mark_on(plate) == some(speck) { none } else { some(speck) }
@@ -152,12 +180,25 @@ pub fn Hunt.mark(edit self, plate: Plate, near: Point) {
 // This treats the wanderer like any other speck, so a mark gives nothing away.
 pub fn Hunt.speck_near(self, plate: Plate, near: Point) -> Point? {
   // A click on the wanderer is never stolen by a neighbor.
-  spec wanderer = @sky.wanderer.place_on(plate)
+  spec wanderer = @sky.wanderer.track.place_on(plate)
   claim if near.is_within(7, wanderer) { result == some(wanderer) }
 
+  // Nor is a click on a neighbor drawn to the wanderer, or to anything on another plate.
+  claim if result is some(speck) {
+    is_speck(speck, @sky, plate)
+      and speck.is_within(22, near)
+      and is_nearest(speck, near, wanderer, @sky.lights, plate)
+  } else {
+    not wanderer.is_within(22, near) and every light in @sky.lights {
+      if can_be_seen(light, plate) { not light.place.is_within(22, near) }
+    }
+  }
+
   var nearest = @sky.wanderer.place_on(plate)
-  for light in @sky.lights {
+  for at, light in @sky.lights {
     invariant if near.is_within(7, wanderer) { nearest == wanderer }
+    invariant is_speck(nearest, @sky, plate)
+    invariant is_nearest(nearest, near, wanderer, @sky.lights[..at], plate)
 
     prove not light.place.is_within(14, wanderer)
     proof point.no_shortcut(light.place, near, wanderer)
@@ -168,10 +209,35 @@ pub fn Hunt.speck_near(self, plate: Plate, near: Point) -> Point? {
   if nearest.is_within(marking_reach, near) { nearest } else { none }
 }
 
+spec fn is_nearest(
+  speck: Point,
+  to: Point,
+  wanderer: Point,
+  lights: [Light],
+  plate: Plate,
+) -> Bool {
+  speck.squared_distance(to) <= wanderer.squared_distance(to) and every light in lights {
+    if can_be_seen(light, plate) {
+      speck.squared_distance(to) <= light.place.squared_distance(to)
+    }
+  }
+}
+
 // Checks all three marks. A wrong one is rubbed out, and what it was on is noted.
 pub fn Hunt.report(edit self) {
   claim if old @stage == :searching {
     (@stage == :predicting) == are_all_right(old @marks, old @sky)
+  }
+
+  spec is_complete = every plate: Plate { plate == :fourth or old @mark_on(plate) is not none }
+  claim if old @stage != :searching or not is_complete {
+    identical(self, old self)
+  } else if are_all_right(old @marks, @sky) {
+    identical(self, Hunt { ..old self, stage: :predicting })
+  } else {
+    @stage == :searching and @false_alarms == old @false_alarms + 1 and every plate: Plate {
+      @mark_on(plate) == if is_right(old @marks, @sky, plate) { old @mark_on(plate) } else { none }
+    }
   }
 
   if @stage != :searching or not @is_fully_marked() { return }
@@ -181,7 +247,16 @@ pub fn Hunt.report(edit self) {
   }
 
   @false_alarms += 1
-  for plate in searched {
+  for at, plate in searched {
+    invariant every other: Plate {
+      @marks[Int(other)]
+        == if Int(other) < at and not is_right(old @marks, @sky, other) {
+          none
+        } else {
+          old @marks[Int(other)]
+        }
+    }
+
     light = @sky.lights.first_where(it => @mark_on(plate) == some(it.place)) else continue
     @mistakes.push(Mistake { plate, light })
     @marks[Int(plate)] = none
@@ -236,10 +311,25 @@ pub proof fn the_marks_point_to_the_fourth_place(hunt: Hunt, first: Point, third
 pub fn Hunt.can_take_hint(self) -> Bool { @stage == :searching and @hints < most_hints }
 
 pub fn Hunt.take_hint(edit self) {
+  spec is_allowed = old @stage == :searching and old @hints < 3
+  claim identical(self, Hunt { ..old self, hints: old @hints + (if is_allowed { 1 } else { 0 }) })
+
   if @can_take_hint() { @hints += 1 }
 }
 
 pub fn Hunt.hinted_region(self) -> Region? {
+  claim (result is none) == (@stage != :searching or @hints == 0)
+  claim if result is some(box) {
+    every plate: Plate {
+      plate == :fourth or hint.surrounds(box, @sky.wanderer.track.place_on(plate))
+    }
+  }
+
+  // A box as large as the plate would hold the wanderer too, and be no help.
+  claim if result is some(box) {
+    hint.is_snug(box, @sky.wanderer.track, [332, 162, 52][@hints - 1])
+  }
+
   if @stage == :searching and @hints > 0 { hint.region(@sky.wanderer, @hints) } else { none }
 }
 
