@@ -2,7 +2,7 @@
 import json { Json }
 import ./field { Field }
 import ./hunt { Hunt }
-import ./plate { Plate }
+import ./plate { Plate, searched }
 import ./point { Point }
 
 pub type Move =
@@ -21,12 +21,23 @@ pub data Journal { field: Field, moves: List<Move> = [] }
 pub Journal is Json
 
 pub fn Journal.replay(self) -> Hunt {
+  claim result.field == @field
+
   var hunt = Hunt(@field)
   for move in @moves { apply(edit hunt, move) }
   hunt
 }
 
+// The page changes a hunt only through this.
 pub fn apply(edit hunt: Hunt, move: Move) {
+  spec before = old hunt
+  claim hunt.field == before.field and identical(hunt.sky, before.sky)
+  claim if before.stage is :discovered | :lost { identical(hunt, before) }
+  claim if hunt.stage == :discovered and before.stage != :discovered { move == :expose }
+  claim if hunt.hints != before.hints { move == :take_hint }
+  claim if move == :take_hint and before.can_take_hint() { hunt.hints == before.hints + 1 }
+  claim if move == :give_up { hunt.stage is :discovered | :lost }
+
   match move {
     :nudge(plate, step) => hunt.nudge(plate, step)
     :mark(plate, near) => hunt.mark(plate, near)
@@ -36,4 +47,44 @@ pub fn apply(edit hunt: Hunt, move: Move) {
     :expose => hunt.expose()
     :give_up => hunt.give_up()
   }
+}
+
+// Whatever the player has done so far, the right moves still win a hunt that isn't lost. This is
+// here for its claim, which rules that refused every move couldn't meet. The page doesn't call it.
+pub fn play_perfectly(edit hunt: Hunt) {
+  claim hunt.stage == if old hunt.stage == :lost { :lost } else { :discovered }
+
+  line_up(edit hunt)
+  point_out(edit hunt)
+  apply(edit hunt, :aim(hunt.sky.wanderer.place_on(:fourth)))
+  apply(edit hunt, :expose)
+}
+
+fn line_up(edit hunt: Hunt) {
+  claim hunt.stage == if old hunt.stage == :aligning { :searching } else { old hunt.stage }
+
+  for at, plate in Plate.all {
+    invariant hunt.stage == old hunt.stage
+      or (old hunt.stage == :aligning and hunt.stage == :searching)
+    invariant every done in Plate.all[..at] { hunt.is_seated(done) }
+    invariant if at == 4 { hunt.stage != :aligning }
+
+    apply(edit hunt, :nudge(plate, hunt.offset_of(plate).times(-1)))
+  }
+}
+
+fn point_out(edit hunt: Hunt) {
+  claim hunt.stage == if old hunt.stage == :searching { :predicting } else { old hunt.stage }
+
+  for at, plate in searched {
+    invariant hunt.stage == old hunt.stage
+    invariant if hunt.stage == :searching {
+      every done in searched[..at] { hunt.mark_on(done) == some(hunt.sky.wanderer.place_on(done)) }
+    }
+
+    place = hunt.sky.wanderer.place_on(plate)
+    if hunt.mark_on(plate) != some(place) { apply(edit hunt, :mark(plate, place)) }
+  }
+
+  apply(edit hunt, :report)
 }

@@ -1,6 +1,6 @@
 // The four photographs of a field, and the nights on which they're taken.
 import json { Json }
-import ./point { Point }
+import ./point { Coordinate, Point }
 
 pub const width = 800
 pub const height = 600
@@ -21,8 +21,9 @@ pub Plate is Json
 pub const searched: List<Plate> = [:first, :second, :third]
 
 // Whether a place is on the glass, and at least `margin` from each edge.
-pub fn is_inside(place: Point, margin: Int = 0) -> Bool {
+pub fn is_inside(place: Point, margin: Coordinate = 0) -> Bool {
   claim result == (min(place.x, 800 - place.x) >= margin and min(place.y, 600 - place.y) >= margin)
+  claim never panics
 
   margin <= place.x <= width - margin and margin <= place.y <= height - margin
 }
