@@ -63,6 +63,7 @@ spec fn is_image_of(image: Image, light: Light, plate: Plate, exposure: Exposure
 
 // The wanderer's image is last, and is made as a star's is.
 pub fn images(sky: Sky, plate: Plate, exposure: Exposure) -> List<Image> {
+  claim never panics
   spec place = sky.wanderer.track.place_on(plate)
   claim result.size == sky.lights.count(light => light.shows_on(plate)) + 1
   claim result[result.size - 1]

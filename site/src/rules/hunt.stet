@@ -246,7 +246,7 @@ pub fn Hunt.report(edit self) {
     return
   }
 
-  @false_alarms += 1
+  @false_alarms = @false_alarms.checked_add(1) else too_many_false_alarms()
   for at, plate in searched {
     invariant every other: Plate {
       @marks[Int(other)]
@@ -262,6 +262,8 @@ pub fn Hunt.report(edit self) {
     @marks[Int(plate)] = none
   }
 }
+
+pub fn too_many_false_alarms() -> never { panic("there are more false alarms than an Int holds") }
 
 pub fn Hunt.aim_at(edit self, place: Point) {
   spec is_allowed = old @stage == :predicting and is_inside(place)
@@ -318,6 +320,7 @@ pub fn Hunt.take_hint(edit self) {
 }
 
 pub fn Hunt.hinted_region(self) -> Region? {
+  claim never panics
   claim (result is none) == (@stage != :searching or @hints == 0)
   claim if result is some(box) {
     every plate: Plate {

@@ -1,7 +1,7 @@
 // Everything that a player can do to a hunt, and a journal of what they've done.
 import json { Json }
 import ./field { Field }
-import ./hunt { Hunt }
+import ./hunt { Hunt, too_many_false_alarms }
 import ./plate { Plate, searched }
 import ./point { Point }
 
@@ -30,6 +30,9 @@ pub fn Journal.replay(self) -> Hunt {
 
 // The page changes a hunt only through this.
 pub fn apply(edit hunt: Hunt, move: Move) {
+  // A saved hunt is replayed as the page opens, so a move that panicked would do so at each reload.
+  claim never panics except [too_many_false_alarms]
+
   spec before = old hunt
   claim hunt.field == before.field and identical(hunt.sky, before.sky)
   claim if before.stage is :discovered | :lost { identical(hunt, before) }

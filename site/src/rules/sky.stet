@@ -37,6 +37,7 @@ pub fn Sky.new(wanderer: Wanderer) -> Sky {
 
 // Adds a light, unless that would break one of the rules above.
 pub fn Sky.admit(edit self, light: Light) -> ignorable Bool {
+  claim never panics
   spec wanderer = old @wanderer
   spec crowds_wanderer = any plate: Plate {
     light.place.is_within(light.radius + wanderer.radius + 6, wanderer.track.place_on(plate))
