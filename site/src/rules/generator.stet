@@ -3,7 +3,7 @@ import math { tau }
 import random { Rng }
 import ./field { Field, Level }
 import ./light { Light, Nature, Percent, Radius }
-import ./plate { Nights, Plate, height, overhang, width }
+import ./plate { Nights, Plate, height, is_inside, overhang, width }
 import ./point { Point }
 import ./sky { Sky, Wanderer, edge_margin }
 import ./track { Track }
@@ -18,23 +18,58 @@ table suspect_radii(level: Level) -> (Radius, Radius) {
   :deep   => (6, 8)
 }
 
+spec fn is_suspect_size(radius: Int, level: Level) -> Bool {
+  suspect_radii(level).0 <= radius <= suspect_radii(level).1
+}
+
+// On one of the plates that are searched it's as bright as the wanderer, and on another it's faint.
+spec fn flares_and_fades(curve: [Percent; 4]) -> Bool {
+  curve[..3].has(100) and any percent in curve[..3] { percent <= 25 }
+}
+
+spec fn imitates_wanderer(radius: Radius, nature: Nature, level: Level) -> Bool {
+  is_suspect_size(radius, level) and if nature is :variable(curve) { flares_and_fades(curve) }
+}
+
+// All the dust and the variable stars imitate the wanderer, and are wholly on the glass as it is.
+spec fn has_good_impostors(sky: Sky, level: Level) -> Bool {
+  is_suspect_size(sky.wanderer.radius, level) and every light in sky.lights {
+    light.nature is :star
+      or (imitates_wanderer(light.radius, light.nature, level)
+        and is_inside(light.place, light.radius))
+  }
+}
+
 pub fn generate(field: Field) -> Sky {
+  claim has_good_impostors(result, field.level)
+  claim every light in result.lights {
+    light.nature is :star or (light.radius - result.wanderer.radius).abs() <= 3
+  }
+
   var rng = random.new(field.seed())
   level = field.level
   var sky = Sky(random_wanderer(edit rng, level))
 
   for _ in 0..level.variables {
+    invariant has_good_impostors(sky, level)
+
     scatter(edit sky, edit rng, suspect_radius(edit rng, level), :variable(light_curve(edit rng)))
   }
 
   // The plates take turns, or the last would get only the places that the others had left safe.
   for _ in 0..level.dust {
+    invariant has_good_impostors(sky, level)
+
     for plate in Plate.all {
+      invariant has_good_impostors(sky, level)
+
       scatter(edit sky, edit rng, suspect_radius(edit rng, level), :dust(plate))
     }
   }
 
   for rank in 0..level.stars {
+    invariant has_good_impostors(sky, level)
+
     scatter(edit sky, edit rng, star_radius(edit rng, rank), :star)
   }
 
@@ -42,6 +77,14 @@ pub fn generate(field: Field) -> Sky {
 }
 
 fn scatter(edit sky: Sky, edit rng: Rng, radius: Radius, nature: Nature) {
+  claim sky.wanderer == old sky.wanderer
+  claim every light in sky.lights {
+    (old sky.lights).has(light)
+      or (light.radius == radius
+        and light.nature == nature
+        and (nature is :star or is_inside(light.place, 20)))
+  }
+
   // Only steady stars go past the edge, since an impostor is wasted there.
   inset = if nature is :star { -overhang } else { edge_margin / 2 }
   for _ in 0..tries_per_light {
@@ -91,6 +134,8 @@ fn star_radius(edit rng: Rng, rank: Int) -> Radius {
 
 // A variable star flares on one of the three plates that are searched, and fades on another.
 fn light_curve(edit rng: Rng) -> [Percent; 4] {
+  claim flares_and_fades(result)
+
   var searched: [Percent; 3] = [100, rng.between(15, 25), rng.between(25, 90)]
   rng.shuffle(edit searched)
   [searched[0], searched[1], searched[2], rng.between(15, 100)]

@@ -48,6 +48,33 @@ test "every field's wanderer stays on the glass, and moves far enough to be seen
   }
 }
 
+// The claims only say that they share a range, which dust that was always the largest would meet.
+test "the wanderer, the dust and the variable stars each take every size about equally often" {
+  set_time_limit(120s)
+  level = each(Level.bright, Level.survey, Level.deep)
+  var wanderers = List<Int>(), dust = List<Int>(), variables = List<Int>(), stars = Set<Int>()
+  for number in 1..=60 {
+    sky = generate(Field { level, number })
+    wanderers.push(sky.wanderer.radius)
+    for light in sky.lights {
+      match light.nature {
+        :dust(_) => dust.push(light.radius)
+        :variable(_) => variables.push(light.radius)
+        :star => stars.add(light.radius)
+      }
+    }
+  }
+
+  sizes = Set.of(wanderers + dust + variables)
+  for size in sizes {
+    expect stars.has(size)
+    for radii in [wanderers, dust, variables] {
+      share = F64(radii.count(radius => radius == size) * sizes.size) / F64(radii.size)
+      expect 0.5 < share < 1.5
+    }
+  }
+}
+
 test "a field is the same each time, and differs from the next" {
   sky = generate(Field { level: :survey, number: 7 })
   expect generate(Field { level: :survey, number: 7 }) == sky
