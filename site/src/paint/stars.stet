@@ -35,6 +35,8 @@ fn glow(pen: Pen, blur: F64, ink: Str) -> CanvasGradient {
 
 // As on a real plate, a fainter image is smaller too. None reaches past its radius.
 fn paint_image(pen: Pen, image: Image, blur: F64) {
+  proved require 0.0 <= blur <= 1.0
+
   strength = (F64(image.brightness) / 100.0).sqrt()
   reach = F64(image.radius) * (0.35 + 0.65 * strength) * (0.88 + 0.12 * blur)
   pen.global_alpha = min(strength * (0.3 + F64(image.radius) * 0.1), 1.0)
@@ -49,6 +51,10 @@ fn paint_image(pen: Pen, image: Image, blur: F64) {
 }
 
 fn paint_spot(pen: Pen, image: Image, across: F64, down: F64) {
+  // The wanderer is clear of the other images only as far as their radii.
+  spec limit = F64(image.radius) + 0.001  // The extra is for rounding.
+  proved require 0.0 < across <= limit and 0.0 < down <= limit
+
   pen.save()
   pen.transform(across, 0, 0, down, image.place.x, image.place.y)
   pen.fill_rect(-1, -1, 2, 2)
