@@ -23,12 +23,30 @@ pub type Catalog { pub readonly entries: List<Entry> = [] }
     every earlier in 0..later { @entries[earlier].field != @entries[later].field }
   }
 
+  // Nothing takes an entry away, or changes more of it than its name.
+  claim every method {
+    @entries.size >= old @entries.size and every i, before in old @entries {
+      @entries[i] == Entry { ..before, name: @entries[i].name }
+    }
+  }
+  claim every method except [enter] { @entries.size == old @entries.size }
+
 pub Catalog is Json
 
 pub fn Catalog.new() -> Catalog { Catalog {} }
 
 pub fn Catalog.entry_for(self, field: Field) -> Entry? {
+  claim every entry in @entries { (entry.field == field) == (result == some(entry)) }
+  claim if result is some(entry) { @entries.has(entry) }
+
   @entries.first_where(entry => entry.field == field)
+}
+
+spec fn is_entry_for(entry: Entry, hunt: Hunt, today: Date) -> Bool {
+  entry.field == hunt.field
+    and entry.found_on == today
+    and entry.rating == hunt.rating()
+    and entry.motion == world.motion_of(hunt.sky.wanderer.track)
 }
 
 // Only a discovery earns an entry, and the entries that are there already are left alone.
@@ -37,7 +55,7 @@ pub fn Catalog.enter(edit self, hunt: Hunt, today: Date) {
   claim if hunt.stage == :discovered and is_new {
     @entries.size == old @entries.size + 1
       and @entries[..@entries.size - 1] == old @entries
-      and @entries[@entries.size - 1].field == hunt.field
+      and is_entry_for(@entries[@entries.size - 1], hunt, today)
   } else {
     @entries == old @entries
   }
