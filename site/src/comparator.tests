@@ -29,6 +29,21 @@ test "Blink flips at the pace that's set, until a plate is chosen by hand" {
   expect shown_plate(tab) == "I"
 }
 
+test "new plates seal the fourth again, even from Blink" {
+  tab = open_field()
+  tab.click("Give up")
+  tab.click("Show me")
+  expect shown_plate(tab) == "IV"
+  tab.click("New plates")
+  tab.click("Survey field")
+  expect shown_plate(tab) == "II"
+  tab.click("Blink")
+  for expected in ["III", "I", "II"] {
+    wait(500ms)
+    expect shown_plate(tab) == expected
+  }
+}
+
 // Watches the eyepiece closely enough to see each flip.
 fn count_flips(tab: BrowserTab, time: Duration) -> Int {
   var flips = 0, last = shown_plate(tab)
