@@ -23,14 +23,17 @@ fn light_at(tab: BrowserTab, place: Point) -> Int {
   tab.color_at(css("#photograph"), x / 4.0, y / 4.0).g
 }
 
+fn is_bare(place: Point, images: [Image]) -> Bool {
+  not images.any(image => image.place.is_within(image.radius, place))
+}
+
 // Places just outside an image: along both spikes, and in the corners of the square that it's
 // painted in. Those that another image reaches are left out.
 fn places_around(image: Image, images: [Image]) -> List<Point> {
-  side = image.radius + 2
-  corner = (side * 5).ceil_div(7)
+  side = image.radius + 1
+  corner = image.radius * 5 / 7 + 1
   steps = [(side, 0), (-side, 0), (0, side), (0, -side), (corner, corner), (-corner, -corner)]
-  places = steps.map(((x, y)) => image.place.plus(Point { x, y }))
-  places.filter(place => not images.any(other => other.place.is_within(other.radius + 1, place)))
+  steps.map(((x, y)) => image.place.plus(Point { x, y })).filter(place => is_bare(place, images))
 }
 
 test "the sky is bare just outside the wanderer and each star that has spikes" {
@@ -46,6 +49,26 @@ test "the sky is bare just outside the wanderer and each star that has spikes" {
       expect seen[seen.size - 1] < faintest_image and seen[seen.size - 1] - seen[0] <= grain
     }
   }
+}
+
+// The grain stays where it is when a plate is moved, so this sees light that's fainter than grain.
+test "moving a plate's images away takes no light from the places just outside them" {
+  set_time_limit(120s)
+  tab = helpers.open_field()
+  images = images_on(:second)
+  offset = helpers.answers().offset_of(:second)
+  step = Point { x: 9, y: -9 }
+  large = images.filter(image => image.radius >= 11 and is_inside(image.place, 60))
+  around = large.flat_map(image => places_around(image, images))
+  places = around.filter(place => is_bare(place.minus(step), images)).map(it => it.plus(offset))
+  expect places.size >= 90
+
+  before = places.map(place => light_at(tab, place))
+  helpers.drag_by(tab, step)
+  losses = List.filled_by(places.size, i => before[i] - light_at(tab, places[i]))
+
+  // The clouds move too, which changes a place by up to 4 either way, and by nothing on average.
+  expect losses.all(loss => loss.abs() <= 6) and 2 * losses.sum() < losses.size
 }
 
 test "each image on the shortest exposure is painted" {
