@@ -18,7 +18,9 @@ pub var pace: Pace = 4
 // The fourth plate stays sealed until the hunt is over.
 pub live available: List<Plate> = if game.hunt.is_over() { Plate.all } else { searched }
 
-tested claim @shown != :fourth or game.hunt.stage is :discovered | :lost
+tested claim if @shown == :fourth or @available.has(:fourth) {
+  game.hunt.stage is :discovered | :lost
+}
 
 pub fn show(plate: Plate) {
   if not @available.has(plate) { return }
