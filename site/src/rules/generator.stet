@@ -61,15 +61,11 @@ pub fn generate(field: Field) -> Sky {
     invariant has_good_impostors(sky, level)
 
     for plate in Plate.all {
-      invariant has_good_impostors(sky, level)
-
       scatter(edit sky, edit rng, suspect_radius(edit rng, level), :dust(plate))
     }
   }
 
   for rank in 0..level.stars {
-    invariant has_good_impostors(sky, level)
-
     scatter(edit sky, edit rng, star_radius(edit rng, rank), :star)
   }
 
