@@ -22,35 +22,57 @@ touch or keys, and "How to play" lists the keys. It can't be played without seei
 
 A plate is 800 by 600 units. These are **proved**, for calls that don't panic:
 
-- **The wanderer is never hidden.** It moves, and it's on the glass on all four plates. Every other
-  image in the list that a plate is painted from leaves at least 6 units of empty sky round it.
-- **Dust is on one plate.** On the other three, nothing is centered within its outline.
+- **The wanderer is never hidden.** It takes the same step every night, and it's wholly on the
+  glass on all four plates. A plate is painted from a list that has the wanderer, every light that
+  shows on that plate at its own radius, and nothing else. Each of those leaves at least 6 units of
+  empty sky round the wanderer. The painter sizes no spot or spike beyond its image's radius.
+- **Dust is on one plate.** On the other three, no image in that list touches its outline.
 - **Only the wanderer moves steadily.** Take one speck from each of the first three plates, among
   the dust, the variable stars and the wanderer. They make a *run* just when all three are the
-  wanderer. In a run, the middle speck is within 12 units of where steady motion would put it. The
-  sky checks each speck as it's offered, and leaves out one that would complete a false run. It
-  refuses a light only for that, or for lack of room. Stars that sit still on every plate aren't
-  counted as part of a run, since nobody would see them jump.
+  wanderer. In a run, the specks aren't all in one place, and the middle one is within 12 units of
+  where steady motion would put it. Stars that sit still on every plate aren't counted as part of a
+  run, since nobody would see them jump. The sky checks each light as it's offered, and refuses it
+  just when there's no room for it, or its search finds a false run.
+- **Size and brightness don't give it away.** Dust, variable stars and the wanderer take their radii
+  from one range, and differ by 3 units at most. Dust and steady stars are as bright as the
+  wanderer. So is a variable star on one of the first three plates, and it's faint on another.
 - **A discovery is earned.** A report is accepted just when all three marks are on the wanderer,
   and a prediction just when it's within 14 units of the fourth place. There's no discovery without
-  both, or after three misses.
-- **The game is fair.** The speck that's nearest to a click within 7 units of the wanderer is the
-  wanderer. Carrying the accepted marks on at the same pace leads exactly to the fourth place. A
-  hint's box holds the wanderer on all three plates. A plate that's in line can't be nudged out.
-- **The catalog** gains an entry just for a discovery in a field that it doesn't have yet. Entering
-  or renaming one world leaves the others as they were.
+  both. Each miss, hint and false alarm is counted once, the rating follows from their number, and
+  the third miss loses the wanderer. No move changes a hunt that's over, or any hunt's sky.
+- **The game is fair.** A click marks or unmarks the nearest speck on that plate, if there's one
+  within 22 units, and within 7 units of the wanderer that's always the wanderer. A false alarm rubs
+  out just the wrong marks. Carrying the accepted marks on at the same pace leads exactly to the
+  fourth place. A hint's box holds the wanderer on all three plates, and the last is at most 52
+  units wider and taller than its path. A plate that's in line can't be nudged out. Whatever has
+  been done so far, the right moves win any hunt that isn't lost. No move panics, unless the count
+  of false alarms overflows.
+- **The catalog** gains an entry just for a discovery in a field that it doesn't have yet, with that
+  hunt's rating. Entering or renaming a world loses no entry, and leaves the others as they were.
+- **Blink's pause** between flips is over a third of a second, at every pace.
 
-These are **only tested**:
+The proofs stop at the rules' own functions, and at the sizes that the painter asks for. These are
+**only tested**:
 
-- The arithmetic that measures a distance, and that decides whether three crooked specks are a run.
-  The proofs use the same functions as the code. A separate model counts the runs in 36 skies.
-- That the generator can place a wanderer in every one of the 299,997 fields, and that in those 36
-  skies it fits in the stars and dust that the level asks for.
-- All that's on the screen. Page tests read back pixels of the plates and of the marks, and the
+- **A field stays the same** from one version to the next. Tests hold fingerprints of the wanderer,
+  the exposures and the misalignments of all 299,997 fields, and of 36 whole skies. They also keep
+  three links, a saved hunt and a few pixels of two portraits.
+- **The generator succeeds.** It places a wanderer in every field, and that moves over 19 units a
+  night. In 36 skies it fits in the stars and dust that the level asks for, and a separate model
+  finds just one run. In 180 skies, each size is about as common for the wanderer as for the others.
+- **What the canvas paints.** In one field, page tests see that each image on a plate is painted,
+  that the sky is bare just outside the larger ones and the wanderer, and that dust of the
+  wanderer's size looks just like it.
+- **That Blink keeps to its pause,** and doesn't start by itself. Page tests count the flips.
+- **That plate IV is sealed** until the hunt is over, and that the saved moves lead to the hunt
+  that's on the screen. Both are checked after each event of every page test, and not in a release.
+- **All else that's on the screen,** including where on the plate a click lands, what a wrong mark
+  is said to have been on, and a world's figures. Page tests read back pixels of the marks, and the
   figures in the logbook and the catalog. They play whole fields by mouse, by keys and at a phone's
   width, and try interrupted drags, reloads, two tabs, and storage that's damaged or full.
 
-The painter is written to keep each image inside its radius, but that's neither proved nor tested.
+These are **checked as the page runs:** that a new sky's wanderer moves and stays on the glass, and
+that a catalog which is read from storage has no field twice.
 
 ## What the brief left open
 
@@ -63,6 +85,8 @@ The painter is written to keep each image inside its radius, but that's neither 
   first name and rating.
 - A hunt outlasts a reload, but belongs to its tab. Nothing stops you from giving up in one tab and
   using the answer in another, since the catalog is only your own.
+- A link, a saved hunt and a catalog entry name a field only by its level and number, so a field
+  never changes. A different kind of sky needs a new level.
 - Blink never goes faster than three flips a second, and never starts by itself.
 - A world's distance comes from its nightly motion, as the Earth's parallax, at 2 arcseconds to a
   unit. Its portrait is made up.
