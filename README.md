@@ -64,8 +64,9 @@ The proofs stop at the rules' own functions, and at the sizes that the painter a
   that the sky is bare just outside the larger ones and the wanderer, and that dust of the
   wanderer's size looks just like it.
 - **That Blink keeps to its pause,** and doesn't start by itself. Page tests count the flips.
-- **That plate IV is sealed** until the hunt is over, and that the saved moves lead to the hunt
-  that's on the screen. Both are checked after each event of every page test, and not in a release.
+- **That plate IV is sealed** until the hunt is over. That's checked after each event in every page
+  test and in a development build, but not in a release.
+- **That a reload keeps the hunt,** after each kind of move.
 - **All else that's on the screen,** including where on the plate a click lands, what a wrong mark
   is said to have been on, and a world's figures. Page tests read back pixels of the marks, and the
   figures in the logbook and the catalog. They play whole fields by mouse, by keys and at a phone's

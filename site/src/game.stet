@@ -13,9 +13,6 @@ live saved = storage.slot<Journal?>("speck-hunt", none, area: :session, shows_no
 var journal = opening_journal(@saved.value)
 pub var hunt: Hunt = @journal.replay()
 
-// A reload would bring back this very hunt, so it can't undo a miss or lose a mark.
-tested claim @hunt == @journal.replay()
-
 fn opening_journal(earlier: Journal?) -> Journal {
   field = linked_field() else earlier?.field else random_field(:bright)
   if earlier is some(same) and same.field == field { same } else { Journal { field } }

@@ -1,4 +1,4 @@
-import test_tabs { css, open_blank_tab, open_tab }
+import test_tabs { BrowserTab, css, open_blank_tab, open_tab }
 import ./helpers { click_at, expose_at, open_aligned, open_confirmed, shown_plate, true_places }
 
 with test_tabs
@@ -17,6 +17,34 @@ test "a reload doesn't give back an exposure" {
   expose_at(tab, true_places()[0])
   tab.reload()
   expect tab.is_visible("It wasn't there. You have time for 2 exposures.")
+}
+
+fn expect_same_after_reload(tab: BrowserTab) {
+  before = tab.texts(css(".logbook"))
+  tab.reload()
+  expect tab.texts(css(".logbook")) == before
+}
+
+test "a reload after any kind of move changes nothing, and the slips still cost their stars" {
+  set_time_limit(120s)
+  tab = open_aligned()
+  expect_same_after_reload(tab)
+  dust = helpers.answers().sky.lights.first_where(light => light.nature == :dust(:first))
+    else panic("there's no dust")
+  helpers.mark_each(tab, [dust.place, true_places()[1], true_places()[2]])
+  tab.click("Report a wanderer")
+  expect_same_after_reload(tab)
+  tab.click("Hint (3)")
+  click_at(tab, true_places()[0])
+  tab.click("Report a wanderer")
+  expect_same_after_reload(tab)
+  helpers.zoom_out(tab)
+  expose_at(tab, true_places()[0])
+  click_at(tab, true_places()[3])
+  expect_same_after_reload(tab)
+  tab.click("Expose plate IV")
+  expect_same_after_reload(tab)
+  expect tab.texts(css(".logbook .stars")) == ["★☆☆"]
 }
 
 test "a reload keeps a field that has no link, and a link to another field replaces it" {
