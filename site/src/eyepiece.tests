@@ -1,4 +1,4 @@
-import test_tabs { css, open_tab, wait }
+import test_tabs { BrowserTab, css, open_blank_tab, open_tab, wait }
 import ./helpers {
   answers, color_at, drag_by, is_lit, open_aligned, open_field, point_at, shown_plate,
 }
@@ -121,4 +121,25 @@ test "a finger drags the plates into line, and a tap marks a speck" {
   tab.finger_down(css("#viewer"), x, y)
   tab.finger_up()
   expect helpers.is_inked(tab, helpers.true_places()[0].plus(Point { x: 12 }))
+}
+
+fn open_on_phone() -> BrowserTab {
+  tab = open_blank_tab()
+  tab.add_touch_screen()
+  tab.resize(360, 740)
+  tab.visit("/?field={helpers.test_field.code()}")
+  tab
+}
+
+fn slide_by(tab: BrowserTab, step: Point, finger: Int = 1) {
+  (x, y) = helpers.pixel_of(tab, step)
+  tab.finger_down(css("#viewer"), 150.0, 120.0, finger: finger)
+  tab.finger_move(css("#viewer"), 150.0 + x, 120.0 + y, finger: finger)
+  tab.finger_up(finger: finger)
+}
+
+test "on a phone, the few pixels that a plate is out of line are enough of a drag to seat it" {
+  tab = open_on_phone()
+  slide_by(tab, answers().offset_of(:second).times(-1))
+  expect tab.is_visible("Plate II is in place. Plate III still needs lining up.")
 }
