@@ -1,10 +1,13 @@
+import json
 import test_tabs { BrowserTab, css, open_blank_tab, open_tab, wait }
 import ./helpers {
   answers, color_at, drag_by, is_lit, open_aligned, open_field, point_at, shown_plate,
 }
+import ./rules/direction { Direction }
 import ./rules/exposure
 import ./rules/field { Field }
 import ./rules/hunt { Hunt }
+import ./rules/move { Journal }
 
 with test_tabs
 
@@ -142,4 +145,26 @@ test "on a phone, the few pixels that a plate is out of line are enough of a dra
   tab = open_on_phone()
   slide_by(tab, answers().offset_of(:second).times(-1))
   expect tab.is_visible("Plate II is in place. Plate III still needs lining up.")
+}
+
+fn saved_offset(tab: BrowserTab) -> Point {
+  saved = tab.stored(:session, "speck-hunt") else panic("nothing is saved")
+  (json.try_decode<Journal>(saved) else panic("it can't be read")).replay().offset_of(:second)
+}
+
+test "a loose plate goes just as far as the pointer does, however short the drag" {
+  set_time_limit(120s)
+  (is_finger, scale) = each((true, 1), (true, 2), (false, 1))
+  tab = open_on_phone()
+  if scale == 2 { tab.click("Zoom in") }
+  for distance in [3, 6, 12, 24, 36] {
+    for direction in [Direction.left, Direction.down, Direction.right, Direction.up] {
+      step = direction.step(distance)
+      expected = saved_offset(tab).plus(step)
+      if is_finger { slide_by(tab, step.times(scale)) } else { drag_by(tab, step.times(scale)) }
+
+      // The press and the lift are each rounded to a unit.
+      expect saved_offset(tab).is_within(1, expected)
+    }
+  }
 }
