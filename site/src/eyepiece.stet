@@ -7,7 +7,8 @@ import ./rules/plate { Plate, width }
 import ./rules/point { Point }
 
 // A drag changes the hunt only when it's let go, so one that's interrupted leaves no trace.
-data Drag { plate: Plate, x: F64 = 0.0, y: F64 = 0.0 }
+// `grip` is the place that was pressed, and `step` is how far from it that pointer now is.
+data Drag { plate: Plate, pointer: Int, grip: Point, step: Point = Point {} }
 
 var pointers = gestures.Pointers()
 var drag: Drag? = none
@@ -22,11 +23,9 @@ pub var is_steering = false
 
 // Where the plate in the eyepiece lies, counting a drag that's under way.
 pub live offset = match @drag {
-  some(held) if held.plate == comparator.shown => game.hunt.offset_after(held.plate, held.step())
+  some(held) if held.plate == comparator.shown => game.hunt.offset_after(held.plate, held.step)
   else => game.hunt.offset_of(comparator.shown)
 }
-
-fn Drag.step(self) -> Point { Point.nearest(@x, @y) }
 
 pub fn press(event: PointerEvent) {
   if event.button != 0 { return }
@@ -35,19 +34,19 @@ pub fn press(event: PointerEvent) {
   @drag = none
   if @pointers.count() == 1 and comparator.is_loose {
     comparator.show(comparator.shown)
-    @drag = Drag { plate: comparator.shown }
+    @drag = Drag { plate: comparator.shown, pointer: event.id, grip: place_under(event) }
   }
 }
 
 pub fn move(event: PointerEvent) {
   @is_steering = false
   @cursor = if event.touch { none } else { place_under(event) }
-  motion = in_plate_units(@pointers.move(event) else return, event)
+  motion = @pointers.move(event)
   if edit @drag is some(held) {
-    held.x += motion.dx / lens.zoom.scale
-    held.y += motion.dy / lens.zoom.scale
-  } else {
-    lens.follow(motion)
+    // There's no motion while a press may still be a tap, and on a phone that's the whole drag.
+    if event.id == held.pointer { held.step = place_under(event).minus(held.grip) }
+  } else if motion is some(pan) {
+    lens.follow(in_plate_units(pan, event))
   }
 }
 
@@ -61,7 +60,7 @@ pub fn turn_wheel(event: PointerEvent) {
 pub fn lift(event: PointerEvent) {
   is_tap = @pointers.lift(event)
   if @drag.take() is some(held) {
-    comparator.nudge(held.plate, held.step())
+    comparator.nudge(held.plate, held.step)
   } else if is_tap {
     choose(@pressed_plate, place_under(event))
   }

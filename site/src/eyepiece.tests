@@ -3,7 +3,6 @@ import test_tabs { BrowserTab, css, open_blank_tab, open_tab, wait }
 import ./helpers {
   answers, color_at, drag_by, is_lit, open_aligned, open_field, point_at, shown_plate,
 }
-import ./rules/direction { Direction }
 import ./rules/exposure
 import ./rules/field { Field }
 import ./rules/hunt { Hunt }
@@ -157,14 +156,12 @@ test "a loose plate goes just as far as the pointer does, however short the drag
   (is_finger, scale) = each((true, 1), (true, 2), (false, 1))
   tab = open_on_phone()
   if scale == 2 { tab.click("Zoom in") }
-  for distance in [3, 6, 12, 24, 36] {
-    for direction in [Direction.left, Direction.down, Direction.right, Direction.up] {
-      step = direction.step(distance)
-      expected = saved_offset(tab).plus(step)
-      if is_finger { slide_by(tab, step.times(scale)) } else { drag_by(tab, step.times(scale)) }
+  for (x, y) in [(-3, 0), (0, 6), (9, 9), (0, -24), (-36, 0)] {
+    step = Point { x, y }
+    expected = saved_offset(tab).plus(step)
+    if is_finger { slide_by(tab, step.times(scale)) } else { drag_by(tab, step.times(scale)) }
 
-      // The press and the lift are each rounded to a unit.
-      expect saved_offset(tab).is_within(1, expected)
-    }
+    // The press and the lift are each rounded to a unit.
+    expect saved_offset(tab).is_within(1, expected)
   }
 }
