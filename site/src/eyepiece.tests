@@ -165,3 +165,13 @@ test "a loose plate goes just as far as the pointer does, however short the drag
     expect saved_offset(tab).is_within(1, expected)
   }
 }
+
+test "a finger that was on the glass when the catalog opened isn't taken to be there still" {
+  tab = open_on_phone()
+  tab.finger_down(css("#viewer"), 150.0, 120.0)
+  tab.press_in("Plates", "right")
+  tab.finger_up()
+  tab.click("Plates")
+  slide_by(tab, answers().offset_of(:second).times(-1), finger: 2)
+  expect tab.is_visible("Plate II is in place. Plate III still needs lining up.")
+}
