@@ -175,3 +175,34 @@ test "a finger that was on the glass when the catalog opened isn't taken to be t
   slide_by(tab, answers().offset_of(:second).times(-1), finger: 2)
   expect tab.is_visible("Plate II is in place. Plate III still needs lining up.")
 }
+
+type Interruption = cancel | catalog | guide | reload
+
+test "whatever interrupts a drag, the plate is painted where it lies and can be dragged again" {
+  set_time_limit(120s)
+  interruption = each(Interruption.all)
+  tab = open_on_phone()
+  tab.finger_down(css("#viewer"), 150.0, 120.0)
+  tab.finger_move(css("#viewer"), 150.0, 135.0)
+  match interruption {
+    :cancel => tab.cancel_touch()
+    :catalog => {
+      tab.press_in("Plates", "right")
+      tab.finger_up()
+      tab.click("Plates")
+    }
+    :guide => {
+      tab.press_in("How to play", "enter")
+      tab.finger_up()
+      tab.press("escape")
+    }
+    :reload => {
+      tab.reload()
+      tab.finger_up()
+    }
+  }
+
+  expect color_at(tab, brightest_star().plus(saved_offset(tab))).r > 200
+  slide_by(tab, saved_offset(tab).times(-1), finger: 2)
+  expect saved_offset(tab) == Point {} and tab.is_disabled("Zoom out")
+}
