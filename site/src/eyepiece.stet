@@ -79,6 +79,12 @@ pub fn cancel(event: PointerEvent) {
   @drag = none
 }
 
+// While the eyepiece is off the page, it can't hear a pointer lift.
+pub fn forget_pointers() {
+  @pointers = gestures.Pointers()
+  @drag = none
+}
+
 // The arrow keys move the loose plate, then the cursor, and then the telescope.
 pub fn steer(step: Point) {
   match game.hunt.stage {

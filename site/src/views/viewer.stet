@@ -54,6 +54,7 @@ pub view Viewer() {
     tabindex="0"
     class.loose={comparator.is_loose}
     class.negative={comparator.is_negative}
+    on.mount={eyepiece.forget_pointers()}
     on.pointerdown={eyepiece.press(event)}
     on.pointermove={eyepiece.move(event)}
     on.pointerup={eyepiece.lift(event)}
