@@ -1,5 +1,6 @@
-import test_tabs { open_tab, wait }
+import test_tabs { BrowserTab, css, open_tab, wait }
 import ../helpers { click_at, drag_by, note_at }
+import ../rules/exposure { Exposure }
 import ../rules/field { Field }
 
 with test_tabs
@@ -15,4 +16,35 @@ test "the numeral of plate I's mark doesn't cover the wanderer on plate II" {
   click_at(tab, hunt.sky.wanderer.place_on(:first))
   tab.click("Flip")
   expect note_at(tab, hunt.sky.wanderer.place_on(:second)).a == 0
+}
+
+// A numeral is written about this far above its mark.
+fn numeral_step(tab: BrowserTab) -> Point {
+  Point.nearest(0.0, -12.0 - 12.0 * 800.0 / tab.bounding_box(css("#viewer")).width)
+}
+
+// If only the wanderer were left bare, that would give it away.
+test "no mark, numeral or cross is inked over any speck, on a wide screen or a phone" {
+  set_time_limit(120s)
+  tab = helpers.open_aligned()
+  tab.resize(each(1280, 360), 800)
+  sky = helpers.answers().sky
+  stars = sky.lights.filter(it => it.nature is :star and plate.is_inside(it.place, 80))
+  step = numeral_step(tab)
+  awkward = stars.map(it => it.place).filter(place => {
+    stars.any(other => other.place.is_within(5, place.plus(step)))
+  })
+
+  helpers.mark_each(tab, awkward[..3])
+  tab.click("Report a wanderer")
+  helpers.mark_each(tab, awkward[3..6])
+  for shown in searched {
+    for image in exposure.images(sky, shown, Exposure { depth: 100, blur: 10 }) {
+      if awkward[..6].any(mark => mark.is_within(50, image.place)) {
+        expect note_at(tab, image.place).a == 0
+      }
+    }
+
+    tab.click("Flip")
+  }
 }
