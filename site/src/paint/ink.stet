@@ -42,6 +42,12 @@ pub fn Ink.ring(self, center: Point, radius: Int) {
   @pen.stroke()
 }
 
+pub fn Ink.disc(self, center: Point, radius: F64) {
+  @pen.begin_path()
+  @pen.arc(center.x, center.y, radius, 0, tau)
+  @pen.fill()
+}
+
 pub fn Ink.line(self, from: Point, to: Point) {
   @pen.begin_path()
   @pen.move_to(from.x, from.y)

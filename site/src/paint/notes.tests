@@ -48,3 +48,15 @@ test "no mark, numeral or cross is inked over any speck, on a wide screen or a p
     tab.click("Flip")
   }
 }
+
+test "the largest star keeps its ring, and a hint dims the specks outside it" {
+  tab = helpers.open_aligned()
+  star = helpers.answers().sky.lights
+      .filter(it => plate.is_inside(it.place, 40))
+      .max_by(it => it.radius)
+    else panic("there are no stars")
+  click_at(tab, star.place)
+  for left in [3, 2, 1] { tab.click("Hint ({left})") }
+  expect helpers.is_inked(tab, star.place.plus(Point { x: 12 }))
+  expect 100 < note_at(tab, star.place).a < 220
+}
