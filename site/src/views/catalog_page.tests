@@ -87,3 +87,15 @@ test "an empty catalog leads back to the plates, which are as they were left" {
   tab.click("Back to the plates")
   expect tab.count(css(".logbook .done")) == 1 and helpers.is_lit(tab, helpers.true_places()[0])
 }
+
+// A tab that's still open when a level is added would find this, and so would a rollback.
+test "one entry that can't be read doesn't cost the player the rest of the catalog" {
+  tab = open_catalog(two_worlds.replace("bright", "abyss"))
+  expect names(tab) == ["Slowcoach"]
+  tab.click("Plates")
+  discover(tab)
+  tab.reload()
+  tab.click(css("[role=tab]:last-child"))
+  expect names(tab) == ["Alaepe", "Slowcoach"]
+  expect (tab.stored(:local, "speck-catalog") else "").contains("Zip")
+}
