@@ -2,11 +2,11 @@
 import locale
 import storage
 import time
-import ./rules/catalog { Catalog, Name }
+import ./rules/catalog { Catalog, Name, read_saved }
 import ./rules/field { Field }
 import ./rules/hunt { Hunt }
 
-live saved = storage.slot("speck-catalog", Catalog())
+live saved = storage.slot("speck-catalog", Catalog(), from_text: read_saved)
 
 pub live catalog = @saved.value
 

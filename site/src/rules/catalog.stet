@@ -35,6 +35,8 @@ pub Catalog is Json
 
 pub fn Catalog.new() -> Catalog { Catalog {} }
 
+pub fn read_saved(saved: Str) -> Catalog? { json.try_decode<Catalog>(saved) }
+
 pub fn Catalog.entry_for(self, field: Field) -> Entry? {
   claim every entry in @entries { (entry.field == field) == (result == some(entry)) }
   claim if result is some(entry) { @entries.has(entry) }

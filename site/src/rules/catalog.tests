@@ -38,3 +38,40 @@ test "a name is trimmed, and has from 1 to 24 characters" {
 test "a suggested name is one that could be typed" (field: Field) {
   expect read_name(world.suggested_name(field)) is not none
 }
+
+type Flaw = sound | new_level | long_name | no_rating | not_a_record
+
+fn saved_entry(number: Int, flaw: Flaw, label: Str) -> Text {
+  level = if flaw == :new_level { "abyss" } else { "deep" }
+  name = if flaw == :long_name { label.repeat(9) } else { "{label}" }
+  rating = if flaw == :no_rating { 0 } else { 2 }
+  if flaw == :not_a_record { return json.quote(label) }
+  json.fill(
+    `{"field": {"level": ?, "number": ?}, "name": ?, "found_on": "2027-01-02", "rating": ?, "motion": 40}`,
+    level,
+    number,
+    name,
+    rating,
+  )
+}
+
+type FewFields = Int where 1 <= it <= 6
+
+test "whatever is saved, each sound entry is listed and a save drops none of the others" (
+  items: List<(FewFields, Flaw)>,
+  is_cut_short: Bool,
+) {
+  texts = List.filled_by(items.size, i => saved_entry(items[i].0, items[i].1, "<{i}>"))
+  var saved = "\{\"entries\": [{texts.join(",")}{if is_cut_short { "" } else { "]\}" }}"
+  for _ in 0..2 {
+    catalog = read_saved(saved) else Catalog()
+    for number in 1..=6 {
+      first = items.find((number, :sound)).map(i => "<{i}>")
+      listed = catalog.entry_for(Field { level: :deep, number }).map(entry => "{entry.name}")
+      expect listed == if is_cut_short { none } else { first }
+    }
+
+    saved = json.encode(catalog)
+    for i in 0..items.size { expect saved.contains("<{i}>") }
+  }
+}
