@@ -6,7 +6,7 @@ import ./rules/catalog { Catalog, Name, read_saved }
 import ./rules/field { Field }
 import ./rules/hunt { Hunt }
 
-live saved = storage.slot("speck-catalog", Catalog(), from_text: read_saved)
+live saved = storage.slot("speck-catalog", Catalog(), from_text: text => some(read_saved(text)))
 
 pub live catalog = @saved.value
 

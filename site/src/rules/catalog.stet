@@ -15,8 +15,9 @@ pub fn read_name(typed: Str) -> Name? { Name.of(unicode.trim(typed)) }
 pub data Entry { field: Field, name: Name, found_on: Date, rating: Rating, motion: Motion }
 pub Entry is Json
 
-// The entries are in the order that they were earned.
-pub type Catalog { pub readonly entries: List<Entry> = [] }
+// The entries are in the order that they were earned. `unread` is saved text that this version
+// can't use, such as an entry from a level that a later one added. It's kept for one that can.
+pub type Catalog { pub readonly entries: List<Entry> = [], pub readonly unread: List<Text> = [] }
   // Playing a field again doesn't discover its world again.
   // allow(slow-guard): Each entry takes minutes of play, so a catalog stays small.
   claim every later in 0..@entries.size {
@@ -30,12 +31,47 @@ pub type Catalog { pub readonly entries: List<Entry> = [] }
     }
   }
   claim every method except [enter] { @entries.size == old @entries.size }
+  claim every method { @unread == old @unread }
 
 pub Catalog is Json
 
 pub fn Catalog.new() -> Catalog { Catalog {} }
 
-pub fn read_saved(saved: Str) -> Catalog? { json.try_decode<Catalog>(saved) }
+// A saved Catalog, with its entries still to be read.
+data Parts { entries: List<json.RawJson>, unread: List<Text> = [] }
+Parts is Json
+
+pub fn read_saved(saved: Str) -> Catalog {
+  if json.try_decode<Catalog>(saved) is some(whole) and whole.unread.is_empty() { return whole }
+
+  // Each entry is read by itself, so that a bad one doesn't take the others with it.
+  parts = json.try_decode<Parts>(saved) else return Catalog { unread: [saved] }
+  read_entries(parts.entries.map(entry => entry.json()) + parts.unread)
+}
+
+fn read_entries(texts: [Text]) -> Catalog {
+  claim result.entries.size + result.unread.size == texts.size
+  claim every text in texts { is_kept(text, result.entries, result.unread) }
+
+  var entries = List<Entry>(), unread = List<Text>()
+  for text in texts {
+    match json.try_decode<Entry>(text) {
+      some(entry) if entries.all(other => other.field != entry.field) => entries.push(entry)
+      else => unread.push(text)
+    }
+  }
+
+  Catalog { entries, unread }
+}
+
+// An entry that can be read is listed, unless its field has one already.
+spec fn is_kept(text: Str, entries: [Entry], unread: [Text]) -> Bool {
+  match json.try_decode<Entry>(text) {
+    some(entry) => entries.has(entry)
+      or (unread.has(text) and any other in entries { other.field == entry.field })
+    none => unread.has(text)
+  }
+}
 
 pub fn Catalog.entry_for(self, field: Field) -> Entry? {
   claim every entry in @entries { (entry.field == field) == (result == some(entry)) }

@@ -64,7 +64,7 @@ test "whatever is saved, each sound entry is listed and a save drops none of the
   texts = List.filled_by(items.size, i => saved_entry(items[i].0, items[i].1, "<{i}>"))
   var saved = "\{\"entries\": [{texts.join(",")}{if is_cut_short { "" } else { "]\}" }}"
   for _ in 0..2 {
-    catalog = read_saved(saved) else Catalog()
+    catalog = read_saved(saved)
     for number in 1..=6 {
       first = items.find((number, :sound)).map(i => "<{i}>")
       listed = catalog.entry_for(Field { level: :deep, number }).map(entry => "{entry.name}")
@@ -74,4 +74,10 @@ test "whatever is saved, each sound entry is listed and a save drops none of the
     saved = json.encode(catalog)
     for i in 0..items.size { expect saved.contains("<{i}>") }
   }
+}
+
+test "an entry that an older version couldn't read is listed again by one that can" {
+  older = Catalog { unread: [saved_entry(3, :sound, "Zip"), "oops"] }
+  catalog = read_saved(json.encode(older))
+  expect catalog.entries.map(entry => "{entry.name}") == ["Zip"] and catalog.unread == ["oops"]
 }

@@ -40,6 +40,11 @@ fn row_for(index: Int, entry: Entry) -> Row {
 pub view CatalogPage(on.leave) {
   <section class="catalog">
     <h2>"Your catalog of wanderers"</h2>
+    if not collection.catalog.unread.is_empty() {
+      <p class="danger">
+        "Part of your catalog can't be read by this version of the page. It hasn't been erased."
+      </p>
+    }
     if collection.catalog.entries.is_empty() {
       <div class="empty">
         <Icon name={icons.telescope}/>

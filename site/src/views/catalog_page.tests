@@ -23,6 +23,7 @@ fn names(tab: BrowserTab) -> List<Text> { tab.texts(css(".title b")) }
 test "the catalog lists each world's figures, newest first" {
   tab = open_catalog(two_worlds)
   expect names(tab) == ["Zip", "Slowcoach"] and tab.texts(css("[role=tab] .badge")) == ["2"]
+  expect not tab.has_text(css(".catalog"), "can't be read")
   expect tab.texts(css(".title small")) == ["Bright field No. 90", "Deep field No. 7"]
   cells = tab.texts(css("tbody tr > *"))
   expect cells[1..6] == ["No. 2", "35 AU", "207 years", "★★★", "Feb 10, 2027"]
@@ -91,7 +92,7 @@ test "an empty catalog leads back to the plates, which are as they were left" {
 // A tab that's still open when a level is added would find this, and so would a rollback.
 test "one entry that can't be read doesn't cost the player the rest of the catalog" {
   tab = open_catalog(two_worlds.replace("bright", "abyss"))
-  expect names(tab) == ["Slowcoach"]
+  expect names(tab) == ["Slowcoach"] and tab.has_text(css(".catalog"), "can't be read")
   tab.click("Plates")
   discover(tab)
   tab.reload()
