@@ -69,3 +69,9 @@ test "the keys do nothing to the plates from the catalog" {
   tab.click("Plates")
   expect shown_plate(tab) == "II"
 }
+
+test "+ zooms in on a keyboard where it's typed with Shift" {
+  tab = open_field()
+  tab.press("shift++")
+  expect tab.is_enabled("Zoom out")
+}
