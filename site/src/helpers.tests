@@ -109,3 +109,8 @@ pub fn discover(tab: BrowserTab) {
   confirm(tab)
   expose_at(tab, true_places()[3])
 }
+
+pub fn give_up(tab: BrowserTab) {
+  tab.click("Give up")
+  tab.click("Show me")
+}

@@ -75,3 +75,28 @@ test "+ zooms in on a keyboard where it's typed with Shift" {
   tab.press("shift++")
   expect tab.is_enabled("Zoom out")
 }
+
+fn state_of(tab: BrowserTab) -> (Text, Bool) { (tab.screen(), tab.is_enabled("Zoom out")) }
+
+test "each key that the guide lists does something, pressed as a person types it" {
+  set_time_limit(120s)
+  tab = open_aligned()
+  tab.click("How to play")
+  listed = tab.texts(css(".keys kbd kbd"))
+  tab.press("escape")
+  helpers.mark_each(tab, true_places()[..2])
+  _ = steer(tab, true_places()[2].minus(Point { x: 400, y: 300 }))
+
+  keys = ["Enter", "1", "2", "3", "Space", "B", "N", "H", "+", "-", "R", "4"]
+  expect listed.sorted() == keys.map(key => "{key}").sorted()
+  for key in keys {
+    if key == "4" {
+      helpers.give_up(tab)
+      tab.press("1")
+    }
+
+    before = state_of(tab)
+    tab.press(key.lower_ascii())
+    expect state_of(tab) != before
+  }
+}
