@@ -65,7 +65,9 @@ pub fn press(event: KeyEvent) {
     plate_commands() + letter_commands()
   }
 
-  order = @listener.press(event, commands) else return
+  // Most keyboards need Shift for +, and the listener would take that for another shortcut.
+  typed = KeyEvent { ..event, shift: event.shift and event.key != "+" }
+  order = @listener.press(typed, commands) else return
 
   // A key that's held down would otherwise strobe the plates, or use up every hint.
   if event.repeat and order is not :steer(_, _) { return }
