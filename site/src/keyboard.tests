@@ -100,3 +100,19 @@ test "each key that the guide lists does something, pressed as a person types it
     expect state_of(tab) != before
   }
 }
+
+test "Space flips after the guide has been read, and doesn't open it again" {
+  tab = open_aligned()
+  tab.click("How to play")
+  tab.click("Close")
+  tab.press("space")
+  expect shown_plate(tab) == "II" and tab.count(css("dialog")) == 0
+}
+
+test "an arrow key stays with the plates after a visit to the catalog" {
+  tab = open_field()
+  tab.click(css("[role=tab]:last-child"))
+  tab.click("Plates")
+  tab.press("right")
+  expect tab.is_visible("Eyepiece")
+}
