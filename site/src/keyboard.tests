@@ -116,3 +116,24 @@ test "an arrow key stays with the plates after a visit to the catalog" {
   tab.press("right")
   expect tab.is_visible("Eyepiece")
 }
+
+test "Space flips after a click on any control, once what that opened is closed" {
+  set_time_limit(120s)
+  tab = open_aligned()
+  controls = [
+    "Plates", "Catalog 0", "How to play", "Plate I, night 1", "Plate II, night 2",
+    "Plate III, night 4", "Flip", "Blink", "Pace", "Negative", "Zoom in", "Zoom out", "Show all",
+    "Hint (3)", "New plates", "Give up", "Copy link",
+  ]
+
+  expect tab.count(css("button:enabled, input")) == controls.size
+  for control in controls {
+    if control == "Show all" { tab.press("+") }
+    tab.click(control)
+    if tab.count(css("dialog")) > 0 { tab.press("escape") }
+    if not tab.is_visible("Eyepiece") { tab.click("Plates") }
+    before = shown_plate(tab)
+    tab.press("space")
+    expect shown_plate(tab) != before
+  }
+}
