@@ -22,7 +22,12 @@ table Room | title: Str {
 var room = Room.plates
 
 view Page() {
-  <div class="observatory dark" on.keydown={if @room == :plates { keyboard.press(event) }}>
+  <div
+    class="observatory dark"
+    role="presentation"
+    on.keydown={if @room == :plates { keyboard.press(event) }}
+    on.click={keyboard.return_to_viewer(event)}
+  >
     <Masthead/>
     <main>
       <tabs.Panel id="rooms">
@@ -46,6 +51,7 @@ view Masthead() {
       items={Room.all}
       selected={@room}
       on.select={@room = value}
+      on.pointerup={keyboard.return_from_tab()}
     >
       view label(item) {
         {item.title}
@@ -59,7 +65,7 @@ view Masthead() {
 }
 
 view Desk() {
-  <div class="desk" role="presentation" on.click={keyboard.return_to_viewer(event)}>
+  <div class="desk">
     <section class="bench" aria-label="Blink comparator">
       <PlateRack/>
       <Viewer/>

@@ -90,9 +90,20 @@ fn obey(order: Order) {
 
 // After a click on a button, Space should flip the plates, and not press that button again.
 pub fn return_to_viewer(event: PointerEvent) {
-  if event.click_count > 0 and not has_focus("form") {
-    document.element("div#viewer").focus(prevent_scroll: true)
-  }
+  if event.click_count > 0 and not has_focus("form") { focus_viewer() }
+}
+
+// A tab's click doesn't bubble, so this starts as the pointer lifts, and waits until that's over.
+pub action return_from_tab() {
+  restart if running
+
+  _ = await Window.next_frame()
+  focus_viewer()
+}
+
+// The eyepiece isn't on the page while the catalog is.
+fn focus_viewer() {
+  if document.query_selector("div#viewer") is some(viewer) { viewer.focus(prevent_scroll: true) }
 }
 
 fn has_focus(selector: Str) -> Bool { document.active_element?.closest(selector) is not none }

@@ -137,3 +137,10 @@ test "Space flips after a click on any control, once what that opened is closed"
     expect shown_plate(tab) != before
   }
 }
+
+test "the arrow keys go from room to room once the tabs have been tabbed to" {
+  tab = open_field()
+  tab.press_in("Plates", "right")
+  tab.press("left")
+  expect tab.is_visible("Eyepiece") and tab.is_focused("Plates")
+}
