@@ -51,3 +51,11 @@ test "a loose plate stays under the pointer when the view is zoomed in" {
   drag_by(tab, helpers.answers().offset_of(:second).times(-2))
   expect tab.is_visible("Plate II is in place. Plate III still needs lining up.")
 }
+
+test "once the hunt is over, the arrow keys move the view" {
+  tab = helpers.open_field()
+  helpers.give_up(tab)
+  tab.press("+")
+  for _ in 0..5 { tab.press("shift+right") }
+  expect is_lit(tab, doubled(true_places()[3], Point { x: 500, y: 300 }))
+}
