@@ -1,5 +1,6 @@
 import test_tabs { css }
 import ./helpers { click_at, drag_by, is_lit, mark_each, open_aligned, true_places }
+import ./rules/hunt { Stage }
 
 with test_tabs
 
@@ -58,4 +59,24 @@ test "once the hunt is over, the arrow keys move the view" {
   tab.press("+")
   for _ in 0..5 { tab.press("shift+right") }
   expect is_lit(tab, doubled(true_places()[3], Point { x: 500, y: 300 }))
+}
+
+test "at every stage, the keys can bring a far corner of the plate into a close view" {
+  set_time_limit(120s)
+  stage = each(Stage.all)
+  tab = helpers.open_field()
+  if stage != :aligning { helpers.align(tab) }
+  if stage is :predicting | :discovered { helpers.confirm(tab) }
+  if stage == :discovered { helpers.expose_at(tab, true_places()[3]) }
+  if stage == :lost { helpers.give_up(tab) }
+  helpers.zoom_out(tab)
+  tab.press("1")
+  tab.press("+")
+  for _ in 0..20 { tab.press("shift+right") }
+  for _ in 0..16 { tab.press("shift+down") }
+
+  corner = Point { x: 600, y: 450 }
+  stars = helpers.answers().sky.lights.filter(it => it.nature is :star and it.radius >= 8)
+  seen = stars.map(it => doubled(it.place, corner)).filter(place => plate.is_inside(place, 5))
+  expect seen.size >= 10 and seen[..10].all(place => is_lit(tab, place))
 }
