@@ -45,8 +45,8 @@ pub fn move(event: PointerEvent) {
   if edit @drag is some(held) {
     // There's no motion while a press may still be a tap, and on a phone that's the whole drag.
     if event.id == held.pointer { held.step = place_under(event).minus(held.grip) }
-  } else if motion is some(pan) {
-    lens.follow(in_plate_units(pan, event))
+  } else if motion is some(gesture) {
+    lens.follow(in_plate_units(gesture, event))
   }
 }
 
@@ -85,10 +85,10 @@ pub fn forget_pointers() {
   @drag = none
 }
 
-// The arrow keys move the loose plate, then the cursor, and then the telescope.
+// The arrow keys move the loose plate, then the cursor, then the telescope, or else the view.
 pub fn steer(step: Point) {
   match game.hunt.stage {
-    :aligning => comparator.nudge(comparator.shown, step)
+    :aligning if comparator.is_loose => comparator.nudge(comparator.shown, step)
     :searching => {
       place = plate.nearest_inside((@cursor else lens.center()).plus(step))
       @cursor = place
@@ -102,7 +102,7 @@ pub fn steer(step: Point) {
       game.play(:aim(place))
       lens.keep_in_view(place)
     }
-    :discovered | :lost => return
+    :aligning | :discovered | :lost => lens.pan(step)
   }
 }
 

@@ -33,6 +33,8 @@ pub fn place_at(x: F64, y: F64) -> Point {
 
 pub fn center() -> Point { place_at(F64(width) / 2.0, F64(height) / 2.0) }
 
+pub fn pan(step: Point) { center_on(center().plus(step), @zoom.scale) }
+
 pub fn keep_in_view(place: Point) {
   (near, far) = (place_at(0.0, 0.0), place_at(F64(width), F64(height)))
   if not (near.x < place.x < far.x and near.y < place.y < far.y) { center_on(place, @zoom.scale) }

@@ -49,7 +49,10 @@ view Help(on.close) {
       }
     </ul>
     <h3>"Keys"</h3>
-    <p>"The arrows move a loose plate, the cursor or the telescope. Hold Shift to go further."</p>
+    <p>
+      "The arrows move a loose plate, the cursor, the telescope or the view. "
+      "Hold Shift to go further."
+    </p>
     <shortcuts.Sheet class="keys" commands={@keys}/>
   </dialog.Dialog>
 }
