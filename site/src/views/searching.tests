@@ -55,3 +55,14 @@ test "hints dim the sky round the wanderer, and run out after three" {
   expect tab.is_disabled("Hint (0)") and helpers.note_at(tab, corner).a > 100
   for place in true_places()[..3] { expect helpers.note_at(tab, place).a == 0 }
 }
+
+test "unmarking the wanderer after a false alarm doesn't say that it was dust" {
+  tab = open_aligned()
+  dust = place_of(nature => nature == :dust(:first))
+  mark_each(tab, [dust, true_places()[1], true_places()[2]])
+  tab.click("Report a wanderer")
+  expect marks(tab)[0] == "That was dust. It's on no other plate."
+  click_at(tab, true_places()[0])
+  click_at(tab, true_places()[0])
+  expect marks(tab)[0] == "Not marked yet"
+}
