@@ -3,7 +3,7 @@ import ./exposure
 import ./field { Field }
 import ./generator
 import ./hint { Region, most_hints }
-import ./light { Light }
+import ./light { Light, Nature }
 import ./plate { Plate, is_inside, overhang, searched }
 import ./point { Point }
 import ./sky { Sky }
@@ -112,6 +112,12 @@ pub fn Hunt.is_seated(self, plate: Plate) -> Bool { @offset_of(plate) == Point {
 pub fn Hunt.mark_on(self, plate: Plate) -> Point? { @marks[Int(plate)] }
 pub fn Hunt.is_fully_marked(self) -> Bool { searched.all(plate => @mark_on(plate) is not none) }
 
+// What the latest mark on a plate turned out to be on, if a false alarm rubbed it out.
+pub fn Hunt.verdict_on(self, plate: Plate) -> Nature? {
+  if @mark_on(plate) is not none { return none }
+  @mistakes.last_where(mistake => mistake.plate == plate)?.light.nature
+}
+
 pub fn Hunt.next_loose_plate(self) -> Plate? {
   searched.first_where(plate => not @is_seated(plate))
 }
@@ -167,6 +173,12 @@ pub fn Hunt.mark(edit self, plate: Plate, near: Point) {
   claim @mark_on(plate) == match (old self).speck_near(plate, near) {
     some(speck) if can_mark => if before == some(speck) { none } else { some(speck) }
     else => before
+  }
+
+  // A verdict on an earlier mark would be taken for one on this speck.
+  claim every other: Plate {
+    @verdict_on(other)
+      == if @mark_on(other) == old @mark_on(other) { old @verdict_on(other) } else { none }
   }
 
   claim every other: Plate { other == plate or @mark_on(other) == old @mark_on(other) }
@@ -237,6 +249,17 @@ pub fn Hunt.report(edit self) {
   } else {
     @stage == :searching and @false_alarms == old @false_alarms + 1 and every plate: Plate {
       @mark_on(plate) == if is_right(old @marks, @sky, plate) { old @mark_on(plate) } else { none }
+    }
+  }
+
+  // A mark that's rubbed out is said to have been on what's really there.
+  claim every plate: Plate {
+    if old @mark_on(plate) is some(mark) and @mark_on(plate) is none {
+      any light in @sky.lights {
+        light.place == mark and @verdict_on(plate) == some(light.nature)
+      }
+    } else {
+      @verdict_on(plate) == old @verdict_on(plate)
     }
   }
 

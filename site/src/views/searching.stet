@@ -39,14 +39,12 @@ pub view Searching() {
 }
 
 view MarkRow(plate: Plate) {
-  live mistake = game.hunt.mistakes.last_where(it => it.plate == plate)
-
   <li>
     <b>"{plate.numeral} "</b>
     if game.hunt.mark_on(plate) is not none {
       <span class="marked">"Marked"</span>
-    } else if @mistake is some(wrong) {
-      <span class="wrong">{explanation(wrong.light.nature)}</span>
+    } else if game.hunt.verdict_on(plate) is some(nature) {
+      <span class="wrong">{explanation(nature)}</span>
     } else {
       <span class="muted">"Not marked yet"</span>
     }
