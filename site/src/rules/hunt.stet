@@ -29,6 +29,7 @@ pub type Hunt {
   pub readonly stage: Stage = :aligning,
   offsets: [Point; 4],
   marks: [Point?; 4] = [none, none, none, none],
+  verdicts: [Nature?; 4] = [none, none, none, none],
   pub readonly mistakes: List<Mistake> = [],
   pub readonly false_alarms: Int = 0,
   pub readonly hints: Int = 0,
@@ -113,10 +114,7 @@ pub fn Hunt.mark_on(self, plate: Plate) -> Point? { @marks[Int(plate)] }
 pub fn Hunt.is_fully_marked(self) -> Bool { searched.all(plate => @mark_on(plate) is not none) }
 
 // What the latest mark on a plate turned out to be on, if a false alarm rubbed it out.
-pub fn Hunt.verdict_on(self, plate: Plate) -> Nature? {
-  if @mark_on(plate) is not none { return none }
-  @mistakes.last_where(mistake => mistake.plate == plate)?.light.nature
-}
+pub fn Hunt.verdict_on(self, plate: Plate) -> Nature? { @verdicts[Int(plate)] }
 
 pub fn Hunt.next_loose_plate(self) -> Plate? {
   searched.first_where(plate => not @is_seated(plate))
@@ -182,11 +180,12 @@ pub fn Hunt.mark(edit self, plate: Plate, near: Point) {
   }
 
   claim every other: Plate { other == plate or @mark_on(other) == old @mark_on(other) }
-  claim identical(self, Hunt { ..old self, marks: @marks })
+  claim identical(self, Hunt { ..old self, marks: @marks, verdicts: @verdicts })
 
   if @stage != :searching or plate == :fourth { return }
   speck = @speck_near(plate, near) else return
   @marks[Int(plate)] = if @mark_on(plate) == some(speck) { none } else { some(speck) }
+  @verdicts[Int(plate)] = none
 }
 
 // This treats the wanderer like any other speck, so a mark gives nothing away.
@@ -283,6 +282,7 @@ pub fn Hunt.report(edit self) {
     light = @sky.lights.first_where(it => @mark_on(plate) == some(it.place)) else continue
     @mistakes.push(Mistake { plate, light })
     @marks[Int(plate)] = none
+    @verdicts[Int(plate)] = light.nature
   }
 }
 
