@@ -103,8 +103,8 @@ pub proof fn the_wanderer_moves_and_is_never_hidden(sky: Sky, plate: Plate, othe
 }
 
 // Whether the wanderer, a variable star or this plate's dust is at this very place.
-spec fn winks_at(sky: Sky, place: Point, plate: Plate) -> Bool {
-  place == sky.wanderer.track.place_on(plate) or any light in sky.lights {
+spec fn winks_at(track: Track, lights: [Light], place: Point, plate: Plate) -> Bool {
+  place == track.place_on(plate) or any light in lights {
     light.place == place and (light.nature is :variable(_) or light.nature == :dust(plate))
   }
 }
@@ -112,7 +112,9 @@ spec fn winks_at(sky: Sky, place: Point, plate: Plate) -> Bool {
 // A player who finds three winking specks in a steady line has found the wanderer.
 pub proof fn only_the_wanderer_moves_steadily(sky: Sky, a: Point, b: Point, c: Point) {
   require sky.lights.size <= 1_000_000  // Far fewer fit on a plate.
-  require winks_at(sky, a, :first) and winks_at(sky, b, :second) and winks_at(sky, c, :third)
+  require winks_at(sky.wanderer.track, sky.lights, a, :first)
+  require winks_at(sky.wanderer.track, sky.lights, b, :second)
+  require winks_at(sky.wanderer.track, sky.lights, c, :third)
 
   spec track = sky.wanderer.track
   claim is_run(a, b, c, track.nights)
@@ -124,6 +126,22 @@ pub proof fn only_the_wanderer_moves_steadily(sky: Sky, a: Point, b: Point, c: P
   prove suspects(sky.wanderer, sky.lights, :second).has(b)
   prove suspects(sky.wanderer, sky.lights, :third).has(c)
   prove not is_false_run(sky.wanderer, a, b, c)
+}
+
+// The search turns a light away only for three winking specks that really could fool a player.
+pub proof fn a_false_run_is_really_there(wanderer: Wanderer, lights: [Light]) {
+  require lights.size <= 1_000_000 and has_false_run(wanderer, lights)
+
+  spec track = wanderer.track
+  claim any a: Point {
+    winks_at(track, lights, a, :first) and any b: Point {
+      winks_at(track, lights, b, :second) and any c: Point {
+        winks_at(track, lights, c, :third)
+          and is_run(a, b, c, track.nights)
+          and (a, b, c) != (track.place_on(:first), track.place_on(:second), track.place_on(:third))
+      }
+    }
+  }
 }
 
 // On every plate but its own, there's nothing at all where a speck of dust lies.
