@@ -18,6 +18,21 @@ touch or keys, and "How to play" lists the keys. It can't be played without seei
     stet prove
     stet release        # writes the site to site/dist, which works from any folder
 
+## Questions for the owner
+
+1. **Should more kinds of run be removed?** The brief asks for any that "could pass for a second
+   wanderer". Two kinds are left in, and a report on either is a false alarm. Removing them would
+   change the fields, so it would take new levels.
+   - Dust on plates I and III, with a steady star on time between them. One at up to 40 units a
+     night, and straight to within 4, is in 0.3% of bright fields, 23% of survey and 82% of deep.
+   - Three specks of dust that are evenly spaced, although the nights aren't. One with steps of up
+     to 90 units, as straight as that, is in 0.5% of survey fields and 3% of deep.
+2. **Should an unfinished hunt outlast its tab?** Closing the tab loses it, and so does opening
+   another field's link there, without asking. The alternative is to keep a hunt for each field in
+   the browser. That would also stop a player who gives up in one tab from winning in another.
+3. **Should a name be saved as it's typed?** It takes "Save name" or Enter. Leaving before that
+   drops what was typed, and the world keeps the name that it had.
+
 ## The rules that it keeps
 
 A plate is 800 by 600 units. These are **proved**, for calls that don't panic:
@@ -32,7 +47,7 @@ A plate is 800 by 600 units. These are **proved**, for calls that don't panic:
   wanderer. In a run, the specks aren't all in one place, and the middle one is within 12 units of
   where steady motion would put it. Stars that sit still on every plate aren't counted as part of a
   run, since nobody would see them jump. The sky checks each light as it's offered, and refuses it
-  just when there's no room for it, or its search finds a false run.
+  just when there's no room for it, or it would make a false run.
 - **Size and brightness don't give it away.** Dust, variable stars and the wanderer take their radii
   from one range, and differ by 3 units at most. Dust and steady stars are as bright as the
   wanderer. So is a variable star on one of the first three plates, and it's faint on another.
@@ -40,15 +55,18 @@ A plate is 800 by 600 units. These are **proved**, for calls that don't panic:
   and a prediction just when it's within 14 units of the fourth place. There's no discovery without
   both. Each miss, hint and false alarm is counted once, the rating follows from their number, and
   the third miss loses the wanderer. No move changes a hunt that's over, or any hunt's sky.
-- **The game is fair.** A click marks or unmarks the nearest speck on that plate, if there's one
-  within 22 units, and within 7 units of the wanderer that's always the wanderer. A false alarm rubs
-  out just the wrong marks. Carrying the accepted marks on at the same pace leads exactly to the
-  fourth place. A hint's box holds the wanderer on all three plates, and the last is at most 52
-  units wider and taller than its path. A plate that's in line can't be nudged out. Whatever has
-  been done so far, the right moves win any hunt that isn't lost. No move panics, unless the count
-  of false alarms overflows.
+- **The game is fair.** A click marks or unmarks the nearest speck whose middle is on that plate, if
+  there's one within 22 units, and within 7 units of the wanderer that's always the wanderer. A
+  false alarm rubs out just the wrong marks. It gives a verdict of what each was really on, which
+  goes when that plate is marked again. Carrying the accepted marks on at the same pace leads
+  exactly to the fourth place. A hint's box holds the wanderer on all three plates, and the last is
+  at most 52 units wider and taller than its path. A plate that's in line can't be nudged out.
+  Whatever has been done so far, the right moves win any hunt that isn't lost. No move panics,
+  unless the count of false alarms overflows.
 - **The catalog** gains an entry just for a discovery in a field that it doesn't have yet, with that
   hunt's rating. Entering or renaming a world loses no entry, and leaves the others as they were.
+  When saved entries are read one by one, each is listed, or else kept as text because it can't be
+  read or repeats a field. Splitting the saved text into entries is only tested.
 - **Blink's pause** between flips is over a third of a second, at every pace.
 
 The proofs stop at the rules' own functions, and at the sizes that the painter asks for. These are
@@ -63,14 +81,17 @@ The proofs stop at the rules' own functions, and at the sizes that the painter a
 - **What the canvas paints.** In one field, page tests see that each image on a plate is painted,
   that the sky is bare just outside the larger ones and the wanderer, and that dust of the
   wanderer's size looks just like it.
+- **That the player's notes don't hide the wanderer.** In two fields, page tests see that no mark,
+  numeral or cross is inked over the middle of a speck during the search.
 - **That Blink keeps to its pause,** and doesn't start by itself. Page tests count the flips.
 - **That plate IV is sealed** until the hunt is over. That's checked after each event in every page
   test and in a development build, but not in a release.
 - **That a reload keeps the hunt,** after each kind of move.
-- **All else that's on the screen,** including where on the plate a click lands, what a wrong mark
-  is said to have been on, and a world's figures. Page tests read back pixels of the marks, and the
-  figures in the logbook and the catalog. They play whole fields by mouse, by keys and at a phone's
-  width, and try interrupted drags, reloads, two tabs, and storage that's damaged or full.
+- **All else that's on the screen,** including where on the plate a click lands, how far a drag
+  goes, the words of a verdict, and a world's figures. Page tests read back pixels of the marks, and
+  the figures in the logbook and the catalog. They play whole fields by mouse, by keys and at a
+  phone's width, and press each key that the guide lists. They try short and interrupted drags by
+  finger, reloads, two tabs, and storage that's damaged or full.
 
 These are **checked as the page runs:** that a new sky's wanderer moves and stays on the glass, and
 that a catalog which is read from storage has no field twice.
@@ -84,8 +105,10 @@ that a catalog which is read from storage has no field twice.
   those, and otherwise one.
 - An entry is saved at once, under a suggested name. If you play its field again, it keeps its
   first name and rating.
-- A hunt outlasts a reload, but belongs to its tab. Nothing stops you from giving up in one tab and
-  using the answer in another, since the catalog is only your own.
+- A saved entry that can't be read is kept, and the catalog says so. If a later version can read it,
+  it's listed after the others.
+- A hunt outlasts a reload, but belongs to its tab.
+- While you search, a ring or a numeral has a gap wherever it crosses a speck.
 - A link, a saved hunt and a catalog entry name a field only by its level and number, so a field
   never changes. A different kind of sky needs a new level.
 - Blink never goes faster than three flips a second, and never starts by itself.
