@@ -65,6 +65,8 @@ pub type Hunt {
   claim every method except [expose] { @misses == old @misses }
   claim every method except [expose] { (@stage == :discovered) == (old @stage == :discovered) }
   claim every method except [expose, give_up] { (@stage == :lost) == (old @stage == :lost) }
+  // Only a report gives a verdict, and only a mark takes one away.
+  claim every method except [mark, report] { @verdicts == old @verdicts }
 
 // The claims judge by these, and the code by the functions below them, so that a slip in one
 // can't change the other.
