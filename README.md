@@ -18,20 +18,24 @@ touch or keys, and "How to play" lists the keys. It can't be played without seei
     stet prove
     stet release        # writes the site to site/dist, which works from any folder
 
-## Questions for the owner
+## The owner's answers
 
-1. **Should more kinds of run be removed?** The brief asks for any that "could pass for a second
-   wanderer". Two kinds are left in, and a report on either is a false alarm. Removing them would
-   change the fields, so it would take new levels.
-   - Dust on plates I and III, with a steady star on time between them. One at up to 40 units a
-     night, and straight to within 4, is in 0.3% of bright fields, 23% of survey and 82% of deep.
-   - Three specks of dust that are evenly spaced, although the nights aren't. One with steps of up
-     to 90 units, as straight as that, is in 0.5% of survey fields and 3% of deep.
-2. **Should an unfinished hunt outlast its tab?** Closing the tab loses it, and so does opening
-   another field's link there, without asking. The alternative is to keep a hunt for each field in
-   the browser. That would also stop a player who gives up in one tab from winning in another.
-3. **Should a name be saved as it's typed?** It takes "Save name" or Enter. Leaving before that
-   drops what was typed, and the world keeps the name that it had.
+1. **No more runs are removed.** A star is on every plate, so it can't be the wanderer, and even
+   steps over uneven nights aren't steady motion. "How to play" warns of both.
+2. **An unfinished hunt outlasts its tab.**
+   - The browser keeps one unfinished hunt for each field, from its first move. The field's link
+     resumes it exactly, slips included.
+   - A new tab with no link resumes the kept hunt that was played last, or starts a bright field if
+     there's none. A reload stays on its own tab's hunt, even a finished one.
+   - A kept hunt is dropped when it ends, or when "New plates" replaces it, after a warning. Its
+     link then starts afresh in a new tab.
+   - There are two limits. If two tabs play one field, only the one that moved last is kept. And you
+     can give up in one and win in the other.
+   - A hunt that an earlier version saved still opens. A damaged one costs no other hunt and no
+     catalog entry.
+3. **A name is kept as it's typed.** A valid name in the logbook's box needs no "Save name", even if
+   the tab closes next. While the box is blank or too long, the world has the name it had before the
+   box was edited. In the catalog, Rename's Cancel changes nothing.
 
 ## The rules that it keeps
 
@@ -107,7 +111,6 @@ that a catalog which is read from storage has no field twice.
   first name and rating.
 - A saved entry that can't be read is kept, and the catalog says so. If a later version can read it,
   it's listed after the others.
-- A hunt outlasts a reload, but belongs to its tab.
 - While you search, a ring or a numeral has a gap wherever it crosses a speck.
 - A link, a saved hunt and a catalog entry name a field only by its level and number, so a field
   never changes. A different kind of sky needs a new level.
