@@ -43,3 +43,16 @@ test "a second discovery of the same field finds the first one's entry" {
   discover(second)
   expect second.texts(css(".world h4")) == ["Far Hope"]
 }
+
+test "with storage full, a name isn't said to be in the catalog until there's room for it" {
+  tab = open_field()
+  tab.set_storage_full(true)
+  discover(tab)
+  tab.type("Name", "Far Hope")
+  tab.click("Save name")
+  expect tab.has_text(css("body"), "couldn't be saved")
+  expect not tab.is_visible("Far Hope is in your catalog.")
+  tab.set_storage_full(false)
+  tab.click("Save name")
+  expect tab.is_visible("Far Hope is in your catalog.")
+}
