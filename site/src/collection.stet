@@ -10,6 +10,9 @@ live saved = storage.slot("speck-catalog", Catalog(), from_text: text => some(re
 
 pub live catalog = @saved.value
 
+// A change that couldn't be saved still shows in `catalog`, and the next save includes it.
+pub live is_saved = not @saved.has_failed
+
 // A discovery is saved before it's named, so that closing the tab can't lose it.
 pub fn record(hunt: Hunt) {
   now = Clock.now()

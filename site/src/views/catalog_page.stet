@@ -45,6 +45,9 @@ pub view CatalogPage(on.leave) {
         "Part of your catalog can't be read by this version of the page. It hasn't been erased."
       </p>
     }
+    if not collection.is_saved {
+      <p class="danger">"Your latest changes couldn't be saved, and won't outlast this page."</p>
+    }
     if collection.catalog.entries.is_empty() {
       <div class="empty">
         <Icon name={icons.telescope}/>
@@ -55,7 +58,7 @@ pub view CatalogPage(on.leave) {
       <Worlds entries={collection.catalog.entries}/>
       <p class="muted">
         "Three stars mean no hints, false alarms or misses. One AU is the Earth's distance from the Sun. "
-        "The catalog is kept in this browser."
+        if collection.is_saved { "The catalog is kept in this browser." }
       </p>
     }
   </section>

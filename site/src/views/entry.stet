@@ -31,7 +31,13 @@ pub view NameForm(entry: Entry, on.done) {
   fn save() {
     chosen = @name else return
     collection.rename(entry.field, chosen)
-    toasts.show("{chosen} is in your catalog.", kind: :success)
+    if collection.is_saved {
+      toasts.show("{chosen} is in your catalog.", kind: :success)
+    } else {
+      // Stet's own notice doesn't come back once it has been dismissed.
+      toasts.show("{chosen} couldn't be saved.", kind: :error)
+    }
+
     on.done()
   }
 
