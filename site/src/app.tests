@@ -1,5 +1,6 @@
-import test_tabs { css, role }
+import test_tabs { BrowserTab, css, open_tab, role }
 import ./helpers { discover, open_field, shown_plate }
+import ./rules/field { Field }
 
 with test_tabs
 
@@ -39,4 +40,21 @@ test "nothing panics when the page is used at random, from the middle of a hunt"
   tab = helpers.open_confirmed()
   tab.set_frame_rate(4)
   tab.run_random_steps(60)
+}
+
+fn expect_comparator_in_view(tab: BrowserTab, width: Int, height: Int) {
+  for target in [css("#viewer"), "Flip", "Blink"] {
+    box = tab.bounding_box(target)
+    expect box.x >= 0.0 and box.x + box.width <= F64(width)
+    expect box.y >= 0.0 and box.y + box.height <= F64(height)
+  }
+}
+
+test "on a phone that's held sideways, the whole plate, Flip and Blink are in view together" {
+  tab = open_tab("/?field=deep-77")
+  tab.resize(844, 390)
+  expect_comparator_in_view(tab, 844, 390)
+  helpers.align(tab, Field { level: :deep, number: 77 })
+  expect tab.is_visible("Report a wanderer")
+  expect_comparator_in_view(tab, 844, 390)
 }

@@ -42,9 +42,9 @@ pub fn drag_by(tab: BrowserTab, step: Point) {
   tab.pointer_up()
 }
 
-pub fn align(tab: BrowserTab) {
+pub fn align(tab: BrowserTab, field: Field = test_field) {
   for plate in [Plate.second, Plate.third] {
-    drag_by(tab, answers().offset_of(plate).times(-1))
+    drag_by(tab, Hunt(field).offset_of(plate).times(-1))
     wait(1s)
   }
 }
