@@ -1,6 +1,7 @@
 import test_tabs { BrowserTab, css, open_tab, role }
 import ./helpers { discover, open_field, shown_plate }
 import ./rules/field { Field }
+import ./rules/hunt { Stage }
 
 with test_tabs
 
@@ -57,4 +58,30 @@ test "on a phone that's held sideways, the whole plate, Flip and Blink are in vi
   helpers.align(tab, Field { level: :deep, number: 77 })
   expect tab.is_visible("Report a wanderer")
   expect_comparator_in_view(tab, 844, 390)
+}
+
+// These are phones and tablets both ways up, and windows on each side of the style sheet's limits.
+const screens = [
+  (1280, 800), (1920, 1080), (1366, 620), (320, 568), (390, 844), (768, 1024), (1024, 768),
+  (568, 320), (667, 375), (844, 330), (932, 430), (960, 481), (960, 768), (960, 769), (961, 560),
+  (961, 561), (1400, 400),
+]
+
+test "on each size of screen and at each stage, the whole plate, Flip and Blink are in view" {
+  set_time_limit(120s)
+  tab = open_field()
+  for stage in [Stage.aligning, :searching, :predicting, :discovered] {
+    tab.resize(1280, 800)
+    if stage == :searching { helpers.align(tab) }
+    if stage == :predicting { helpers.confirm(tab) }
+    if stage == :discovered { helpers.expose_at(tab, helpers.true_places()[3]) }
+    for (width, height) in screens {
+      tab.resize(width, height)
+      expect_comparator_in_view(tab, width, height)
+      expect not tab.overflows_horizontally(css("html"))
+
+      // A plate the size of a stamp would be in view too.
+      expect tab.bounding_box(css("#viewer")).width >= 0.75 * F64(min(width, height))
+    }
+  }
 }
