@@ -42,7 +42,7 @@ dialog h2 { font-size: 1.35rem; font-weight: 500; }
 .masthead em { color: var(--brass); }
 
 .desk { display: grid; grid-template-columns: minmax(0, 1fr) 22.5rem; gap: 2rem; }
-.bench { display: grid; grid-template-columns: minmax(0, 1fr); gap: 0.8rem; align-content: start; }
+.bench, .stand { display: grid; grid-template-columns: minmax(0, 1fr); gap: 0.8rem; align-content: start; }
 
 @media (max-width: 60rem) {
   .observatory { max-width: 50rem; }
@@ -54,11 +54,24 @@ dialog h2 { font-size: 1.35rem; font-weight: 500; }
   .masthead { gap: 0.4rem; min-height: 3.6rem; }
   .masthead h1 { font-size: 1.15rem; line-height: 1.1; }
   .masthead > :not(h1) { flex: none; }
-  .bench { gap: 0.6rem; }
+  .bench, .stand { gap: 0.6rem; }
 }
 
-/* A phone on its side has room for the logbook beside the eyepiece, but not under it. */
-@media (max-width: 60rem) and (max-height: 30rem) and (orientation: landscape) {
-  .observatory { max-width: none; }
-  .desk { grid-template-columns: minmax(0, calc((100dvh - 6rem) * 4 / 3)) minmax(18rem, 1fr); }
+/* A short window has no room under the eyepiece, so the toolbar goes beside it, over the logbook.
+   Only the logbook scrolls, which leaves the plate, Flip and Blink in view. */
+@media (orientation: landscape) and (max-width: 60rem) and (max-height: 48rem),
+  (orientation: landscape) and (max-height: 35rem) {
+  .observatory { max-width: 70rem; padding: 0 0.75rem 0.5rem; }
+  .masthead { min-height: 3rem; }
+  .masthead h1 { font-size: 1.25rem; }
+
+  .desk {
+    grid-template: auto minmax(0, 1fr) / minmax(0, calc((100dvh - 6.6rem) * 4 / 3)) minmax(max(15rem, 35%), 1fr);
+    gap: 0.5rem 1rem;
+    height: calc(100dvh - 3.5rem);
+  }
+
+  .bench { display: contents; }
+  .stand { grid-row: 1 / -1; gap: 0.5rem; }
+  .logbook { overflow-y: auto; }
 }

@@ -67,8 +67,7 @@ view Masthead() {
 view Desk() {
   <div class="desk">
     <section class="bench" aria-label="Blink comparator">
-      <PlateRack/>
-      <Viewer/>
+      <div class="stand"><PlateRack/><Viewer/></div>
       <Toolbar/>
     </section>
     <Logbook/>

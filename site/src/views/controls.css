@@ -36,7 +36,7 @@
 /* These would float over a corner of the picture, where they could hide the wanderer. */
 .zoom > :global(*) { position: static; display: flex; flex-direction: row; }
 
-@media (max-width: 40rem), (max-height: 30rem) {
+@media (max-width: 40rem), (max-height: 35rem), (max-width: 60rem) and (max-height: 48rem) {
   .rack { gap: 0.3rem; }
   .plate { position: relative; gap: 0.35rem; padding: 0 0.2rem; font-size: 0.8rem; }
   .plate b { font-size: 1.05rem; }

@@ -42,8 +42,8 @@ h3 {
 .instructions { display: grid; gap: 0.8rem; padding: 0.7rem 0 0.3rem; line-height: 1.5; }
 .instructions :global(p) { margin: 0; }
 
-/* Under the eyepiece, the current step has to come first, or it would be off the screen. */
-@media (max-width: 60rem) {
+/* In a narrow or short window, the current step has to come first, or it would be off the screen. */
+@media (max-width: 60rem), (max-height: 35rem) {
   .logbook { gap: 0.4rem; padding: 0.3rem 1rem 1rem; }
   header { order: 1; padding: 0.8rem 0 0.4rem; border-top: 1px solid var(--line); }
   .logbook > :global(footer) { order: 2; }
