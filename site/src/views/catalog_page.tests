@@ -100,3 +100,13 @@ test "one entry that can't be read doesn't cost the player the rest of the catal
   expect names(tab) == ["Alaepe", "Slowcoach"]
   expect (tab.stored(:local, "speck-catalog") else "").contains("Zip")
 }
+
+test "on a desktop, there's a margin between the table's edges and what's in its rows" {
+  tab = open_catalog(two_worlds)
+  edges = tab.bounding_box(css("table"))
+  boxes = tab.bounding_boxes(css("tbody .portrait, tbody button"))
+  expect boxes.size == 4
+  for box in boxes {
+    expect box.x >= edges.x + 10.0 and box.x + box.width <= edges.x + edges.width - 10.0
+  }
+}
