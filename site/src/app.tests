@@ -15,6 +15,13 @@ test "the guide opens, keeps the keys from the plates, and closes" {
   expect tab.count(role(:dialog)) == 0 and shown_plate(tab) == "II"
 }
 
+test "the guide warns of the two kinds of run that are left in the sky" {
+  tab = open_field()
+  tab.click("How to play")
+  expect tab.has_text(role(:dialog), "a star is on every plate, so it can't be the wanderer")
+  expect tab.has_text(role(:dialog), "Even steps over uneven nights aren't steady motion")
+}
+
 test "the negative is switched by its button and by its key" {
   tab = open_field()
   tab.click("Negative")

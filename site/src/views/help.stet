@@ -7,7 +7,7 @@ import ../rules/plate { Plate, searched }
 
 table Specimen | title: Str        | habit: Str {
   wanderer     | "The wanderer"    | "It takes the same step every night. There's exactly one."
-  dust         | "Dust"            | "It's on one plate only. Three specks of it never keep a steady line."
+  dust         | "Dust"            | "It's on one plate only. Three specks of it never keep a steady pace."
   variable     | "A variable star" | "It flares and fades, but doesn't move."
   star         | "A star"          | "It blurs and dims along with all the others."
 }
@@ -48,6 +48,15 @@ view Help(on.close) {
         </li>
       }
     </ul>
+    <h3>"False trails"</h3>
+    <p>
+      "A star may lie in line between two specks of dust. But a star is on every plate, so it can't "
+      "be the wanderer."
+    </p>
+    <p>
+      "Check the nights, too. Even steps over uneven nights aren't steady motion: in twice the "
+      "nights, the wanderer goes twice as far."
+    </p>
     <h3>"Keys"</h3>
     <p>
       "The arrows move a loose plate, the cursor, the telescope or the view. "
