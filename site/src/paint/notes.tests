@@ -60,3 +60,29 @@ test "the largest star keeps its ring, and a hint dims the specks outside it" {
   expect helpers.is_inked(tab, star.place.plus(Point { x: 12 }))
   expect 100 < note_at(tab, star.place).a < 220
 }
+
+// Its wanderer goes straight up, by about as far as a numeral is from its mark.
+const climbing_field = Field { level: :survey, number: 4821 }
+const climbing_marks = [Point { x: 560, y: 415 }, Point { x: 562, y: 386 }]
+
+fn open_climbing_field() -> BrowserTab {
+  tab = open_tab("/?field=survey-4821")
+  helpers.align(tab, climbing_field)
+  helpers.mark_each(tab, climbing_marks)
+  tab.click("Flip")
+  tab
+}
+
+test "neither of two close marks has its numeral inside the other's ring" {
+  set_time_limit(120s)
+  tab = open_climbing_field()
+  for _ in searched {
+    for mark in climbing_marks {
+      for y in -8..=8 by 2 {
+        for x in -4..=4 by 2 { expect note_at(tab, mark.plus(Point { x, y })).a == 0 }
+      }
+    }
+
+    tab.click("Flip")
+  }
+}
