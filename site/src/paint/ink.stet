@@ -2,6 +2,7 @@
 import browser
 import math { tau }
 import ../rules/point { Point }
+import ./numerals { Numeral, Speck }
 import ./pen { Pen }
 
 pub const mark_radius = 12
@@ -42,7 +43,7 @@ pub fn Ink.ring(self, center: Point, radius: Int) {
   @pen.stroke()
 }
 
-pub fn Ink.disc(self, center: Point, radius: F64) {
+fn Ink.disc(self, center: Point, radius: F64) {
   @pen.begin_path()
   @pen.arc(center.x, center.y, radius, 0, tau)
   @pen.fill()
@@ -62,11 +63,18 @@ pub fn Ink.rays(self, center: Point, directions: [Point], inner: Int, outer: Int
   }
 }
 
-// Writes beside a place, `gap` units away in the direction of `side`.
-pub fn Ink.label(self, text: Str, place: Point, side: Point, gap: Int) {
-  distance = (F64(gap) + 12.0 * @pixel) / side.length()
+pub fn Ink.write(self, text: Str, room: Numeral) {
   @pen.font = "600 {14.0 * @pixel}px Palatino, Georgia, serif"
   @pen.text_align = :center
-  @pen.text_baseline = :middle
-  @pen.fill_text(text, F64(place.x) + F64(side.x) * distance, F64(place.y) + F64(side.y) * distance)
+
+  // Its capitals are 10 pixels tall.
+  @pen.fill_text(text, F64(room.center.x), F64(room.center.y) + 5.0 * @pixel, 2.0 * room.across)
+}
+
+pub fn Ink.rub_off(self, specks: [Speck]) {
+  @pen.save()
+  @pen.global_composite_operation = :destination_out
+  @choose(:chalk, :bold)
+  for speck in specks { @disc(speck.center, speck.radius) }
+  @pen.restore()
 }

@@ -1,11 +1,11 @@
 // Paints the player's notes, on a clear sheet over the photograph.
 import browser
-import ../rules/exposure
 import ../rules/hint { Region }
 import ../rules/hunt { Hunt }
 import ../rules/plate { Plate, height, searched, width }
 import ../rules/point { Point }
 import ./ink { Ink, compass, diagonals, mark_radius }
+import ./numerals { Ring, specks_on }
 import ./path
 
 const upward = Point { y: -1 }
@@ -28,30 +28,18 @@ fn Notes.paint_search(self, ink: Ink) {
     if mistake.plate == @plate { ink.rays(mistake.light.place, diagonals, 5, 10) }
   }
 
-  for plate in searched {
-    mark = @hunt.mark_on(plate) else continue
-    ink.choose(:brass, if plate == @plate { :bold } else { :dashed })
-    ink.ring(mark, mark_radius)
-    ink.label(plate.numeral, mark, if mark.y < 40 { upward.times(-1) } else { upward }, mark_radius)
+  rings = searched.filter_map(plate => some(Ring { plate, center: try @hunt.mark_on(plate) }))
+  places = numerals.place(rings, specks_on(@hunt, searched, ink.pixel), upward, ink.pixel)
+  for i, ring in rings {
+    ink.choose(:brass, if ring.plate == @plate { :bold } else { :dashed })
+    ink.ring(ring.center, mark_radius)
+    ink.write(ring.plate.numeral, places[i])
   }
 
-  @uncover_specks(ink)
+  // Any speck may be the wanderer, so the ink is rubbed off them all alike.
+  ink.rub_off(specks_on(@hunt, [@plate], ink.pixel))
   if @hunt.hinted_region() is some(region) { paint_hint(ink, region) }
   if @cursor is some(cursor) { @paint_cursor(ink, cursor) }
-}
-
-// Any speck may be the wanderer, so the ink is rubbed off the bright part of them all alike.
-fn Notes.uncover_specks(self, ink: Ink) {
-  conditions = exposure.exposures(@hunt.field)[Int(@plate)]
-  ink.pen.save()
-  ink.pen.global_composite_operation = :destination_out
-  ink.choose(:chalk, :bold)
-  for image in exposure.images(@hunt.sky, @plate, conditions) {
-    // The whole of a large star's core would take its own ring with it.
-    ink.disc(image.place, 0.45 * F64(min(image.radius, mark_radius)) + 0.6 * ink.pixel)
-  }
-
-  ink.pen.restore()
 }
 
 // The ring shows which speck a click would mark.

@@ -4,13 +4,13 @@ import math { tau }
 import ../rules/hunt { Hunt, telescope_radius }
 import ../rules/plate { Plate, searched }
 import ../rules/point { Point }
-import ../rules/track { Track }
 import ./ink { Color, Ink, compass, diagonals, mark_radius }
+import ./numerals { Ring, specks_on }
 
 // Nothing here may depend on the fourth place, which is for the player to work out.
 pub fn paint_prediction(ink: Ink, hunt: Hunt, shown: Plate, cursor: Point?) {
   track = hunt.sky.wanderer.track
-  paint_path(ink, track, searched, shown, :brass)
+  paint_path(ink, hunt, searched, shown, :brass)
   paint_misses(ink, hunt.misses)
   if hunt.aim is some(aim) {
     ink.choose(:blue, :dashed)
@@ -32,10 +32,11 @@ pub fn paint_prediction(ink: Ink, hunt: Hunt, shown: Plate, cursor: Point?) {
 pub fn paint_outcome(ink: Ink, hunt: Hunt, shown: Plate) {
   paint_misses(ink, hunt.misses)
   color: Color = if hunt.stage == :discovered { :green } else { :brass }
-  paint_path(ink, hunt.sky.wanderer.track, Plate.all, shown, color)
+  paint_path(ink, hunt, Plate.all, shown, color)
 }
 
-fn paint_path(ink: Ink, track: Track, plates: [Plate], shown: Plate, color: Color) {
+fn paint_path(ink: Ink, hunt: Hunt, plates: [Plate], shown: Plate, color: Color) {
+  track = hunt.sky.wanderer.track
   ink.choose(color, :faint)
   for i in 1..plates.size {
     nights = track.nights.elapsed(plates[i]) - track.nights.elapsed(plates[i - 1])
@@ -43,10 +44,12 @@ fn paint_path(ink: Ink, track: Track, plates: [Plate], shown: Plate, color: Colo
   }
 
   beside = Point { x: track.step.y, y: -track.step.x }
-  for plate in plates {
-    ink.choose(color, if plate == shown { :bold } else { :faint })
-    ink.ring(track.place_on(plate), mark_radius)
-    ink.label(plate.numeral, track.place_on(plate), beside, mark_radius)
+  rings = plates.map(plate => Ring { plate, center: track.place_on(plate) })
+  places = numerals.place(rings, specks_on(hunt, plates, ink.pixel), beside, ink.pixel)
+  for i, ring in rings {
+    ink.choose(color, if ring.plate == shown { :bold } else { :faint })
+    ink.ring(ring.center, mark_radius)
+    ink.write(ring.plate.numeral, places[i])
   }
 }
 
