@@ -28,6 +28,7 @@ fn Notes.paint_search(self, ink: Ink) {
     if mistake.plate == @plate { ink.rays(mistake.light.place, diagonals, 5, 10) }
   }
 
+  // The numerals keep off the specks of all three plates, so that they don't jump at a flip.
   rings = searched.filter_map(plate => some(Ring { plate, center: try @hunt.mark_on(plate) }))
   places = numerals.place(rings, specks_on(@hunt, searched, ink.pixel), upward, ink.pixel)
   for i, ring in rings {

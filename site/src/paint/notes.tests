@@ -19,7 +19,7 @@ test "the numeral of plate I's mark doesn't cover the wanderer on plate II" {
   expect note_at(tab, hunt.sky.wanderer.place_on(:second)).a == 0
 }
 
-// A numeral is written about this far above its mark.
+// A numeral is written about this far above its mark, if there's room.
 fn numeral_step(tab: BrowserTab) -> Point {
   Point.nearest(0.0, -12.0 - 12.0 * 800.0 / tab.bounding_box(css("#viewer")).width)
 }
@@ -31,7 +31,9 @@ test "no mark, numeral or cross is inked over any speck, on a wide screen or a p
   tab.resize(each(1280, 360), 800)
   sky = helpers.answers().sky
   stars = sky.lights.filter(it => it.nature is :star and plate.is_inside(it.place, 80))
-  step = numeral_step(tab)
+
+  // The first step leads to where a numeral would be, and the second to the ring.
+  step = each(numeral_step(tab), Point { x: 9, y: 9 })
   awkward = stars.map(it => it.place).filter(place => {
     stars.any(other => other.place.is_within(5, place.plus(step)))
   })

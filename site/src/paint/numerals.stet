@@ -1,7 +1,8 @@
 // Finds room beside each ring for its plate's numeral. Sizes are in plate units.
+import math { tau }
 import ../rules/exposure
 import ../rules/hunt { Hunt }
-import ../rules/plate { Plate }
+import ../rules/plate { Plate, height, width }
 import ../rules/point { Point }
 import ./ink { mark_radius }
 
@@ -25,7 +26,12 @@ pub fn specks_on(hunt: Hunt, plates: [Plate], pixel: F64) -> List<Speck> {
 // A numeral's ink stays within `across` and `down` of its center.
 pub data Numeral { center: Point, across: F64, down: F64 }
 
-// These two are in the screen's pixels.
+// How many ways round a ring are tried.
+const bearings = 24
+
+// The sizes below are in the screen's pixels. `gaps` are how far from its ring a numeral may be.
+const gaps = [5.0, 8.0, 11.0, 14.0, 17.0, 20.0, 32.0, 44.0]
+const far_gap = 23.0
 const half_height = 6.0
 
 table half_width(plate: Plate) -> F64 {
@@ -34,13 +40,64 @@ table half_width(plate: Plate) -> F64 {
   :third or :fourth => 9.0
 }
 
-// There's a numeral for each ring, in order.
-pub fn place(rings: [Ring], _specks: [Speck], side: Point, pixel: F64) -> List<Numeral> {
-  distance = (F64(mark_radius) + 12.0 * pixel) / side.length()
-  step = Point.nearest(F64(side.x) * distance, F64(side.y) * distance)
-  rings.map(ring => Numeral {
-    center: if ring.center.y < 40 { ring.center.minus(step) } else { ring.center.plus(step) },
-    across: half_width(ring.plate) * pixel,
-    down: half_height * pixel,
-  })
+// There's a numeral for each ring, in order. Each goes toward `side` if there's room there.
+pub fn place(rings: [Ring], specks: [Speck], side: Point, pixel: F64) -> List<Numeral> {
+  var placed = List<Numeral>()
+  for ring in rings {
+    choices = choices_round(ring, side, pixel)
+    reach = choices.map(it => it.distance_to(ring) + it.across + it.down).max()
+      else panic("there are no choices")
+    near = specks.filter(it => it.center.minus(ring.center).length() < reach + it.radius)
+    others = rings.filter(it => it.center != ring.center)
+
+    // In a crowd every choice has some fault, so they're weighed with the worst first. A numeral
+    // that's left on a speck is rubbed off it.
+    best = choices.min_by(choice => {
+      own = choice.distance_to(ring)
+      is_blocked = not choice.is_on_plate()
+        or rings.any(it => choice.gap_to(it.center) <= F64(mark_radius) + pixel)
+        or placed.any(it => choice.touches(it, pixel))
+      is_far = choice.gap_to(ring.center) > F64(mark_radius) + far_gap * pixel
+      is_misleading = others.any(it => choice.distance_to(it) < own)
+      depth_in_specks = near.sum(it => max(it.radius - choice.gap_to(it.center), 0.0))
+      is_vague = others.any(it => choice.distance_to(it) < 1.3 * own)
+      (is_blocked, is_far, is_misleading, depth_in_specks, is_vague)
+    })
+
+    placed.push(best else panic("there are no choices"))
+  }
+
+  placed
+}
+
+// The closest come first, and of those, the ones that turn least from `side`.
+fn choices_round(ring: Ring, side: Point, pixel: F64) -> List<Numeral> {
+  (across, down) = (half_width(ring.plate) * pixel, half_height * pixel)
+  gaps.flat_map(gap => List.filled_by(bearings, i => {
+    turn = if i % 2 == 0 { i / 2 } else { -(i + 1) / 2 }
+    angle = F64(side.y).atan2(F64(side.x)) + tau * F64(turn) / F64(bearings)
+    (x, y) = (angle.cos(), angle.sin())
+    distance = F64(mark_radius) + gap * pixel + across * x.abs() + down * y.abs()
+    Numeral { center: ring.center.plus(Point.nearest(x * distance, y * distance)), across, down }
+  }))
+}
+
+fn Numeral.is_on_plate(self) -> Bool {
+  @across <= F64(@center.x) <= F64(width) - @across
+    and @down <= F64(@center.y) <= F64(height) - @down
+}
+
+fn Numeral.distance_to(self, ring: Ring) -> F64 { ring.center.minus(@center).length() }
+
+// This measures from the numeral's edge, and not from its center.
+fn Numeral.gap_to(self, spot: Point) -> F64 {
+  apart = spot.minus(@center)
+  max(F64(apart.x.abs()) - @across, 0.0).hypot(max(F64(apart.y.abs()) - @down, 0.0))
+}
+
+// Side by side they need a space, or I and II would be read as III.
+fn Numeral.touches(self, other: Numeral, pixel: F64) -> Bool {
+  apart = other.center.minus(@center)
+  F64(apart.x.abs()) <= @across + other.across + 5.0 * pixel
+    and F64(apart.y.abs()) <= @down + other.down
 }

@@ -28,7 +28,8 @@ fn expect_apart(numerals: [Numeral], rings: [Ring], pixel: F64) {
     (x, y) = (F64(numeral.center.x), F64(numeral.center.y))
     expect min(x, 800.0 - x) >= numeral.across and min(y, 600.0 - y) >= numeral.down
     expect rings.all(ring => distance_to(numeral, ring.center) > 12.0 + pixel)
-    expect distance_to(numeral, rings[i].center) < 12.0 + 24.0 * pixel
+    furthest = if is_inside(rings[i].center, 40) { 24.0 } else { 48.0 }
+    expect distance_to(numeral, rings[i].center) < 12.0 + furthest * pixel
     for other in numerals[..i] {
       expect (x - F64(other.center.x)).abs() > numeral.across + other.across
         or (y - F64(other.center.y)).abs() > numeral.down + other.down
@@ -40,7 +41,7 @@ test "a numeral is on the plate, by its ring, clear of the rest, and seldom on a
   set_time_limit(120s)
 
   // These are a desktop that's zoomed in, a desktop, and a phone, where there may be no room.
-  (pixel, percent_on_specks) = each((0.25, 0), (1.0, 0), (2.2, 10))
+  (pixel, percent_on_specks) = each((0.25, 0), (1.0, 0), (2.2, 5))
   var count = 0, on_specks = 0
   for level in Level.all {
     for number in 4811..=4830 {
@@ -49,6 +50,9 @@ test "a numeral is on the plate, by its ring, clear of the rest, and seldom on a
       for rings in ways_to_ring(hunt) {
         numerals = place(rings, specks, Point { y: -1 }, pixel)
         expect_apart(numerals, rings, pixel)
+
+        // Three numerals in a corner may have no room at any size.
+        if not is_inside(rings[0].center, 40) { continue }
         count += numerals.size
         on_specks += numerals.count(
           it => specks.any(speck => distance_to(it, speck.center) < speck.radius)

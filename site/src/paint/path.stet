@@ -30,26 +30,30 @@ pub fn paint_prediction(ink: Ink, hunt: Hunt, shown: Plate, cursor: Point?) {
 }
 
 pub fn paint_outcome(ink: Ink, hunt: Hunt, shown: Plate) {
-  paint_misses(ink, hunt.misses)
   color: Color = if hunt.stage == :discovered { :green } else { :brass }
   paint_path(ink, hunt, Plate.all, shown, color)
+  paint_misses(ink, hunt.misses)
 }
 
 fn paint_path(ink: Ink, hunt: Hunt, plates: [Plate], shown: Plate, color: Color) {
   track = hunt.sky.wanderer.track
+  beside = Point { x: track.step.y, y: -track.step.x }
+  rings = plates.map(plate => Ring { plate, center: track.place_on(plate) })
+  for i, numeral in numerals.place(rings, specks_on(hunt, plates, ink.pixel), beside, ink.pixel) {
+    ink.choose(color, if plates[i] == shown { :bold } else { :faint })
+    ink.write(plates[i].numeral, numeral)
+  }
+
+  ink.rub_off(specks_on(hunt, [shown], ink.pixel))
   ink.choose(color, :faint)
   for i in 1..plates.size {
     nights = track.nights.elapsed(plates[i]) - track.nights.elapsed(plates[i - 1])
     paint_leg(ink, track.place_on(plates[i - 1]), track.place_on(plates[i]), nights)
   }
 
-  beside = Point { x: track.step.y, y: -track.step.x }
-  rings = plates.map(plate => Ring { plate, center: track.place_on(plate) })
-  places = numerals.place(rings, specks_on(hunt, plates, ink.pixel), beside, ink.pixel)
-  for i, ring in rings {
-    ink.choose(color, if ring.plate == shown { :bold } else { :faint })
-    ink.ring(ring.center, mark_radius)
-    ink.write(ring.plate.numeral, places[i])
+  for plate in plates {
+    ink.choose(color, if plate == shown { :bold } else { :faint })
+    ink.ring(track.place_on(plate), mark_radius)
   }
 }
 
