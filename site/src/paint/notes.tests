@@ -123,3 +123,28 @@ test "on each plate, both numerals have all their strokes and the specks round t
     tab.click("Flip")
   }
 }
+
+// The keys go 4 units at a time, from wherever the pointer left the cursor.
+fn steer_to(tab: BrowserTab, place: Point) {
+  helpers.point_at(tab, place.minus(Point { x: 24 }))
+  tab.press("shift+right")
+  tab.press("right")
+}
+
+// Whether there's no ink within `reach` of a place, along the crosshair's four rays.
+fn is_bare(tab: BrowserTab, place: Point, reach: Int) -> Bool {
+  compass.all(
+    ray => List
+      .filled_by(reach + 1, i => place.plus(ray.times(i)))
+      .all(it => note_at(tab, it).a == 0)
+  )
+}
+
+test "the keys' crosshair shows round the wanderer, and leaves its middle bare" {
+  tab = helpers.open_aligned()
+  tab.press("1")
+  wanderer = Point { x: 474, y: 268 }
+  steer_to(tab, wanderer)
+  for ray in compass { expect helpers.is_inked(tab, wanderer.plus(ray.times(8))) }
+  expect is_bare(tab, wanderer, 3)
+}
