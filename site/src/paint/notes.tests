@@ -148,3 +148,9 @@ test "the keys' crosshair shows round the wanderer, and leaves its middle bare" 
   for ray in compass { expect helpers.is_inked(tab, wanderer.plus(ray.times(8))) }
   expect is_bare(tab, wanderer, 3)
 }
+
+test "a crosshair that's beside the wanderer doesn't cover it with a ray" {
+  tab = helpers.open_aligned()
+  steer_to(tab, Point { x: 468, y: 268 })
+  expect note_at(tab, Point { x: 474, y: 268 }).a == 0
+}
