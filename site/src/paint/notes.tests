@@ -154,3 +154,27 @@ test "a crosshair that's beside the wanderer doesn't cover it with a ray" {
   steer_to(tab, Point { x: 468, y: 268 })
   expect note_at(tab, Point { x: 474, y: 268 }).a == 0
 }
+
+test "wherever the cursor is, it inks no speck, and the crosshair's own middle is open" {
+  set_time_limit(120s)
+  tab = helpers.open_aligned()
+  hunt = helpers.answers()
+  specks = exposure.images(hunt.sky, :first, Exposure { depth: 100, blur: 10 }).map(it => it.place)
+
+  // The cursor's ring round this one passes through a neighbor.
+  crowded = specks.first_where(speck => {
+    plate.is_inside(speck, 80) and specks.any(it => 14.5 < it.minus(speck).length() < 15.5)
+  }) else panic("no speck is crowded")
+
+  for ray in compass {
+    steer_to(tab, crowded.plus(ray.times(7)))
+    for speck in specks {
+      if speck.is_within(40, crowded) { expect note_at(tab, speck).a == 0 }
+    }
+  }
+
+  // On plate I, the sky is empty where the wanderer will be.
+  empty = hunt.sky.wanderer.place_on(:fourth)
+  steer_to(tab, empty)
+  expect helpers.is_inked(tab, empty.plus(Point { x: 8 })) and is_bare(tab, empty, 3)
+}
