@@ -37,10 +37,11 @@ fn Notes.paint_search(self, ink: Ink) {
     ink.write(ring.plate.numeral, places[i])
   }
 
+  if @cursor is some(cursor) { @paint_cursor(ink, cursor) }
+
   // Any speck may be the wanderer, so the ink is rubbed off them all alike.
   ink.rub_off(specks_on(@hunt, [@plate], ink.pixel))
   if @hunt.hinted_region() is some(region) { paint_hint(ink, region) }
-  if @cursor is some(cursor) { @paint_cursor(ink, cursor) }
 }
 
 // The ring shows which speck a click would mark.
