@@ -1,5 +1,6 @@
 import test_tabs { BrowserTab, css, open_blank_tab, open_tab }
 import ./helpers { click_at, expose_at, open_aligned, open_confirmed, shown_plate, true_places }
+import ./rules/point { Point }
 
 with test_tabs
 
@@ -75,4 +76,19 @@ test "a discovery that the catalog has lost is entered again at a reload" {
   expect tab.texts(css(".badge")) == ["0"]
   tab.reload()
   expect tab.texts(css(".badge")) == ["1"]
+}
+
+test "a bright field's link has the nights and the wanderer that the first version gave it" {
+  tab = open_tab("/?field=bright-7")
+  expect tab.texts(css(".night")) == ["Night 1", "Night 2", "Night 3", "Night 5"]
+  helpers.align(tab, Field { level: :bright, number: 7 })
+  helpers.mark_each(tab, [
+    Point { x: 687, y: 354 },
+    Point { x: 646, y: 328 },
+    Point { x: 605, y: 302 },
+  ])
+  tab.click("Report a wanderer")
+  helpers.zoom_out(tab)
+  expose_at(tab, Point { x: 523, y: 250 })
+  expect tab.texts(css(".logbook .stars")) == ["★★★"]
 }

@@ -107,6 +107,10 @@ pub fn Hunt.new(field: Field) -> Hunt {
   claim result.hints == 0 and result.false_alarms == 0 and result.misses.is_empty()
   claim every mark in result.marks { mark is none }
 
+  // The tests' fingerprints hold these two to what the first version gave.
+  claim identical(result.sky, generator.generate(field))
+  claim result.offsets == exposure.misalignments(field)
+
   Hunt { field, sky: generator.generate(field), offsets: exposure.misalignments(field) }
 }
 
