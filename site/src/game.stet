@@ -5,7 +5,7 @@ import widgets/toasts
 import ./collection
 import ./rules/field { Field, Level, most_fields }
 import ./rules/hunt { Hunt }
-import ./rules/move { Journal, Move }
+import ./rules/move { Journal, Move, after_move }
 
 // Each tab has a hunt of its own, which outlasts a reload.
 live saved = storage.slot<Journal?>("speck-hunt", none, area: :session, shows_notice: false)
@@ -26,7 +26,7 @@ task save {
 
 pub fn play(made: Move) {
   @journal.moves.push(made)
-  move.apply(edit @hunt, made)
+  @hunt = after_move(@hunt, made)
 }
 
 // This runs after a reload too, in case the catalog couldn't be saved the first time.

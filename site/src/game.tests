@@ -92,3 +92,19 @@ test "a bright field's link has the nights and the wanderer that the first versi
   expose_at(tab, Point { x: 523, y: 250 })
   expect tab.texts(css(".logbook .stars")) == ["★★★"]
 }
+
+test "a reload keeps a hunt of more than a hundred moves" {
+  set_time_limit(120s)
+  tab = helpers.open_field()
+  for _ in 0..60 {
+    tab.press("right")
+    tab.press("left")
+  }
+
+  helpers.align(tab)
+  click_at(tab, Point { x: 474, y: 268 })
+  tab.reload()
+  expect tab.has_text(css(".logbook [aria-current]"), "Find the wanderer")
+  expect tab.texts(css(".marks span")) == ["Marked", "Not marked yet", "Not marked yet"]
+  expect helpers.is_inked(tab, Point { x: 486, y: 268 })
+}

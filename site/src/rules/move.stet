@@ -22,13 +22,30 @@ pub Journal is Json
 
 pub fn Journal.replay(self) -> Hunt {
   claim result.field == @field
+  claim identical(result, as_played(Hunt(@field), @moves))
 
   var hunt = Hunt(@field)
-  for move in @moves { apply(edit hunt, move) }
+  for at, move in @moves {
+    invariant identical(hunt, as_played(Hunt(@field), @moves[..at]))
+
+    apply(edit hunt, move)
+  }
+
   hunt
 }
 
+// The hunt that a player has in front of them, once they've made these moves one at a time.
+spec fn as_played(start: Hunt, moves: [Move]) -> Hunt {
+  last = moves.last() else return start
+  after_move(as_played(start, moves[..moves.size - 1]), last)
+}
+
 // The page changes a hunt only through this.
+pub fn after_move(take hunt: Hunt, move: Move) -> Hunt {
+  apply(edit hunt, move)
+  hunt
+}
+
 pub fn apply(edit hunt: Hunt, move: Move) {
   // A saved hunt is replayed as the page opens, so a move that panicked would do so at each reload.
   claim never panics except [too_many_false_alarms]
