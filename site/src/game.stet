@@ -3,6 +3,7 @@ import router
 import storage
 import widgets/toasts
 import ./collection
+import ./kept
 import ./rules/field { Field, Level, most_fields }
 import ./rules/hunt { Hunt }
 import ./rules/move { Journal, Move, after_move }
@@ -13,10 +14,16 @@ live saved = storage.slot<Journal?>("speck-hunt", none, area: :session, shows_no
 var journal = opening_journal(@saved.value)
 pub var hunt: Hunt = @journal.replay()
 
+// Whether the browser failed to keep the latest move.
+pub var is_unsaved = false
+
 fn opening_journal(earlier: Journal?) -> Journal {
-  field = linked_field() else earlier?.field else random_field(:bright)
-  if earlier is some(same) and same.field == field { same } else { Journal { field } }
+  field = linked_field()
+    else return earlier else kept.played_last() else Journal { field: random_field(:bright) }
+  if earlier is some(same) and same.field == field { same } else { journal_for(field) }
 }
+
+fn journal_for(field: Field) -> Journal { kept.find(field) else Journal { field } }
 
 task save {
   restart on @journal
@@ -25,8 +32,18 @@ task save {
 }
 
 pub fn play(made: Move) {
+  next = after_move(@hunt, made)
+
+  // A stray click or key mustn't replace the hunt that another tab has kept.
+  if next == @hunt { return }
+  @hunt = next
   @journal.moves.push(made)
-  @hunt = after_move(@hunt, made)
+  if @hunt.is_over() {
+    kept.drop(@hunt.field)
+    @is_unsaved = false
+  } else {
+    @is_unsaved = not kept.keep(@journal)
+  }
 }
 
 // This runs after a reload too, in case the catalog couldn't be saved the first time.
@@ -37,11 +54,19 @@ task record_discovery {
 }
 
 pub fn start(level: Level) {
-  @journal = Journal { field: random_field(level) }
+  if is_own_hunt_kept() { kept.drop(@hunt.field) }
+  @journal = journal_for(random_field(level))
   @hunt = @journal.replay()
+  @is_unsaved = false
 
   // A link's field would come back at a reload, so this empties the query and keeps the path.
   if router.query("field") is not none { router.replace("?") }
+}
+
+// Another tab may have moved in this field since, or begun it again.
+fn is_own_hunt_kept() -> Bool {
+  found = kept.find(@hunt.field) else return false
+  not @hunt.is_over() and @journal.moves.starts_with(found.moves)
 }
 
 task explain_bad_link {

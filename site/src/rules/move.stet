@@ -18,7 +18,7 @@ pub Move is Json
 
 // A hunt is saved as its moves, so a saved one can't be in any state that play couldn't reach.
 pub data Journal { field: Field, moves: List<Move> = [] }
-pub Journal is Json
+pub Journal is Json { is_saved = true }
 
 pub fn Journal.replay(self) -> Hunt {
   claim result.field == @field
@@ -33,6 +33,8 @@ pub fn Journal.replay(self) -> Hunt {
 
   hunt
 }
+
+pub fn Journal.is_under_way(self) -> Bool { not @moves.is_empty() and not @replay().is_over() }
 
 // The hunt that a player has in front of them, once they've made these moves one at a time.
 spec fn as_played(start: Hunt, moves: [Move]) -> Hunt {

@@ -15,6 +15,9 @@ pub view Logbook() {
       <p>"Three nights, one patch of sky. One of these specks is a world that nobody has seen."</p>
     </header>
     if game.hunt.stage == :lost { <Loss/> } else { <Steps/> }
+    if game.is_unsaved {
+      <p class="danger" role="status">"Your latest moves couldn't be saved, so keep this tab open."</p>
+    }
     <FieldActions/>
   </aside>
 }

@@ -1,0 +1,146 @@
+import test_tabs { BrowserTab, css, open_blank_tab, open_tab }
+import ./helpers { align, click_at, give_up, open_aligned, open_field, test_field, true_places }
+import ./rules/move { Move }
+import ./rules/point { Point }
+
+with test_tabs
+
+fn title(tab: BrowserTab) -> Text { tab.texts(css(".logbook > header h2"))[0] }
+
+fn is_at(tab: BrowserTab, step: Str) -> Bool { tab.has_text(css(".logbook [aria-current]"), step) }
+
+fn moves_of(tab: BrowserTab) -> List<Move> {
+  saved = tab.stored(:session, "speck-hunt") else panic("the tab has no hunt")
+  (json.try_decode<Journal>(saved) else panic("it can't be read")).moves
+}
+
+fn choose_new_plates(tab: BrowserTab) {
+  tab.click("New plates")
+  tab.click("Deep field")
+}
+
+fn open_and_nudge(code: Str) -> BrowserTab {
+  tab = open_tab("/?field={code}")
+  tab.click("Nudge right")
+  tab
+}
+
+const one_nudge: List<Move> = [:nudge(:second, Point { x: 3 })]
+
+test "a friend's link doesn't cost a half-searched field, and both hunts outlast the tab" {
+  set_time_limit(120s)
+  first = open_aligned()
+  click_at(first, true_places()[0])
+  first.click("Hint (3)")
+  first.visit("/?field=deep-5")
+  first.click("Nudge right")
+  first.close()
+
+  tab = open_tab("/")
+  expect title(tab) == "Deep field No. 5" and moves_of(tab) == one_nudge
+  tab.visit("/?field=survey-13")
+  expect tab.texts(css(".marks span")) == ["Marked", "Not marked yet", "Not marked yet"]
+  expect tab.is_visible("Hint (2)")
+  tab.click("Flip")
+  helpers.mark_each(tab, true_places()[1..3])
+  tab.click("Report a wanderer")
+  helpers.zoom_out(tab)
+  helpers.expose_at(tab, true_places()[3])
+  expect tab.texts(css(".logbook .stars")) == ["★★☆"]
+  expect title(open_tab("/")) == "Deep field No. 5" and moves_of(open_field()).is_empty()
+}
+
+test "new plates drop a kept hunt, and so does giving up, though its own tab stays on it" {
+  set_time_limit(120s)
+  choose_new_plates(open_aligned())
+  tab = open_field()
+  expect is_at(tab, "Line up the plates")
+  align(tab)
+  give_up(tab)
+  tab.reload()
+  expect tab.is_visible("This one got away")
+  expect is_at(open_field(), "Line up the plates") and title(open_tab("/")).starts_with("Bright")
+}
+
+test "a new tab resumes the hunt that was moved in last, and not the one that was opened last" {
+  set_time_limit(120s)
+  (first, second) = (open_and_nudge("bright-2"), open_and_nudge("bright-3"))
+  _ = open_and_nudge("bright-1")
+  first.click("Nudge up")
+  second.reload()
+  second.visit("/?field=bright-4")
+  expect title(open_tab("/")) == "Bright field No. 2"
+  give_up(first)
+  expect title(open_tab("/")) == "Bright field No. 1"
+}
+
+test "of two tabs in one field the one that moved last is kept, and each reloads as its own" {
+  set_time_limit(120s)
+  (first, second) = (open_aligned(), open_field())
+  first.click("Hint (3)")
+  click_at(second, true_places()[0])
+
+  // A reload isn't a move, and nor is a report with no marks.
+  first.reload()
+  first.press("r")
+  expect first.is_visible("Hint (2)") and moves_of(open_field()) == moves_of(second)
+  first.click("Hint (2)")
+  choose_new_plates(second)
+  expect moves_of(open_field()) == moves_of(first)
+}
+
+test "a tab that has given up doesn't disturb one that goes on to win" {
+  set_time_limit(120s)
+  (quitter, winner) = (open_aligned(), open_field())
+  give_up(quitter)
+  helpers.confirm(winner)
+  click_at(quitter, true_places()[0])
+  quitter.reload()
+  choose_new_plates(quitter)
+  expect is_at(open_field(), "Predict its place")
+  helpers.expose_at(winner, true_places()[3])
+  expect winner.texts(css(".world h4")) == ["Alaepe"]
+}
+
+test "a damaged hunt costs no other hunt and no catalog entry" {
+  set_time_limit(120s)
+  tab = open_field()
+  helpers.discover(tab)
+  _ = open_and_nudge("bright-2")
+  _ = open_and_nudge("bright-1")
+  for (key, text) in [
+    ("speck-hunt/bright-1", `{"field": {"level": "bright", "number": 9}, "moves": ["report"]}`),
+    ("speck-hunt/bright-1", `{"field": {"level": "bright", "number": 1}, "moves": ["give_up"]}`),
+    ("speck-hunt/bright-1", `{"field": {"level": "bri`),
+    ("speck-hunt-order", `{"oops`),
+  ] {
+    tab.store(:local, key, text)
+    fresh = open_tab("/")
+    expect title(fresh) == "Bright field No. 2" and moves_of(fresh) == one_nudge
+    fresh.visit("/?field=bright-1")
+    expect moves_of(fresh).is_empty() and fresh.texts(css(".badge")) == ["1"]
+    fresh.close()
+  }
+}
+
+test "the logbook says when a move couldn't be kept, and a later move saves them all" {
+  set_time_limit(120s)
+  tab = open_and_nudge("survey-13")
+  tab.set_storage_full(true)
+  tab.click("Nudge up")
+  expect tab.has_text(css(".logbook"), "couldn't be saved")
+  tab.set_storage_full(false)
+  expect moves_of(open_field()) == one_nudge
+  tab.click("Nudge left")
+  expect not tab.has_text(css(".logbook"), "couldn't be saved") and moves_of(open_field()).size == 3
+}
+
+test "a hunt of thousands of moves is resumed and kept whole" {
+  set_time_limit(120s)
+  moves = List.filled_by(5000, i => Move.nudge(:second, Point { x: 1 - 2 * (i % 2) }))
+  open_blank_tab()
+    .store(:local, key_of(test_field), json.encode(Journal { field: test_field, moves }))
+  open_aligned().close()
+  tab = open_tab("/")
+  expect is_at(tab, "Find the wanderer") and moves_of(tab)[..5000] == moves
+}
