@@ -25,6 +25,18 @@ fn opening_journal(earlier: Journal?) -> Journal {
 
 fn journal_for(field: Field) -> Journal { kept.find(field) else Journal { field } }
 
+// Earlier versions saved a hunt only in its tab, so the browser takes that one over, once.
+live is_taken_over = storage.slot("speck-hunt-taken-over", false, area: :session, shows_notice: false)
+var inherited: Journal? = if @is_taken_over.value { none } else { @saved.value }
+
+task take_over {
+  if @inherited is some(older) and older.is_under_way() and kept.find(older.field) is none {
+    if not kept.keep(older) { return }
+  }
+
+  @is_taken_over.set(true)
+}
+
 task save {
   restart on @journal
 

@@ -144,3 +144,26 @@ test "a hunt of thousands of moves is resumed and kept whole" {
   tab = open_tab("/")
   expect is_at(tab, "Find the wanderer") and moves_of(tab)[..5000] == moves
 }
+
+const earlier_version_hunt = `
+  {"field": {"level": "survey", "number": 13}, "moves": [{"nudge": ["second", {"x": 3, "y": 0}]}]}
+  `
+
+test "a hunt that an earlier version saved opens, and outlasts its tab or a friend's link" {
+  set_time_limit(120s)
+  tab = open_blank_tab()
+  tab.store(:session, "speck-hunt", earlier_version_hunt)
+  address = each("/", "/?field=survey-13", "/?field=deep-5")
+  tab.visit(address)
+  expect (moves_of(tab) == one_nudge) == (address != "/?field=deep-5")
+  tab.close()
+  expect moves_of(open_field()) == one_nudge
+}
+
+test "a reload doesn't bring back a kept hunt that another tab has ended" {
+  set_time_limit(120s)
+  tab = open_and_nudge("survey-13")
+  give_up(open_field())
+  tab.reload()
+  expect moves_of(tab) == one_nudge and moves_of(open_field()).is_empty()
+}
