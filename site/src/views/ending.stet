@@ -10,7 +10,7 @@ pub view Discovery() {
   <p role="status">"There it is on plate IV, just where you said. You've found a new world."</p>
   if collection.catalog.entry_for(game.hunt.field) is some(entry) {
     <World entry={entry}/>
-    <NameForm entry={entry}/>
+    <NameForm entry={entry} saves_as_typed={true}/>
   }
 }
 

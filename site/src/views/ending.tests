@@ -1,4 +1,4 @@
-import test_tabs { css, open_tab }
+import test_tabs { BrowserTab, css, open_tab }
 import ../helpers { align, confirm, discover, expose_at, open_confirmed, open_field, true_places }
 
 with test_tabs
@@ -55,4 +55,57 @@ test "with storage full, a name isn't said to be in the catalog until there's ro
   tab.set_storage_full(false)
   tab.click("Save name")
   expect tab.is_visible("Far Hope is in your catalog.")
+}
+
+fn listed_names(tab: BrowserTab) -> List<Text> {
+  tab.click(css("[role=tab]:last-child"))
+  tab.texts(css(".title b"))
+}
+
+test "a name that's typed is kept, whether new plates come next or the tab closes" {
+  set_time_limit(120s)
+  tab = open_field()
+  discover(tab)
+  tab.type("Name", " Far Hope ")
+  if each(true, false) {
+    tab.click("New plates")
+    tab.click("Deep field")
+    expect listed_names(tab) == ["Far Hope"]
+  }
+
+  tab.close()
+  expect listed_names(open_tab("/")) == ["Far Hope"]
+}
+
+fn delete_letters(tab: BrowserTab) {
+  tab.press_in("Name", "end")
+  for _ in tab.value("Name").chars { tab.press("backspace") }
+  expect tab.value("Name") == ""
+}
+
+test "while the box is blank or too long, the world has the name that it had before the edit" {
+  set_time_limit(120s)
+  tab = open_field()
+  discover(tab)
+  delete_letters(tab)
+  expect listed_names(open_tab("/")) == ["Alaepe"]
+  tab.type("Name", "An unreasonably long name")
+  expect tab.texts(css(".world h4")) == ["Alaepe"]
+
+  // Saving ends an edit, and so does leaving the box.
+  for (name, control) in [("Far Hope", "Save name"), ("Near Hope", "Flip")] {
+    tab.type("Name", name)
+    tab.click(control)
+    delete_letters(tab)
+    expect tab.texts(css(".world h4")) == [name]
+  }
+
+  tab.type("Name", "Last Hope")
+  tab.press("enter")
+  delete_letters(tab)
+  expect listed_names(tab) == ["Last Hope"]
+  tab.click("Rename Last Hope")
+  tab.type("Name", "Other")
+  tab.click("Cancel")
+  expect listed_names(tab) == ["Last Hope"] and listed_names(open_tab("/")) == ["Last Hope"]
 }

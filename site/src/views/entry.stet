@@ -3,7 +3,7 @@ import browser
 import widgets/toasts
 import ../collection
 import ../paint/portrait { paint_portrait }
-import ../rules/catalog { Entry, longest_name, read_name }
+import ../rules/catalog { Entry, Name, longest_name, read_name }
 import ../rules/field { Field }
 import ../rules/hunt { Rating }
 
@@ -24,12 +24,22 @@ pub view Stars(rating: Rating) {
   </span>
 }
 
-pub view NameForm(entry: Entry, on.done) {
+pub view NameForm(entry: Entry, saves_as_typed: Bool = false, on.done) {
   var typed: Text = entry.name
   live name = read_name(@typed)
 
+  // An edit lasts until the name is saved by hand, or the focus leaves the box.
+  var name_before_edit: Name? = none
+
+  fn save_typed() {
+    before = @name_before_edit else entry.name
+    @name_before_edit = before
+    collection.rename(entry.field, @name else before)
+  }
+
   fn save() {
     chosen = @name else return
+    @name_before_edit = none
     collection.rename(entry.field, chosen)
     if collection.is_saved {
       toasts.show("{chosen} is in your catalog.", kind: :success)
@@ -42,7 +52,7 @@ pub view NameForm(entry: Entry, on.done) {
   }
 
   <form on.submit={save()}>
-    <input aria-label="Name" autocomplete="off" aria-invalid={@name is none} value={edit @typed}/>
+    <input aria-label="Name" autocomplete="off" aria-invalid={@name is none} value={edit @typed} on.input={if saves_as_typed { save_typed() }} on.blur={@name_before_edit = none}/>
     <button disabled={@name is none}>"Save name"</button>
     if @name is none {
       <small class="danger">"A name has from 1 to {longest_name} characters."</small>
