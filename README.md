@@ -14,7 +14,7 @@ There are three levels, and "Copy link" gives a friend the same plates. It can b
 touch or keys, and "How to play" lists the keys. It can't be played without seeing the plates.
 
     stet run --watch    # serves it at http://127.0.0.1:8080, with Node 22.15 or later
-    stet test           # most of the page's tests need Chromium
+    stet test --scripts # most of the page's tests need Chromium, and the script needs Python 3
     stet prove
     stet release        # writes the site to site/dist, which works from any folder
 
@@ -67,6 +67,9 @@ A plate is 800 by 600 units. These are **proved**, for calls that don't panic:
   at most 52 units wider and taller than its path. A plate that's in line can't be nudged out.
   Whatever has been done so far, the right moves win any hunt that isn't lost. No move panics,
   unless the count of false alarms overflows.
+- **Replaying a hunt's moves** gives exactly the hunt that making them one at a time does, however
+  many there are. It starts from the sky and the misalignments that are generated for its own field.
+  Saving the moves and reading them back is only tested.
 - **The catalog** gains an entry just for a discovery in a field that it doesn't have yet, with that
   hunt's rating. Entering or renaming a world loses no entry, and leaves the others as they were.
   When saved entries are read one by one, each is listed, or else kept as text because it can't be
@@ -78,19 +81,27 @@ The proofs stop at the rules' own functions, and at the sizes that the painter a
 
 - **A field stays the same** from one version to the next. Tests hold fingerprints of the wanderer,
   the exposures and the misalignments of all 299,997 fields, and of 36 whole skies. They also keep
-  three links, a saved hunt and a few pixels of two portraits.
+  three links, a saved hunt, a game in bright-7 and a few pixels of two portraits.
 - **The generator succeeds.** It places a wanderer in every field, and that moves over 19 units a
   night. In 36 skies it fits in the stars and dust that the level asks for, and a separate model
   finds just one run. In 180 skies, each size is about as common for the wanderer as for the others.
 - **What the canvas paints.** In one field, page tests see that each image on a plate is painted,
   that the sky is bare just outside the larger ones and the wanderer, and that dust of the
   wanderer's size looks just like it.
-- **That the player's notes don't hide the wanderer.** In two fields, page tests see that no mark,
-  numeral or cross is inked over the middle of a speck during the search.
+- **That the player's notes don't hide the wanderer.** In three fields, page tests see that no mark,
+  numeral, cross or cursor is inked over the middle of a speck during the search.
+- **That numerals can be read.** In 60 fields, each is on the plate and clear of the rings and the
+  other numerals. Away from the plate's edges, none is on a speck at a desktop's size, and at most
+  5% are at a phone's. In one field, a page test counts their strokes.
 - **That Blink keeps to its pause,** and doesn't start by itself. Page tests count the flips.
 - **That plate IV is sealed** until the hunt is over. That's checked after each event in every page
   test and in a development build, but not in a release.
 - **That a reload keeps the hunt,** after each kind of move.
+- **Which hunts the browser keeps, resumes and drops,** with several tabs, damaged or full storage,
+  an earlier version's hunt and one of 5,000 moves.
+- **That a name is kept as it's typed,** and is said to be saved just when storage has it.
+- **That the whole plate, Flip and Blink are in view together,** on 18 sizes of screen. A script
+  checks in screenshots that the catalog and two dialogs have no gray surface.
 - **All else that's on the screen,** including where on the plate a click lands, how far a drag
   goes, the words of a verdict, and a world's figures. Page tests read back pixels of the marks, and
   the figures in the logbook and the catalog. They play whole fields by mouse, by keys and at a
@@ -111,7 +122,17 @@ that a catalog which is read from storage has no field twice.
   first name and rating.
 - A saved entry that can't be read is kept, and the catalog says so. If a later version can read it,
   it's listed after the others.
-- While you search, a ring or a numeral has a gap wherever it crosses a speck.
+- An edit of a name ends when it's saved by hand or the focus leaves the box. Blanking the box after
+  that goes back to that name.
+- A click or a key that changes nothing isn't a move, and nor is opening or reloading a hunt.
+- In a tab that's already on a field, that field's link acts as a reload.
+- "New plates" leaves a kept hunt alone if another tab has moved in it since. If it happens to pick
+  a field that has a kept hunt, it resumes that.
+- If storage is full, play goes on, and the logbook or the catalog says what couldn't be saved. The
+  browser still has the hunt as it was last saved.
+- A numeral goes where there's room by its ring, and stays there as you flip. In a crowd it has a
+  gap wherever it crosses a speck. While you search, so do the rings and the cursor.
+- In a short window the toolbar is beside the plate, and only the logbook scrolls.
 - A link, a saved hunt and a catalog entry name a field only by its level and number, so a field
   never changes. A different kind of sky needs a new level.
 - Blink never goes faster than three flips a second, and never starts by itself.
@@ -123,7 +144,7 @@ that a catalog which is read from storage has no field twice.
 | In site/src | |
 |-|-|
 | rules/ | The sky, its generator, the hunt and the catalog, with their claims. Start at sky.stet. |
-| game, collection | The hunt that's under way and the saved catalog |
+| game, kept, collection | The hunt that's under way, the unfinished ones and the saved catalog |
 | comparator, lens, eyepiece, keyboard | Flipping, zooming, the pointer and the keys |
 | paint/ | What's drawn on the canvases |
 | app, views/ | The markup, with a style sheet beside each view |
