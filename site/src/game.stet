@@ -26,7 +26,9 @@ fn opening_journal(earlier: Journal?) -> Journal {
 fn journal_for(field: Field) -> Journal { kept.find(field) else Journal { field } }
 
 // Earlier versions saved a hunt only in its tab, so the browser takes that one over, once.
-live is_taken_over = storage.slot("speck-hunt-taken-over", false, area: :session, shows_notice: false)
+live is_taken_over =
+  storage.slot("speck-hunt-taken-over", false, area: :session, shows_notice: false)
+
 var inherited: Journal? = if @is_taken_over.value { none } else { @saved.value }
 
 task take_over {

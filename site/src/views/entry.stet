@@ -52,7 +52,14 @@ pub view NameForm(entry: Entry, saves_as_typed: Bool = false, on.done) {
   }
 
   <form on.submit={save()}>
-    <input aria-label="Name" autocomplete="off" aria-invalid={@name is none} value={edit @typed} on.input={if saves_as_typed { save_typed() }} on.blur={@name_before_edit = none}/>
+    <input
+      aria-label="Name"
+      autocomplete="off"
+      aria-invalid={@name is none}
+      value={edit @typed}
+      on.input={if saves_as_typed { save_typed() }}
+      on.blur={@name_before_edit = none}
+    />
     <button disabled={@name is none}>"Save name"</button>
     if @name is none {
       <small class="danger">"A name has from 1 to {longest_name} characters."</small>

@@ -16,7 +16,9 @@ pub view Logbook() {
     </header>
     if game.hunt.stage == :lost { <Loss/> } else { <Steps/> }
     if game.is_unsaved {
-      <p class="danger" role="status">"Your latest moves couldn't be saved, so keep this tab open."</p>
+      <p class="danger" role="status">
+        "Your latest moves couldn't be saved, so keep this tab open."
+      </p>
     }
     <FieldActions/>
   </aside>
