@@ -18,6 +18,35 @@ touch or keys, and "How to play" lists the keys. It can't be played without seei
     stet prove
     stet release        # writes the site to site/dist, which works from any folder
 
+## The pencil, the ruler and the sweep
+
+These work only during the search, and nothing of them shows afterwards. They give nothing away,
+never hide a speck's middle, cost no stars and can't stop you from winning. Changing a note or a
+tick is a move, so it's kept with the hunt.
+
+- **The pencil** chooses what a click, a tap or Enter does: Mark, Suspect or Rule out. Each finds
+  its speck as a mark does. Mark is chosen whenever a hunt opens.
+  - Any number of specks may hold a note, one each. The same tool removes it, and the other replaces
+    it. A star is one speck on all three plates.
+  - Every note shows on all three plates, and looks the same on each. A suspect is a diamond, with
+    the numeral of the plate that it was noted on. A ruled-out place is a square.
+  - Ruling out a speck removes every mark on it, and marking a ruled-out speck removes that note. A
+    suspect can be marked. A false alarm removes the notes of the specks whose marks it rubs out.
+  - "Hide notes" hides them until it's pressed again or one changes. "Rub out all" removes them,
+    after a warning, and leaves the marks.
+- **The ruler** is off until it's switched on, and needs two marks.
+  - With two, it rings where steady motion would put the speck on the remaining plate, rounded to
+    whole units, halves upward. With three, it rings II's steady place, worked from I and III, and
+    the logbook gives the distance from there to II's mark, in whole arcseconds.
+  - If the place is off the plate, or the two marks that it's worked from coincide, there's no ring
+    or distance, and the logbook says why.
+- **The sweep** has 12 overlapping panels of 400 by 300 units, numbered in reading order. In every
+  field, one of them holds the wanderer's first three places, each at least 12 units inside it.
+  - "Sweep" shows the first unticked panel. "Panel done" ticks the one in view and shows the next
+    unticked, wrapping round. Choosing a panel on the map shows it and unticks it. Blink carries on.
+  - Panning or zooming leaves the sweep, and keeps the ticks.
+  - After the last tick the whole plate shows. "Sweep" then clears the ticks and starts again.
+
 ## The owner's answers
 
 1. **No more runs are removed.** A star is on every plate, so it can't be the wanderer, and even
@@ -33,6 +62,7 @@ touch or keys, and "How to play" lists the keys. It can't be played without seei
      can give up in one and win in the other.
    - A hunt that an earlier version saved still opens. A damaged one costs no other hunt and no
      catalog entry.
+   - Kept hunts need no list or limit.
 3. **A name is kept as it's typed.** A valid name in the logbook's box needs no "Save name", even if
    the tab closes next. While the box is blank or too long, the world has the name it had before the
    box was edited. In the catalog, Rename's Cancel changes nothing.
