@@ -4,6 +4,7 @@ import ./field { Field }
 import ./generator
 import ./hint { Region, most_hints }
 import ./light { Light, Nature }
+import ./pencil { Note }
 import ./plate { Plate, is_inside, overhang, searched }
 import ./point { Point }
 import ./sky { Sky }
@@ -30,6 +31,8 @@ pub type Hunt {
   offsets: [Point; 4],
   marks: [Point?; 4] = [none, none, none, none],
   verdicts: [Nature?; 4] = [none, none, none, none],
+  // No two specks share a place, even on different plates, so a note is kept by its place.
+  notes: Map<Point, Note> = Map(),
   pub readonly mistakes: List<Mistake> = [],
   pub readonly false_alarms: Int = 0,
   pub readonly hints: Int = 0,
@@ -41,6 +44,13 @@ pub type Hunt {
   claim every plate: Plate {
     if @marks[Int(plate)] is some(mark) { plate != :fourth and is_speck(mark, @sky, plate) }
   }
+
+  // No speck is both marked and ruled out, and no note is where the wanderer will be.
+  claim every plate: Plate {
+    if @marks[Int(plate)] is some(mark) { @notes.get(mark) != some(:ruled_out) }
+  }
+
+  claim not @notes.has(@sky.wanderer.track.place_on(:fourth))
 
   // A discovery takes three right marks and a right prediction, before the third miss.
   claim if @stage is :predicting | :discovered { are_all_right(@marks, @sky) }
@@ -67,6 +77,7 @@ pub type Hunt {
   claim every method except [expose, give_up] { (@stage == :lost) == (old @stage == :lost) }
   // Only a report gives a verdict, and only a mark takes one away.
   claim every method except [mark, report] { @verdicts == old @verdicts }
+  claim every method except [mark, note, rub_out_notes, report] { @notes == old @notes }
 
 // The claims judge by these, and the code by the functions below them, so that a slip in one
 // can't change the other.
@@ -106,6 +117,7 @@ pub fn Hunt.new(field: Field) -> Hunt {
   claim result.field == field and result.stage == :aligning
   claim result.hints == 0 and result.false_alarms == 0 and result.misses.is_empty()
   claim every mark in result.marks { mark is none }
+  claim result.notes.is_empty()
 
   // The tests' fingerprints hold these two to what the first version gave.
   claim identical(result.sky, generator.generate(field))
@@ -121,6 +133,13 @@ pub fn Hunt.is_fully_marked(self) -> Bool { searched.all(plate => @mark_on(plate
 
 // What the latest mark on a plate turned out to be on, if a false alarm rubbed it out.
 pub fn Hunt.verdict_on(self, plate: Plate) -> Nature? { @verdicts[Int(plate)] }
+
+// Nothing of the notes shows once the search is over.
+pub fn Hunt.open_notes(self) -> Map<Point, Note> {
+  claim if @stage == :searching { result == @notes } else { result.is_empty() }
+
+  if @stage == :searching { @notes } else { Map() }
+}
 
 pub fn Hunt.next_loose_plate(self) -> Plate? {
   searched.first_where(plate => not @is_seated(plate))
@@ -186,12 +205,69 @@ pub fn Hunt.mark(edit self, plate: Plate, near: Point) {
   }
 
   claim every other: Plate { other == plate or @mark_on(other) == old @mark_on(other) }
-  claim identical(self, Hunt { ..old self, marks: @marks, verdicts: @verdicts })
+  claim identical(self, Hunt { ..old self, marks: @marks, verdicts: @verdicts, notes: @notes })
+
+  // A speck that's marked is no longer ruled out, but a suspect stays a suspect.
+  claim every place: Point {
+    @notes.get(place) == match (old @notes).get(place) {
+      some(:ruled_out) if @mark_on(plate) == some(place) => none
+      else => (old @notes).get(place)
+    }
+  }
 
   if @stage != :searching or plate == :fourth { return }
   speck = @speck_near(plate, near) else return
   @marks[Int(plate)] = if @mark_on(plate) == some(speck) { none } else { some(speck) }
   @verdicts[Int(plate)] = none
+  if @notes.get(speck) == some(:ruled_out) { _ = @notes.swap_remove(speck) }
+}
+
+// Puts a note on the speck that a mark would find, or takes off one of the same kind.
+pub fn Hunt.note(edit self, plate: Plate, near: Point, note: Note) {
+  spec can_note = old @stage == :searching and plate != :fourth
+  spec found = if can_note { (old self).speck_near(plate, near) } else { none }
+  claim every place: Point {
+    @notes.get(place)
+      == if found != some(place) {
+        (old @notes).get(place)
+      } else {
+        match ((old @notes).get(place), note) {
+          (some(:suspect(_)), :suspect(_)) | (some(:ruled_out), :ruled_out) => none
+          else => some(note)
+        }
+      }
+  }
+
+  claim every other: Plate {
+    @mark_on(other)
+      == if note == :ruled_out and old @mark_on(other) == found {
+        none
+      } else {
+        old @mark_on(other)
+      }
+  }
+
+  claim identical(self, Hunt { ..old self, marks: @marks, notes: @notes })
+
+  if @stage != :searching or plate == :fourth { return }
+  speck = @speck_near(plate, near) else return
+  if @notes.get(speck) is some(earlier) and earlier.is_same_kind(note) {
+    _ = @notes.swap_remove(speck)
+    return
+  }
+
+  @notes[speck] = note
+  if note != :ruled_out { return }
+  for other in searched {
+    if @marks[Int(other)] == some(speck) { @marks[Int(other)] = none }
+  }
+}
+
+pub fn Hunt.rub_out_notes(edit self) {
+  claim if old @stage == :searching { @notes.is_empty() } else { identical(self, old self) }
+  claim identical(self, Hunt { ..old self, notes: @notes })
+
+  if @stage == :searching { @notes = Map() }
 }
 
 // This treats the wanderer like any other speck, so a mark gives nothing away.
@@ -268,6 +344,18 @@ pub fn Hunt.report(edit self) {
     }
   }
 
+  // Its speck's note goes with it, and the other notes stay.
+  claim every place: Point {
+    @notes.get(place)
+      == if any plate: Plate {
+        old @mark_on(plate) == some(place) and @mark_on(plate) is none
+      } {
+        none
+      } else {
+        (old @notes).get(place)
+      }
+  }
+
   if @stage != :searching or not @is_fully_marked() { return }
   if are_on_wanderer(@marks, @sky) {
     @stage = :predicting
@@ -289,6 +377,7 @@ pub fn Hunt.report(edit self) {
     @mistakes.push(Mistake { plate, light })
     @marks[Int(plate)] = none
     @verdicts[Int(plate)] = light.nature
+    _ = @notes.swap_remove(light.place)
   }
 }
 

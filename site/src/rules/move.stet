@@ -13,6 +13,9 @@ pub type Move =
   | aim(place: Point)
   | expose
   | give_up
+  | suspect(plate: Plate, near: Point)
+  | rule_out(plate: Plate, near: Point)
+  | rub_out_notes
 
 pub Move is Json
 
@@ -60,6 +63,13 @@ pub fn apply(edit hunt: Hunt, move: Move) {
   claim if move == :take_hint and before.can_take_hint() { hunt.hints == before.hints + 1 }
   claim if move == :give_up { hunt.stage is :discovered | :lost }
 
+  // The tools work only during the search, never end it, and cost nothing.
+  claim if move is :suspect(_, _) | :rule_out(_, _) | :rub_out_notes {
+    (before.stage == :searching or identical(hunt, before))
+      and hunt.stage == before.stage
+      and hunt.rating() == before.rating()
+  }
+
   match move {
     :nudge(plate, step) => hunt.nudge(plate, step)
     :mark(plate, near) => hunt.mark(plate, near)
@@ -68,6 +78,9 @@ pub fn apply(edit hunt: Hunt, move: Move) {
     :aim(place) => hunt.aim_at(place)
     :expose => hunt.expose()
     :give_up => hunt.give_up()
+    :suspect(plate, near) => hunt.note(plate, near, :suspect(plate))
+    :rule_out(plate, near) => hunt.note(plate, near, :ruled_out)
+    :rub_out_notes => hunt.rub_out_notes()
   }
 }
 
