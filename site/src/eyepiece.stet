@@ -5,6 +5,7 @@ import ./game
 import ./lens
 import ./rules/plate { Plate, width }
 import ./rules/point { Point }
+import ./tools
 
 // A drag changes the hunt only when it's let go, so one that's interrupted leaves no trace.
 // `grip` is the place that was pressed, and `step` is how far from it that pointer now is.
@@ -69,7 +70,11 @@ pub fn lift(event: PointerEvent) {
 // The blinking stops, so that the player can see what they chose.
 fn choose(pressed: Plate, place: Point) {
   comparator.show(pressed)
-  game.play(if game.hunt.stage == :predicting { :aim(place) } else { :mark(pressed, place) })
+  if game.hunt.stage == :predicting {
+    game.play(:aim(place))
+  } else {
+    tools.use_pencil(pressed, place)
+  }
 }
 
 pub fn leave() { @cursor = none }

@@ -1,7 +1,10 @@
 // What the page's tests share.
-import test_tabs { BrowserTab, TestColor, css, open_tab, wait }
+import json
+import test_tabs { BrowserTab, TestColor, css, open_blank_tab, open_tab, wait }
+import ./paint/numerals { Numeral }
 import ./rules/field { Field }
 import ./rules/hunt { Hunt }
+import ./rules/move { Journal, Move }
 import ./rules/plate { Plate }
 import ./rules/point { Point }
 
@@ -55,6 +58,20 @@ pub fn open_aligned() -> BrowserTab {
   tab
 }
 
+// Opens a kept hunt, in which the plates were lined up and then these moves were made.
+pub fn open_after(moves: [Move], field: Field = test_field) -> BrowserTab {
+  loose = Hunt(field)
+  nudges = Plate.all.map(plate => Move.nudge(plate, loose.offset_of(plate).times(-1)))
+  tab = open_blank_tab()
+  tab.store(:local, "speck-hunt/{field.code()}", json.encode(Journal {
+    field,
+    moves: nudges + moves,
+  }))
+
+  tab.visit("/?field={field.code()}")
+  tab
+}
+
 pub fn note_at(tab: BrowserTab, place: Point) -> TestColor {
   (x, y) = pixel_of(tab, place)
   tab.color_at(css("#notes"), x, y)
@@ -62,6 +79,50 @@ pub fn note_at(tab: BrowserTab, place: Point) -> TestColor {
 
 // Whether there's a bold stroke here.
 pub fn is_inked(tab: BrowserTab, place: Point) -> Bool { note_at(tab, place).a > 220 }
+
+pub fn penciled_at(tab: BrowserTab, place: Point) -> TestColor {
+  (x, y) = pixel_of(tab, place)
+  tab.color_at(css("#penciled"), x, y)
+}
+
+// What's drawn round each speck: a suspect's diamond, a ruled-out place's square, or nothing.
+pub fn notes_on(tab: BrowserTab, specks: [Point]) -> List<Text> {
+  specks.map(speck => {
+    if is_outlined(tab, speck, [Point { x: 9, y: 9 }, Point { x: 17 }]) {
+      "suspect"
+    } else if is_outlined(tab, speck, [Point { x: 11, y: 10 }, Point { x: 11 }]) {
+      "ruled out"
+    } else {
+      "none"
+    }
+  })
+}
+
+// A neighbor may have made a gap on one side.
+fn is_outlined(tab: BrowserTab, speck: Point, steps: [Point]) -> Bool {
+  steps.all(step => [step, step.times(-1)].any(it => penciled_at(tab, speck.plus(it)).a > 60))
+}
+
+// Counts the upright strokes that a line through a numeral crosses, `drop` pixels below its middle.
+pub fn count_strokes(tab: BrowserTab, canvas: Str, numeral: Numeral, pixel: F64, drop: F64) -> Int {
+  left = (F64(numeral.center.x) - numeral.across) / pixel
+  y = F64(numeral.center.y) / pixel + drop
+  samples = (4.0 * numeral.across / pixel).to_int() else panic("it has no width")
+  inked = List.filled_by(samples, i => tab.color_at(css(canvas), left + F64(i) / 2.0, y).a > 100)
+  var strokes = 0
+  for i in 1..samples {
+    if inked[i] and not inked[i - 1] { strokes += 1 }
+  }
+
+  strokes
+}
+
+// Chooses a pencil, and clicks a place on a plate with it.
+pub fn pencil_at(tab: BrowserTab, pencil: Str, shown: Plate, place: Point) {
+  tab.click(pencil)
+  tab.press("{Int(shown) + 1}")
+  click_at(tab, place)
+}
 
 pub fn true_places() -> List<Point> {
   wanderer = answers().sky.wanderer

@@ -7,6 +7,7 @@ import ./game
 import ./lens
 import ./rules/direction { Direction }
 import ./rules/plate { Plate }
+import ./tools { Pencil }
 
 pub type Order =
   | flip
@@ -18,12 +19,13 @@ pub type Order =
   | report
   | hint
   | magnify(F64)
+  | pencil(Pencil)
 
 // A control that has the focus needs these keys for itself.
 pub fn plate_commands() -> List<Command<Order>> {
   var commands: List<Command<Order>> = [
     Command { id: :flip, label: "Flip to the next plate", keys: "space" },
-    Command { id: :choose, label: "Mark a speck, or expose", keys: "enter" },
+    Command { id: :choose, label: "Use the pencil, or expose", keys: "enter" },
   ]
 
   for direction in Direction.all {
@@ -43,6 +45,9 @@ pub fn letter_commands() -> List<Command<Order>> {
     Command { id: :hint, label: "Take a hint", keys: "h" },
     Command { id: :magnify(2.0), label: "Zoom in", keys: "plus" },
     Command { id: :magnify(0.5), label: "Zoom out", keys: "-" },
+    Command { id: :pencil(:mark), label: "Pencil: Mark", keys: "m" },
+    Command { id: :pencil(:suspect), label: "Pencil: Suspect", keys: "s" },
+    Command { id: :pencil(:rule_out), label: "Pencil: Rule out", keys: "x" },
   ]
 
   for plate in Plate.all {
@@ -85,6 +90,7 @@ fn obey(order: Order) {
     :report => game.play(:report)
     :hint => game.play(:take_hint)
     :magnify(factor) => lens.magnify(factor)
+    :pencil(pencil) => tools.choose_pencil(pencil)
   }
 }
 

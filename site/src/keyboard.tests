@@ -87,7 +87,7 @@ test "each key that the guide lists does something, pressed as a person types it
   helpers.mark_each(tab, true_places()[..2])
   _ = steer(tab, true_places()[2].minus(Point { x: 400, y: 300 }))
 
-  keys = ["Enter", "1", "2", "3", "Space", "B", "N", "H", "+", "-", "R", "4"]
+  keys = ["Enter", "1", "2", "3", "Space", "B", "N", "H", "+", "-", "S", "X", "M", "R", "4"]
   expect listed.sorted() == keys.map(key => "{key}").sorted()
   for key in keys {
     if key == "4" {
@@ -123,7 +123,7 @@ test "Space flips after a click on any control, once what that opened is closed"
   controls = [
     "Plates", "Catalog 0", "How to play", "Plate I, night 1", "Plate II, night 2",
     "Plate III, night 4", "Flip", "Blink", "Pace", "Negative", "Zoom in", "Zoom out", "Show all",
-    "Hint (3)", "New plates", "Give up", "Copy link",
+    "Hint (3)", "New plates", "Give up", "Copy link", "Mark", "Suspect", "Rule out",
   ]
 
   expect tab.count(css("button:enabled, input")) == controls.size

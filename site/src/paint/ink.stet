@@ -21,6 +21,7 @@ pub table Color | css: Str {
   blue          | "#6cb8ff"
   red           | "#ff8a78"
   green         | "#86dcae"
+  violet        | "#e39bff"
 }
 
 pub type Weight = bold | faint | dashed
@@ -53,6 +54,14 @@ pub fn Ink.line(self, from: Point, to: Point) {
   @pen.begin_path()
   @pen.move_to(from.x, from.y)
   @pen.line_to(to.x, to.y)
+  @pen.stroke()
+}
+
+// The corners are measured from `center`.
+pub fn Ink.polygon(self, center: Point, corners: [Point]) {
+  @pen.begin_path()
+  for corner in corners { @pen.line_to(center.x + corner.x, center.y + corner.y) }
+  @pen.close_path()
   @pen.stroke()
 }
 

@@ -2,36 +2,41 @@
 import browser
 import ../rules/hint { Region }
 import ../rules/hunt { Hunt }
+import ../rules/pencil { Note }
 import ../rules/plate { Plate, height, searched, width }
 import ../rules/point { Point }
 import ./ink { Ink, compass, diagonals, mark_radius }
-import ./numerals { Ring, specks_on }
+import ./numerals { Numeral, Ring, Speck, specks_on }
 import ./path
+import ./penciling
 
 const upward = Point { y: -1 }
 
+// What stays as it is through a flip. `penciled` has the suspects and ruled-out places that show.
+pub data Findings { hunt: Hunt, penciled: Map<Point, Note> }
+
 // `cursor` is where the pointer is, or where the keys have put it.
-pub data Notes { hunt: Hunt, plate: Plate, cursor: Point?, shows_cursor: Bool }
+pub data Notes { findings: Findings, plate: Plate, cursor: Point?, shows_cursor: Bool }
 
 pub fn Notes.paint(self, ink: Ink) {
-  match @hunt.stage {
+  hunt = @findings.hunt
+  match hunt.stage {
     :aligning => return
     :searching => @paint_search(ink)
-    :predicting => path.paint_prediction(ink, @hunt, @plate, @cursor)
-    :discovered | :lost => path.paint_outcome(ink, @hunt, @plate)
+    :predicting => path.paint_prediction(ink, hunt, @plate, @cursor)
+    :discovered | :lost => path.paint_outcome(ink, hunt, @plate)
   }
 }
 
 fn Notes.paint_search(self, ink: Ink) {
+  hunt = @findings.hunt
   ink.choose(:red, :faint)
-  for mistake in @hunt.mistakes {
+  for mistake in hunt.mistakes {
     if mistake.plate == @plate { ink.rays(mistake.light.place, diagonals, 5, 10) }
   }
 
-  // The numerals keep off the specks of all three plates, so that they don't jump at a flip.
-  rings = searched.filter_map(plate => some(Ring { plate, center: try @hunt.mark_on(plate) }))
-  places = numerals.place(rings, specks_on(@hunt, searched, ink.pixel), upward, ink.pixel)
-  for i, ring in rings {
+  places = @findings.mark_numerals(ink.pixel)
+  for i, ring in @findings.marks() {
     ink.choose(:brass, if ring.plate == @plate { :bold } else { :dashed })
     ink.ring(ring.center, mark_radius)
     ink.write(ring.plate.numeral, places[i])
@@ -40,14 +45,31 @@ fn Notes.paint_search(self, ink: Ink) {
   if @cursor is some(cursor) { @paint_cursor(ink, cursor) }
 
   // Any speck may be the wanderer, so the ink is rubbed off them all alike.
-  ink.rub_off(specks_on(@hunt, [@plate], ink.pixel))
-  if @hunt.hinted_region() is some(region) { paint_hint(ink, region) }
+  ink.rub_off(specks_on(hunt, [@plate], ink.pixel))
+  if hunt.hinted_region() is some(region) { paint_hint(ink, region) }
 }
 
-// The ring shows which speck a click would mark.
+fn Findings.marks(self) -> List<Ring> {
+  searched.filter_map(plate => some(Ring { plate, center: try @hunt.mark_on(plate) }))
+}
+
+// The numerals keep off the specks of all three plates, so that they don't jump at a flip.
+fn Findings.mark_numerals(self, pixel: F64) -> List<Numeral> {
+  obstacles = specks_on(@hunt, searched, pixel) + penciling.outlines(@penciled)
+  numerals.place(@marks(), obstacles, upward, pixel)
+}
+
+pub fn Findings.paint_penciled(self, ink: Ink) {
+  if @penciled.is_empty() { return }
+  rings = @marks().map(ring => Speck { center: ring.center, radius: F64(mark_radius) })
+  taken = rings + @mark_numerals(ink.pixel).map(numeral => numeral.outline())
+  penciling.paint(ink, @hunt, @penciled, taken)
+}
+
+// The ring shows which speck a click would choose.
 fn Notes.paint_cursor(self, ink: Ink, cursor: Point) {
   ink.choose(:chalk, :faint)
-  if @hunt.speck_near(@plate, cursor) is some(speck) { ink.ring(speck, mark_radius + 3) }
+  if @findings.hunt.speck_near(@plate, cursor) is some(speck) { ink.ring(speck, mark_radius + 3) }
   ink.choose(:chalk, :bold)
   if @shows_cursor { ink.rays(cursor, compass, 5, 11) }
 }

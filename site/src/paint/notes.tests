@@ -2,7 +2,6 @@ import test_tabs { BrowserTab, css, open_tab, wait }
 import ../helpers { click_at, drag_by, note_at }
 import ../rules/exposure { Exposure }
 import ../rules/field { Field }
-import ./numerals { Numeral }
 
 with test_tabs
 
@@ -90,20 +89,6 @@ test "neither of two close marks has its numeral inside the other's ring" {
   }
 }
 
-// Counts the upright strokes that a line through a numeral crosses, `drop` pixels below its middle.
-fn count_strokes(tab: BrowserTab, numeral: Numeral, pixel: F64, drop: F64) -> Int {
-  left = (F64(numeral.center.x) - numeral.across) / pixel
-  y = F64(numeral.center.y) / pixel + drop
-  samples = (4.0 * numeral.across / pixel).to_int() else panic("it has no width")
-  inked = List.filled_by(samples, i => tab.color_at(css("#notes"), left + F64(i) / 2.0, y).a > 100)
-  var strokes = 0
-  for i in 1..samples {
-    if inked[i] and not inked[i - 1] { strokes += 1 }
-  }
-
-  strokes
-}
-
 test "on each plate, both numerals have all their strokes and the specks round them are bare" {
   set_time_limit(120s)
   tab = open_climbing_field()
@@ -113,7 +98,9 @@ test "on each plate, both numerals have all their strokes and the specks round t
   rings = List.filled_by(2, i => Ring { plate: searched[i], center: climbing_marks[i] })
   for shown in searched {
     for i, numeral in numerals.place(rings, specks_on(hunt, searched, pixel), upward, pixel) {
-      for drop in [-2.5, 0.0, 2.5] { expect count_strokes(tab, numeral, pixel, drop) == i + 1 }
+      for drop in [-2.5, 0.0, 2.5] {
+        expect helpers.count_strokes(tab, "#notes", numeral, pixel, drop) == i + 1
+      }
     }
 
     for image in exposure.images(hunt.sky, shown, Exposure { depth: 100, blur: 10 }) {

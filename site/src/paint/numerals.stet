@@ -44,10 +44,8 @@ table half_width(plate: Plate) -> F64 {
 pub fn place(rings: [Ring], specks: [Speck], side: Point, pixel: F64) -> List<Numeral> {
   var placed = List<Numeral>()
   for ring in rings {
-    choices = choices_round(ring, side, pixel)
-    reach = choices.map(it => it.distance_to(ring) + it.across + it.down).max()
-      else panic("there are no choices")
-    near = specks.filter(it => it.center.minus(ring.center).length() < reach + it.radius)
+    choices = choices_round(ring, mark_radius, gaps, side, pixel)
+    near = within_reach(specks, ring, choices)
     others = rings.filter(it => it.center != ring.center)
 
     // In a crowd every choice has some fault, so they're weighed with the worst first. A numeral
@@ -59,9 +57,8 @@ pub fn place(rings: [Ring], specks: [Speck], side: Point, pixel: F64) -> List<Nu
         or placed.any(it => choice.touches(it, pixel))
       is_far = choice.gap_to(ring.center) > F64(mark_radius) + far_gap * pixel
       is_misleading = others.any(it => choice.distance_to(it) < own)
-      depth_in_specks = near.sum(it => max(it.radius - choice.gap_to(it.center), 0.0))
       is_vague = others.any(it => choice.distance_to(it) < 1.3 * own)
-      (is_blocked, is_far, is_misleading, depth_in_specks, is_vague)
+      (is_blocked, is_far, is_misleading, choice.depth_in(near), is_vague)
     })
 
     placed.push(best else panic("there are no choices"))
@@ -70,16 +67,43 @@ pub fn place(rings: [Ring], specks: [Speck], side: Point, pixel: F64) -> List<Nu
   placed
 }
 
+// There may be hundreds of suspects, so a numeral of theirs tries only the places that are right by
+// its outline. It goes below if there's room.
+pub fn place_beside(ring: Ring, radius: Int, obstacles: [Speck], pixel: F64) -> Numeral {
+  choices = choices_round(ring, radius, [2.0], Point { y: 1 }, pixel)
+  near = within_reach(obstacles, ring, choices)
+  choices.min_by(it => (not it.is_on_plate(), it.depth_in(near))) else panic("there are no choices")
+}
+
+fn within_reach(specks: [Speck], ring: Ring, choices: [Numeral]) -> List<Speck> {
+  reach = choices.map(it => it.distance_to(ring) + it.across + it.down).max()
+    else panic("there are no choices")
+  specks.filter(it => it.center.minus(ring.center).length() < reach + it.radius)
+}
+
 // The closest come first, and of those, the ones that turn least from `side`.
-fn choices_round(ring: Ring, side: Point, pixel: F64) -> List<Numeral> {
+fn choices_round(
+  ring: Ring,
+  radius: Int,
+  spacings: [F64],
+  side: Point,
+  pixel: F64,
+) -> List<Numeral> {
   (across, down) = (half_width(ring.plate) * pixel, half_height * pixel)
-  gaps.flat_map(gap => List.filled_by(bearings, i => {
+  spacings.flat_map(gap => List.filled_by(bearings, i => {
     turn = if i % 2 == 0 { i / 2 } else { -(i + 1) / 2 }
     angle = F64(side.y).atan2(F64(side.x)) + tau * F64(turn) / F64(bearings)
     (x, y) = (angle.cos(), angle.sin())
-    distance = F64(mark_radius) + gap * pixel + across * x.abs() + down * y.abs()
+    distance = F64(radius) + gap * pixel + across * x.abs() + down * y.abs()
     Numeral { center: ring.center.plus(Point.nearest(x * distance, y * distance)), across, down }
   }))
+}
+
+// A disc round it, for other numerals to keep off.
+pub fn Numeral.outline(self) -> Speck { Speck { center: @center, radius: @across + @down } }
+
+fn Numeral.depth_in(self, specks: [Speck]) -> F64 {
+  specks.sum(it => max(it.radius - @gap_to(it.center), 0.0))
 }
 
 fn Numeral.is_on_plate(self) -> Bool {

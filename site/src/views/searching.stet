@@ -4,6 +4,7 @@ import ../game
 import ../rules/hint { most_hints }
 import ../rules/light { Nature }
 import ../rules/plate { Plate, searched }
+import ./toolbox { Toolbox }
 
 pub view Searching() {
   live hints_left = most_hints - game.hunt.hints
@@ -12,6 +13,7 @@ pub view Searching() {
     "Flip through the plates, and watch for a speck that steps along a straight line. "
     "Click it on each plate."
   </p>
+  <Toolbox/>
   <ul class="marks" aria-label="Your marks" aria-live="polite">
     for plate in searched { <MarkRow plate={plate}/> }
   </ul>

@@ -5,10 +5,11 @@ import ../eyepiece
 import ../game
 import ../lens
 import ../paint/ink { Ink }
-import ../paint/notes { Notes }
+import ../paint/notes { Findings, Notes }
 import ../paint/pen
 import ../paint/photograph { Photograph }
 import ../rules/plate { width }
+import ../tools
 
 pub view Viewer() {
   live photograph = Photograph {
@@ -19,8 +20,10 @@ pub view Viewer() {
     is_loose: comparator.is_loose,
   }
 
+  live findings = Findings { hunt: game.hunt, penciled: tools.shown_notes }
+
   live notes = Notes {
-    hunt: game.hunt,
+    findings: @findings,
     plate: comparator.shown,
     cursor: eyepiece.cursor,
     shows_cursor: eyepiece.is_steering,
@@ -39,9 +42,17 @@ pub view Viewer() {
 
     await next_draw()
     loop {
-      canvas = document.element("canvas#notes")
-      pixel = F64(width) / F64(max(canvas.client_width, 1)) / lens.zoom.scale
-      @notes.paint(Ink { pen: pen.begin(canvas, lens.zoom) else return, pixel })
+      @notes.paint(ink_for(document.element("canvas#notes")) else return)
+      await Window.wait_for(["resize"])
+    }
+  }
+
+  task paint_penciled {
+    restart on @findings, lens.zoom
+
+    await next_draw()
+    loop {
+      @findings.paint_penciled(ink_for(document.element("canvas#penciled")) else return)
       await Window.wait_for(["resize"])
     }
   }
@@ -69,6 +80,12 @@ pub view Viewer() {
       role="img"
       aria-label="The stars on plate {comparator.shown.numeral}"
     ></canvas>
+    <canvas id="penciled" width="1600" height="1200" aria-hidden="true"></canvas>
     <canvas id="notes" width="1600" height="1200" aria-hidden="true"></canvas>
   </div>
+}
+
+fn ink_for(canvas: HTMLCanvasElement) -> Ink? {
+  pixel = F64(width) / F64(max(canvas.client_width, 1)) / lens.zoom.scale
+  Ink { pen: try pen.begin(canvas, lens.zoom), pixel }
 }

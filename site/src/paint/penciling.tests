@@ -1,0 +1,78 @@
+import test_tabs { BrowserTab, css }
+import ../helpers { note_at, open_after, penciled_at }
+import ../rules/move { Move }
+
+with test_tabs
+
+const dust = Point { x: 778, y: 249 }
+const wanderer = Point { x: 474, y: 268 }
+const variable = Point { x: 249, y: 329 }
+
+fn places_on(hunt: Hunt, shown: plate.Plate) -> List<Point> {
+  specks_on(hunt, [shown], 1.0).map(it => it.center).filter(it => plate.is_inside(it, 1))
+}
+
+test "a suspect on the wanderer is drawn just as one on dust is" {
+  set_time_limit(120s)
+  tab = open_after([:suspect(:first, dust), :suspect(:first, wanderer)])
+  for speck in [dust, wanderer] {
+    sides = ink.diagonals.map(it => penciled_at(tab, speck.plus(it.times(9))))
+    bold = sides.filter(it => it.a == 255)
+
+    // A neighbor may have made a gap in one side.
+    expect bold.size >= 3 and bold.all(it => (it.r, it.g, it.b) == (227, 155, 255))
+    expect penciled_at(tab, speck).a == 0 and note_at(tab, speck.plus(Point { x: 12 })).a == 0
+  }
+}
+
+test "a suspect's numeral has the strokes of the plate that it was noted on, on every plate" {
+  set_time_limit(120s)
+  noted = each(searched)
+  tab = open_after([:suspect(noted, variable)])
+  pixel = 800.0 / tab.bounding_box(css("#viewer")).width.round()
+  specks = specks_on(helpers.answers(), searched, pixel)
+  numeral = numerals.place_beside(Ring { plate: noted, center: variable }, reach, specks, pixel)
+  for _ in searched {
+    expect helpers.count_strokes(tab, "#penciled", numeral, pixel, 0.0) == Int(noted) + 1
+    tab.click("Flip")
+  }
+}
+
+test "a ruled-out place looks the same on each plate, though one plate's dust lies on its outline" {
+  set_time_limit(120s)
+  hunt = helpers.answers()
+  specks = hunt.sky.lights.filter(it => it.nature == :dust(:second)).map(it => it.place)
+  (star, gap) = places_on(hunt, :first)
+      .flat_map(a => specks.filter(b => a.is_within(15, b)).map(b => (a, b)))
+      .first()
+    else panic("no dust is that close to a star")
+  tab = open_after([:rule_out(:first, star)])
+  edge = List.filled_by(23, i => i - 11).flat_map(i => {
+    [Point { x: i, y: 11 }, Point { x: i, y: -11 }, Point { x: 11, y: i }, Point { x: -11, y: i }]
+  })
+
+  first = edge.map(it => penciled_at(tab, star.plus(it)))
+  expect first.any(it => it.a > 100) and penciled_at(tab, gap).a == 0
+  for _ in 0..2 {
+    tab.click("Flip")
+    expect edge.map(it => penciled_at(tab, star.plus(it))) == first
+  }
+}
+
+test "with a note on every speck round the wanderer, no speck's middle is inked" {
+  set_time_limit(120s)
+  hunt = helpers.answers()
+  var moves = List<Move>(), crowd = List<Point>()
+  for shown in searched {
+    for place in places_on(hunt, shown) {
+      if crowd.has(place) or not place.is_within(140, wanderer) { continue }
+      moves.push(if crowd.size % 3 == 0 { :rule_out(shown, place) } else { :suspect(shown, place) })
+      crowd.push(place)
+    }
+  }
+
+  tab = open_after(moves)
+  tab.resize(each(1280, 360), 800)
+  expect crowd.size > 30 and crowd.all(it => penciled_at(tab, it).a == 0)
+  expect crowd.count(it => penciled_at(tab, it.plus(Point { x: 11, y: 7 })).a > 0) > 20
+}
