@@ -20,6 +20,8 @@ pub type Order =
   | hint
   | magnify(F64)
   | pencil(Pencil)
+  | hide_notes
+  | rub_out
 
 // A control that has the focus needs these keys for itself.
 pub fn plate_commands() -> List<Command<Order>> {
@@ -48,6 +50,8 @@ pub fn letter_commands() -> List<Command<Order>> {
     Command { id: :pencil(:mark), label: "Pencil: Mark", keys: "m" },
     Command { id: :pencil(:suspect), label: "Pencil: Suspect", keys: "s" },
     Command { id: :pencil(:rule_out), label: "Pencil: Rule out", keys: "x" },
+    Command { id: :hide_notes, label: "Hide or show notes", keys: "v" },
+    Command { id: :rub_out, label: "Rub out all notes", keys: "e" },
   ]
 
   for plate in Plate.all {
@@ -91,6 +95,8 @@ fn obey(order: Order) {
     :hint => game.play(:take_hint)
     :magnify(factor) => lens.magnify(factor)
     :pencil(pencil) => tools.choose_pencil(pencil)
+    :hide_notes => tools.toggle_notes()
+    :rub_out => tools.ask_to_rub_out()
   }
 }
 

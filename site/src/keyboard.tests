@@ -76,18 +76,23 @@ test "+ zooms in on a keyboard where it's typed with Shift" {
   expect tab.is_enabled("Zoom out")
 }
 
+// Some controls do nothing until there's a note.
+fn open_with_note() -> BrowserTab { helpers.open_after([:suspect(:first, true_places()[0])]) }
+
 fn state_of(tab: BrowserTab) -> (Text, Bool) { (tab.screen(), tab.is_enabled("Zoom out")) }
 
 test "each key that the guide lists does something, pressed as a person types it" {
   set_time_limit(120s)
-  tab = open_aligned()
+  tab = open_with_note()
   tab.click("How to play")
   listed = tab.texts(css(".keys kbd kbd"))
   tab.press("escape")
   helpers.mark_each(tab, true_places()[..2])
   _ = steer(tab, true_places()[2].minus(Point { x: 400, y: 300 }))
 
-  keys = ["Enter", "1", "2", "3", "Space", "B", "N", "H", "+", "-", "S", "X", "M", "R", "4"]
+  keys = [
+    "Enter", "1", "2", "3", "Space", "B", "N", "H", "+", "-", "S", "X", "M", "V", "E", "R", "4",
+  ]
   expect listed.sorted() == keys.map(key => "{key}").sorted()
   for key in keys {
     if key == "4" {
@@ -98,6 +103,7 @@ test "each key that the guide lists does something, pressed as a person types it
     before = state_of(tab)
     tab.press(key.lower_ascii())
     expect state_of(tab) != before
+    if key == "E" { tab.press("escape") }
   }
 }
 
@@ -119,11 +125,12 @@ test "an arrow key stays with the plates after a visit to the catalog" {
 
 test "Space flips after a click on any control, once what that opened is closed" {
   set_time_limit(120s)
-  tab = open_aligned()
+  tab = open_with_note()
   controls = [
     "Plates", "Catalog 0", "How to play", "Plate I, night 1", "Plate II, night 2",
     "Plate III, night 4", "Flip", "Blink", "Pace", "Negative", "Zoom in", "Zoom out", "Show all",
-    "Hint (3)", "New plates", "Give up", "Copy link", "Mark", "Suspect", "Rule out",
+    "Hint (3)", "New plates", "Give up", "Copy link", "Mark", "Suspect", "Rule out", "Hide notes",
+    "Rub out all",
   ]
 
   expect tab.count(css("button:enabled, input")) == controls.size

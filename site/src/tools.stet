@@ -1,6 +1,7 @@
 // How the search's tools are set. None of this is kept with the hunt.
+import widgets/dialog
 import ./game
-import ./rules/move { Move }
+import ./rules/pencil { Note }
 import ./rules/plate { Plate }
 import ./rules/point { Point }
 
@@ -11,8 +12,11 @@ pub table Pencil | label: Str {
 }
 
 pub var pencil = Pencil.mark
+pub var is_hiding_notes = false
 
-pub live shown_notes = game.hunt.open_notes()
+live notes = game.hunt.open_notes()
+pub live has_notes = not @notes.is_empty()
+pub live shown_notes: Map<Point, Note> = if @is_hiding_notes { Map() } else { @notes }
 
 live is_searching = game.hunt.stage == :searching
 
@@ -26,6 +30,32 @@ pub fn use_pencil(plate: Plate, near: Point) {
     :suspect => :suspect(plate, near)
     :rule_out => :rule_out(plate, near)
   })
+}
+
+pub fn toggle_notes() {
+  if @has_notes { @is_hiding_notes = not @is_hiding_notes }
+}
+
+// A mark or a false alarm can change a note too.
+task show_changed_notes {
+  restart on @notes
+
+  @is_hiding_notes = false
+}
+
+pub action ask_to_rub_out() {
+  skip if running
+
+  if not @has_notes { return }
+  if await dialog.confirm(
+    "Rub out all your notes?",
+    detail: "Every suspect and ruled-out place will go. Your marks will stay.",
+    accept: "Rub them out",
+    decline: "Cancel",
+    is_destructive: true,
+  ) {
+    game.play(:rub_out_notes)
+  }
 }
 
 task put_away {

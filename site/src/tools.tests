@@ -36,6 +36,10 @@ test "notes show on every plate, and the same tool removes one while the other r
 
   pencil_at(tab, "Rule out", :first, dust[0])
   expect notes_on(tab, specks) == ["ruled out", "suspect", "none"]
+  tab.click("Hide notes")
+  expect notes_on(tab, specks) == ["none", "none", "none"]
+  pencil_at(tab, "Suspect", :second, dust[1])
+  expect notes_on(tab, [dust[0], wanderer, dust[1]]) == ["ruled out", "suspect", "suspect"]
 }
 
 test "ruling out and marking undo each other, cost no star, and leave no trace after the report" {
@@ -71,4 +75,50 @@ test "a hunt opens with Mark chosen, and with its notes if it's resumed" {
   expect chosen_pencil(tab) == ["Suspect"]
   tab.reload()
   expect chosen_pencil(tab) == ["Mark"] and notes_on(tab, [dust[1]]) == ["suspect"]
+}
+
+test "hidden notes come back at a second press or when a mark changes one, and not otherwise" {
+  set_time_limit(120s)
+  tab = helpers.open_after([:suspect(:first, dust[0]), :rule_out(:first, variable)])
+  tab.click("Hide notes")
+  tab.click("Hide notes")
+  expect notes_on(tab, dust[..1]) == ["suspect"]
+  tab.click("Hide notes")
+  click_at(tab, dust[0])
+  tab.click("Flip")
+  expect notes_on(tab, dust[..1]) == ["none"] and marks(tab)[0] == "Marked"
+  click_at(tab, variable)
+  expect notes_on(tab, [dust[0], variable]) == ["suspect", "none"]
+  expect tab.attribute("Hide notes", "aria-pressed") == "false"
+}
+
+test "a false alarm takes its specks' notes, and rubbing out the rest leaves marks and crosses" {
+  set_time_limit(120s)
+  tab = open_aligned()
+  specks = [wanderer, dust[1], dust[2], Point { x: 379, y: 163 }]
+  for i, shown in searched {
+    pencil_at(tab, "Suspect", shown, specks[i])
+    pencil_at(tab, "Mark", shown, specks[i])
+  }
+
+  pencil_at(tab, "Suspect", :first, specks[3])
+  expect notes_on(tab, specks).all(note => note == "suspect")
+  tab.click("Report a wanderer")
+  verdict = "That was dust. It's on no other plate."
+  expect marks(tab) == ["Marked", verdict, verdict]
+  expect notes_on(tab, specks) == ["suspect", "none", "none", "suspect"]
+
+  tab.click("Rub out all")
+  tab.click("Cancel")
+  expect notes_on(tab, specks) == ["suspect", "none", "none", "suspect"]
+  tab.click("Rub out all")
+  tab.click("Rub them out")
+  expect notes_on(tab, specks).all(note => note == "none") and tab.is_disabled("Rub out all")
+  expect marks(tab) == ["Marked", verdict, verdict]
+  expect helpers.is_inked(tab, wanderer.plus(Point { x: 12 }))
+  for crossed in dust[1..] {
+    tab.press("space")
+    cross = helpers.note_at(tab, crossed.plus(Point { x: 7, y: 7 }))
+    expect cross.a > 100 and cross.r > cross.b + 100
+  }
 }

@@ -8,6 +8,18 @@ pub view Toolbox() {
       <div role="group" aria-label="Pencil">
         for pencil in Pencil.all { <PencilButton pencil={pencil}/> }
       </div>
+      <div>
+        <button
+          aria-pressed={tools.is_hiding_notes}
+          disabled={not tools.has_notes}
+          on.click={tools.toggle_notes()}
+        >
+          "Hide notes"
+        </button>
+        <button disabled={not tools.has_notes} on.click={tools.ask_to_rub_out()}>
+          "Rub out all"
+        </button>
+      </div>
     </div>
   </div>
 }
