@@ -22,6 +22,7 @@ pub type Order =
   | pencil(Pencil)
   | hide_notes
   | rub_out
+  | ruler
 
 // A control that has the focus needs these keys for itself.
 pub fn plate_commands() -> List<Command<Order>> {
@@ -52,6 +53,7 @@ pub fn letter_commands() -> List<Command<Order>> {
     Command { id: :pencil(:rule_out), label: "Pencil: Rule out", keys: "x" },
     Command { id: :hide_notes, label: "Hide or show notes", keys: "v" },
     Command { id: :rub_out, label: "Rub out all notes", keys: "e" },
+    Command { id: :ruler, label: "Switch the ruler on or off", keys: "u" },
   ]
 
   for plate in Plate.all {
@@ -97,6 +99,7 @@ fn obey(order: Order) {
     :pencil(pencil) => tools.choose_pencil(pencil)
     :hide_notes => tools.toggle_notes()
     :rub_out => tools.ask_to_rub_out()
+    :ruler => tools.toggle_ruler()
   }
 }
 

@@ -91,7 +91,8 @@ test "each key that the guide lists does something, pressed as a person types it
   _ = steer(tab, true_places()[2].minus(Point { x: 400, y: 300 }))
 
   keys = [
-    "Enter", "1", "2", "3", "Space", "B", "N", "H", "+", "-", "S", "X", "M", "V", "E", "R", "4",
+    "Enter", "1", "2", "3", "Space", "B", "N", "H", "+", "-", "S", "X", "M", "V", "E", "U", "R",
+    "4",
   ]
   expect listed.sorted() == keys.map(key => "{key}").sorted()
   for key in keys {
@@ -130,7 +131,7 @@ test "Space flips after a click on any control, once what that opened is closed"
     "Plates", "Catalog 0", "How to play", "Plate I, night 1", "Plate II, night 2",
     "Plate III, night 4", "Flip", "Blink", "Pace", "Negative", "Zoom in", "Zoom out", "Show all",
     "Hint (3)", "New plates", "Give up", "Copy link", "Mark", "Suspect", "Rule out", "Hide notes",
-    "Rub out all",
+    "Rub out all", "Ruler",
   ]
 
   expect tab.count(css("button:enabled, input")) == controls.size

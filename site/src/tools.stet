@@ -4,6 +4,7 @@ import ./game
 import ./rules/pencil { Note }
 import ./rules/plate { Plate }
 import ./rules/point { Point }
+import ./rules/ruler { Reading }
 
 pub table Pencil | label: Str {
   mark           | "Mark"
@@ -13,12 +14,16 @@ pub table Pencil | label: Str {
 
 pub var pencil = Pencil.mark
 pub var is_hiding_notes = false
+pub var is_ruler_on = false
 
 live notes = game.hunt.open_notes()
 pub live has_notes = not @notes.is_empty()
 pub live shown_notes: Map<Point, Note> = if @is_hiding_notes { Map() } else { @notes }
 
 live is_searching = game.hunt.stage == :searching
+
+pub live reading: Reading? = if @is_searching and @is_ruler_on { read_ruler() } else { none }
+pub live ruler_ring: Point? = if @reading is some(:ring(_, center)) { center } else { none }
 
 pub fn choose_pencil(chosen: Pencil) {
   if @is_searching { @pencil = chosen }
@@ -58,8 +63,19 @@ pub action ask_to_rub_out() {
   }
 }
 
+pub fn toggle_ruler() {
+  if @is_searching { @is_ruler_on = not @is_ruler_on }
+}
+
+fn read_ruler() -> Reading {
+  hunt = game.hunt
+  nights = hunt.sky.wanderer.track.nights
+  ruler.read(hunt.mark_on(:first), hunt.mark_on(:second), hunt.mark_on(:third), nights)
+}
+
 task put_away {
   restart on game.hunt.field, game.hunt.stage
 
   @pencil = :mark
+  @is_ruler_on = false
 }

@@ -12,8 +12,11 @@ import ./penciling
 
 const upward = Point { y: -1 }
 
+// The ruler's ring goes outside a mark and a note, which may have the same center.
+const ruler_radius = 22
+
 // What stays as it is through a flip. `penciled` has the suspects and ruled-out places that show.
-pub data Findings { hunt: Hunt, penciled: Map<Point, Note> }
+pub data Findings { hunt: Hunt, penciled: Map<Point, Note>, ruler_ring: Point? }
 
 // `cursor` is where the pointer is, or where the keys have put it.
 pub data Notes { findings: Findings, plate: Plate, cursor: Point?, shows_cursor: Bool }
@@ -42,6 +45,12 @@ fn Notes.paint_search(self, ink: Ink) {
     ink.write(ring.plate.numeral, places[i])
   }
 
+  if @findings.ruler_ring is some(center) {
+    ink.choose(:green, :bold)
+    ink.ring(center, ruler_radius)
+    ink.rays(center, diagonals, 12, 15)
+  }
+
   if @cursor is some(cursor) { @paint_cursor(ink, cursor) }
 
   // Any speck may be the wanderer, so the ink is rubbed off them all alike.
@@ -53,16 +62,21 @@ fn Findings.marks(self) -> List<Ring> {
   searched.filter_map(plate => some(Ring { plate, center: try @hunt.mark_on(plate) }))
 }
 
+fn Findings.ruler_outline(self) -> List<Speck> {
+  center = @ruler_ring else return []
+  [Speck { center, radius: F64(ruler_radius) }]
+}
+
 // The numerals keep off the specks of all three plates, so that they don't jump at a flip.
 fn Findings.mark_numerals(self, pixel: F64) -> List<Numeral> {
-  obstacles = specks_on(@hunt, searched, pixel) + penciling.outlines(@penciled)
+  obstacles = specks_on(@hunt, searched, pixel) + penciling.outlines(@penciled) + @ruler_outline()
   numerals.place(@marks(), obstacles, upward, pixel)
 }
 
 pub fn Findings.paint_penciled(self, ink: Ink) {
   if @penciled.is_empty() { return }
   rings = @marks().map(ring => Speck { center: ring.center, radius: F64(mark_radius) })
-  taken = rings + @mark_numerals(ink.pixel).map(numeral => numeral.outline())
+  taken = rings + @ruler_outline() + @mark_numerals(ink.pixel).map(numeral => numeral.outline())
   penciling.paint(ink, @hunt, @penciled, taken)
 }
 

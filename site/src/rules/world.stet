@@ -1,6 +1,7 @@
 // What can be said of a world once it's found.
 import random
 import ./field { Field }
+import ./point { Point }
 import ./track { Track }
 
 const arcseconds_per_unit = 2.0
@@ -14,6 +15,11 @@ pub type Motion = Int where it >= 1
 
 pub fn motion_of(track: Track) -> Motion {
   (track.step.length() * arcseconds_per_unit).round().to_int_clamped(1, 1000)
+}
+
+// How far apart two places on a plate are in the sky.
+pub fn arcseconds_between(a: Point, b: Point) -> Int {
+  (a.minus(b).length() * arcseconds_per_unit).round().to_int() else panic("a length is finite")
 }
 
 // In astronomical units.
@@ -45,3 +51,7 @@ pub fn suggested_name(field: Field) -> Text {
 
 // Pluto is about 39 units from the Sun, and takes about 245 years to go round it.
 expect distance(91) == 39 and orbit_years(91) == 244
+
+// These are 2.83 and 4.47 before they're rounded.
+expect arcseconds_between(Point {}, Point { x: 1, y: 1 }) == 3
+expect arcseconds_between(Point {}, Point { x: 2, y: -1 }) == 4

@@ -1,5 +1,5 @@
 /* Quick taps mustn't be taken for a double tap, which zooms a phone's page. */
-.toolbox { display: flex; flex-wrap: wrap; gap: 0.4rem; touch-action: manipulation; }
+.toolbox { display: flex; flex-wrap: wrap; gap: 0 0.4rem; touch-action: manipulation; }
 
 .buttons { display: grid; flex: auto; gap: 0.3rem; }
 .buttons > div { display: flex; gap: 0.2rem; }
@@ -8,3 +8,7 @@
 
 .mark { color: var(--brass); }
 .suspect { color: #e39bff; }
+
+.findings { flex: 100%; font-size: 0.85rem; }
+.findings p { padding-top: 0.4rem; }
+.reading { color: var(--good); }

@@ -1,5 +1,8 @@
 // The controls of the tools for searching by method.
 import icons { Icon }
+import ../game
+import ../rules/ruler { Reading }
+import ../rules/world
 import ../tools { Pencil }
 
 pub view Toolbox() {
@@ -9,6 +12,7 @@ pub view Toolbox() {
         for pencil in Pencil.all { <PencilButton pencil={pencil}/> }
       </div>
       <div>
+        <button aria-pressed={tools.is_ruler_on} on.click={tools.toggle_ruler()}>"Ruler"</button>
         <button
           aria-pressed={tools.is_hiding_notes}
           disabled={not tools.has_notes}
@@ -20,6 +24,9 @@ pub view Toolbox() {
           "Rub out all"
         </button>
       </div>
+    </div>
+    <div class="findings" role="status">
+      if tools.reading is some(reading) { <p class="reading">{describe(reading)}</p> }
     </div>
   </div>
 }
@@ -34,4 +41,16 @@ view PencilButton(pencil: Pencil) {
     }
     {pencil.label}
   </button>
+}
+
+fn describe(reading: Reading) -> Text {
+  match reading {
+    :too_few_marks => "The ruler needs marks on two plates."
+    :unmoved => "That speck hasn't moved, so it has no pace."
+    :off_plate(plate) => "At that pace, its place would be off plate {plate.numeral}."
+    :ring(plate, center) => match game.hunt.mark_on(plate) {
+      some(mark) => "{plate.numeral}'s mark is {world.arcseconds_between(center, mark)}\u{2033} from its steady place."
+      none => "The green ring is its steady place on plate {plate.numeral}."
+    }
+  }
 }

@@ -20,7 +20,11 @@ pub view Viewer() {
     is_loose: comparator.is_loose,
   }
 
-  live findings = Findings { hunt: game.hunt, penciled: tools.shown_notes }
+  live findings = Findings {
+    hunt: game.hunt,
+    penciled: tools.shown_notes,
+    ruler_ring: tools.ruler_ring,
+  }
 
   live notes = Notes {
     findings: @findings,
