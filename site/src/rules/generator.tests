@@ -1,4 +1,5 @@
 import ./helpers { Fingerprint }
+import ./sweep
 
 fn places_on(sky: Sky, plate: Plate) -> List<Point> {
   var places: List<Point> = [sky.wanderer.place_on(plate)]
@@ -45,6 +46,22 @@ test "every field's wanderer stays on the glass, and moves far enough to be seen
     var rng = random.new(Field { level, number }.seed())
     wanderer = random_wanderer(edit rng, level)
     expect wanderer.is_findable() and wanderer.track.step.length() > 19.0
+  }
+}
+
+test "in every field, some panel holds the wanderer's first three places, 12 units inside it" {
+  set_time_limit(120s)
+  level = each(Level.bright, Level.survey, Level.deep)
+  panels = List.filled_by(12, i => sweep.region_of(i + 1))
+  for number in 1..=field.most_fields {
+    var rng = random.new(Field { level, number }.seed())
+    wanderer = random_wanderer(edit rng, level)
+    travel = wanderer.place_on(:third).minus(wanderer.place_on(:first))
+    expect max(travel.x.abs(), travel.y.abs()) <= 176
+    expect panels.any(box => plate.searched.all(shown => {
+      Point { x, y } = wanderer.place_on(shown)
+      min(min(x - box.left, box.right - x), min(y - box.top, box.bottom - y)) >= 12
+    }))
   }
 }
 

@@ -8,6 +8,7 @@ import ./pencil { Note }
 import ./plate { Plate, is_inside, overhang, searched }
 import ./point { Point }
 import ./sky { Sky }
+import ./sweep { Panel }
 
 // A plate that's nudged this close to its true place clicks into it.
 pub const seating_distance = 4
@@ -33,6 +34,7 @@ pub type Hunt {
   verdicts: [Nature?; 4] = [none, none, none, none],
   // No two specks share a place, even on different plates, so a note is kept by its place.
   notes: Map<Point, Note> = Map(),
+  pub readonly ticks: Set<Panel> = Set(),
   pub readonly mistakes: List<Mistake> = [],
   pub readonly false_alarms: Int = 0,
   pub readonly hints: Int = 0,
@@ -78,6 +80,7 @@ pub type Hunt {
   // Only a report gives a verdict, and only a mark takes one away.
   claim every method except [mark, report] { @verdicts == old @verdicts }
   claim every method except [mark, note, rub_out_notes, report] { @notes == old @notes }
+  claim every method except [set_tick, clear_ticks] { @ticks == old @ticks }
 
 // The claims judge by these, and the code by the functions below them, so that a slip in one
 // can't change the other.
@@ -117,7 +120,7 @@ pub fn Hunt.new(field: Field) -> Hunt {
   claim result.field == field and result.stage == :aligning
   claim result.hints == 0 and result.false_alarms == 0 and result.misses.is_empty()
   claim every mark in result.marks { mark is none }
-  claim result.notes.is_empty()
+  claim result.notes.is_empty() and result.ticks.is_empty()
 
   // The tests' fingerprints hold these two to what the first version gave.
   claim identical(result.sky, generator.generate(field))
@@ -268,6 +271,25 @@ pub fn Hunt.rub_out_notes(edit self) {
   claim identical(self, Hunt { ..old self, notes: @notes })
 
   if @stage == :searching { @notes = Map() }
+}
+
+pub fn Hunt.set_tick(edit self, panel: Panel, is_ticked: Bool) {
+  claim every other: Panel {
+    @ticks.has(other)
+      == if other == panel and @stage == :searching { is_ticked } else { (old @ticks).has(other) }
+  }
+
+  claim identical(self, Hunt { ..old self, ticks: @ticks })
+
+  if @stage != :searching { return }
+  if is_ticked { @ticks.add(panel) } else { _ = @ticks.swap_remove(panel) }
+}
+
+pub fn Hunt.clear_ticks(edit self) {
+  claim if old @stage == :searching { @ticks.is_empty() } else { identical(self, old self) }
+  claim identical(self, Hunt { ..old self, ticks: @ticks })
+
+  if @stage == :searching { @ticks = Set() }
 }
 
 // This treats the wanderer like any other speck, so a mark gives nothing away.

@@ -4,6 +4,7 @@ import ./field { Field }
 import ./hunt { Hunt, too_many_false_alarms }
 import ./plate { Plate, searched }
 import ./point { Point }
+import ./sweep { Panel }
 
 pub type Move =
   | nudge(plate: Plate, step: Point)
@@ -16,6 +17,9 @@ pub type Move =
   | suspect(plate: Plate, near: Point)
   | rule_out(plate: Plate, near: Point)
   | rub_out_notes
+  | tick(Panel)
+  | untick(Panel)
+  | clear_ticks
 
 pub Move is Json
 
@@ -64,7 +68,12 @@ pub fn apply(edit hunt: Hunt, move: Move) {
   claim if move == :give_up { hunt.stage is :discovered | :lost }
 
   // The tools work only during the search, never end it, and cost nothing.
-  claim if move is :suspect(_, _) | :rule_out(_, _) | :rub_out_notes {
+  claim if move is :suspect(_, _)
+      | :rule_out(_, _)
+      | :rub_out_notes
+      | :tick(_)
+      | :untick(_)
+      | :clear_ticks {
     (before.stage == :searching or identical(hunt, before))
       and hunt.stage == before.stage
       and hunt.rating() == before.rating()
@@ -81,6 +90,9 @@ pub fn apply(edit hunt: Hunt, move: Move) {
     :suspect(plate, near) => hunt.note(plate, near, :suspect(plate))
     :rule_out(plate, near) => hunt.note(plate, near, :ruled_out)
     :rub_out_notes => hunt.rub_out_notes()
+    :tick(panel) => hunt.set_tick(panel, true)
+    :untick(panel) => hunt.set_tick(panel, false)
+    :clear_ticks => hunt.clear_ticks()
   }
 }
 
