@@ -127,6 +127,13 @@ task let_go {
   @cursor = none
 }
 
+// A cursor that was left in the last panel would pull the view back there at the next arrow key.
+task follow_sweep {
+  restart on lens.panel
+
+  if lens.panel is not none { @cursor = none }
+}
+
 fn units_per_pixel(event: PointerEvent) -> F64 { F64(width) / event.width }
 
 fn place_under(event: PointerEvent) -> Point {

@@ -175,3 +175,9 @@ pub fn give_up(tab: BrowserTab) {
   tab.click("Give up")
   tab.click("Show me")
 }
+
+pub fn ticked_panels(tab: BrowserTab) -> List<Int> {
+  List.filled_by(12, i => i + 1).filter(panel => tab.is_visible("Panel {panel}, ticked"))
+}
+
+pub fn current_panel(tab: BrowserTab) -> List<Text> { tab.texts(css(".map [aria-current]")) }

@@ -23,6 +23,8 @@ pub type Order =
   | hide_notes
   | rub_out
   | ruler
+  | sweep
+  | panel_done
 
 // A control that has the focus needs these keys for itself.
 pub fn plate_commands() -> List<Command<Order>> {
@@ -54,6 +56,8 @@ pub fn letter_commands() -> List<Command<Order>> {
     Command { id: :hide_notes, label: "Hide or show notes", keys: "v" },
     Command { id: :rub_out, label: "Rub out all notes", keys: "e" },
     Command { id: :ruler, label: "Switch the ruler on or off", keys: "u" },
+    Command { id: :sweep, label: "Sweep", keys: "w" },
+    Command { id: :panel_done, label: "Panel done", keys: "d" },
   ]
 
   for plate in Plate.all {
@@ -100,6 +104,8 @@ fn obey(order: Order) {
     :hide_notes => tools.toggle_notes()
     :rub_out => tools.ask_to_rub_out()
     :ruler => tools.toggle_ruler()
+    :sweep => tools.start_sweep()
+    :panel_done => tools.finish_panel()
   }
 }
 

@@ -91,8 +91,8 @@ test "each key that the guide lists does something, pressed as a person types it
   _ = steer(tab, true_places()[2].minus(Point { x: 400, y: 300 }))
 
   keys = [
-    "Enter", "1", "2", "3", "Space", "B", "N", "H", "+", "-", "S", "X", "M", "V", "E", "U", "R",
-    "4",
+    "Enter", "1", "2", "3", "Space", "B", "N", "H", "+", "-", "S", "X", "M", "V", "E", "U", "W",
+    "D", "R", "4",
   ]
   expect listed.sorted() == keys.map(key => "{key}").sorted()
   for key in keys {
@@ -127,13 +127,17 @@ test "an arrow key stays with the plates after a visit to the catalog" {
 test "Space flips after a click on any control, once what that opened is closed" {
   set_time_limit(120s)
   tab = open_with_note()
-  controls = [
+  panels: List<Text> = List.filled_by(12, i => "Panel {i + 1}")
+  others: List<Text> = [
     "Plates", "Catalog 0", "How to play", "Plate I, night 1", "Plate II, night 2",
     "Plate III, night 4", "Flip", "Blink", "Pace", "Negative", "Zoom in", "Zoom out", "Show all",
     "Hint (3)", "New plates", "Give up", "Copy link", "Mark", "Suspect", "Rule out", "Hide notes",
-    "Rub out all", "Ruler",
+    "Rub out all", "Ruler", "Sweep", "Panel done",
   ]
 
+  // "Panel done" is disabled outside a sweep.
+  controls = panels + others
+  tab.press("w")
   expect tab.count(css("button:enabled, input")) == controls.size
   for control in controls {
     if control == "Show all" { tab.press("+") }

@@ -4,6 +4,7 @@ import extra/zoomable/zoom { Extent, Zoom, point_at }
 import ./game
 import ./rules/plate { height, width }
 import ./rules/point { Point }
+import ./rules/sweep { Panel, panel_width }
 
 pub const strongest = 4.0
 
@@ -15,7 +16,20 @@ pub var zoom = Zoom()
 
 pub live is_zoomed = @zoom.scale > 1.0
 
-pub fn follow(motion: Motion) { @zoom.follow(motion, across, down, strongest) }
+// The sweep's panel that fills the eyepiece, until the view is panned or zoomed.
+pub var panel: Panel? = none
+
+pub fn follow(motion: Motion) {
+  @zoom.follow(motion, across, down, strongest)
+  @panel = none
+}
+
+pub fn show_panel(shown: Panel) {
+  box = sweep.region_of(shown)
+  middle = Point { x: (box.left + box.right) / 2, y: (box.top + box.bottom) / 2 }
+  center_on(middle, F64(width) / F64(panel_width))
+  @panel = shown
+}
 
 // A factor of 0 goes all the way out.
 pub fn magnify(factor: F64) {
@@ -36,6 +50,8 @@ pub fn center() -> Point { place_at(F64(width) / 2.0, F64(height) / 2.0) }
 pub fn pan(step: Point) { center_on(center().plus(step), @zoom.scale) }
 
 pub fn keep_in_view(place: Point) {
+  // A cursor that has stopped at the plate's edge mustn't end the sweep.
+  if @panel is some(shown) and sweep.region_of(shown).has(place) { return }
   (near, far) = (place_at(0.0, 0.0), place_at(F64(width), F64(height)))
   if not (near.x < place.x < far.x and near.y < place.y < far.y) { center_on(place, @zoom.scale) }
 }
@@ -59,6 +75,7 @@ fn close_in_on_path() {
 task follow_hunt {
   restart on game.hunt.field, game.hunt.stage
 
+  @panel = none
   match game.hunt.stage {
     :predicting | :discovered => close_in_on_path()
     :aligning | :searching | :lost => @zoom = Zoom()

@@ -1,10 +1,13 @@
-// How the search's tools are set. None of this is kept with the hunt.
+// The pencil, the ruler and the sweep. Notes and ticks are kept with the hunt, but these settings
+// aren't.
 import widgets/dialog
 import ./game
+import ./lens
 import ./rules/pencil { Note }
 import ./rules/plate { Plate }
 import ./rules/point { Point }
 import ./rules/ruler { Reading }
+import ./rules/sweep { Panel, next_unticked }
 
 pub table Pencil | label: Str {
   mark           | "Mark"
@@ -24,6 +27,8 @@ live is_searching = game.hunt.stage == :searching
 
 pub live reading: Reading? = if @is_searching and @is_ruler_on { read_ruler() } else { none }
 pub live ruler_ring: Point? = if @reading is some(:ring(_, center)) { center } else { none }
+
+pub live is_swept = next_unticked(game.hunt.ticks, 1) is none
 
 pub fn choose_pencil(chosen: Pencil) {
   if @is_searching { @pencil = chosen }
@@ -71,6 +76,31 @@ fn read_ruler() -> Reading {
   hunt = game.hunt
   nights = hunt.sky.wanderer.track.nights
   ruler.read(hunt.mark_on(:first), hunt.mark_on(:second), hunt.mark_on(:third), nights)
+}
+
+pub fn start_sweep() {
+  if not @is_searching { return }
+  if @is_swept { game.play(:clear_ticks) }
+  sweep_from(1)
+}
+
+pub fn finish_panel() {
+  panel = lens.panel else return
+  game.play(:tick(panel))
+  sweep_from(panel)
+}
+
+pub fn reopen_panel(panel: Panel) {
+  game.play(:untick(panel))
+  lens.show_panel(panel)
+}
+
+fn sweep_from(start: Panel) {
+  if next_unticked(game.hunt.ticks, start) is some(next) {
+    lens.show_panel(next)
+  } else {
+    lens.magnify(0.0)
+  }
 }
 
 task put_away {

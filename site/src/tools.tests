@@ -1,5 +1,10 @@
-import test_tabs { BrowserTab, css }
-import ./helpers { click_at, notes_on, open_aligned, pencil_at, penciled_at, true_places }
+import test_tabs { BrowserTab, css, wait }
+import ./helpers {
+  click_at, current_panel, notes_on, open_aligned, pencil_at, penciled_at, ticked_panels,
+  true_places,
+}
+import ./rules/field { Field }
+import ./rules/hunt { Hunt }
 import ./rules/plate { searched }
 
 with test_tabs
@@ -121,4 +126,109 @@ test "a false alarm takes its specks' notes, and rubbing out the rest leaves mar
     cross = helpers.note_at(tab, crossed.plus(Point { x: 7, y: 7 }))
     expect cross.a > 100 and cross.r > cross.b + 100
   }
+}
+
+const deep = Field { level: :deep, number: 77 }
+
+// Whether the bright stars are where they'd be if the eyepiece showed the plate from this corner.
+fn shows_from(tab: BrowserTab, field: Field, corner: Point, scale: Int = 2) -> Bool {
+  stars = Hunt(field).sky.lights.filter(it => it.nature is :star and 8 <= it.radius <= 12)
+  seen = stars.map(it => it.place.minus(corner).times(scale)).filter(it => plate.is_inside(it, 5))
+  seen[..8].all(place => helpers.is_lit(tab, place))
+}
+
+test "notes and ticks outlast the tab, the settings don't, and giving up puts the tools away" {
+  set_time_limit(120s)
+  first = open_aligned()
+  pencil_at(first, "Suspect", :first, dust[0])
+  pencil_at(first, "Rule out", :first, variable)
+  for label in ["Ruler", "Hide notes", "Sweep", "Panel done", "Panel done"] { first.click(label) }
+  first.close()
+
+  tab = helpers.open_field()
+  expect notes_on(tab, [dust[0], variable]) == ["suspect", "ruled out"]
+  expect ticked_panels(tab) == [1, 2] and tab.attribute("Ruler", "aria-pressed") == "false"
+  click_at(tab, wanderer)
+  expect marks(tab)[0] == "Marked"
+  tab.click("Sweep")
+  expect current_panel(tab) == ["3"] and shows_from(tab, helpers.test_field, Point { x: 400 })
+
+  helpers.give_up(tab)
+  before = (tab.screen(), tab.stored(:session, "speck-hunt"))
+  for key in ["d", "w", "s", "x", "m", "v", "e", "u"] {
+    tab.press(key)
+    expect (tab.screen(), tab.stored(:session, "speck-hunt")) == before
+  }
+
+  expect notes_on(tab, [dust[0], variable]) == ["none", "none"] and tab.count(css(".toolbox")) == 0
+  expect shows_from(tab, helpers.test_field, Point {}, scale: 1)
+}
+
+test "the sweep goes round the panels while Blink keeps its pace, and then starts again" {
+  set_time_limit(120s)
+  tab = helpers.open_after([], deep)
+  swept = "It's all been swept. Sweep again to start afresh."
+  tab.click("Blink")
+  tab.click("Sweep")
+  expect shows_from(tab, deep, Point {})
+  tab.click("Panel 12")
+  expect shows_from(tab, deep, Point { x: 400, y: 300 }) and current_panel(tab) == ["12"]
+
+  // Blink flips every 500ms, so a press that restarted its pause would stop it flipping at all.
+  wait(50ms)
+  for done in 0..12 {
+    expect helpers.shown_plate(tab) == searched[done / 5].numeral and not tab.is_visible(swept)
+    tab.click("Panel done")
+    if done < 11 { expect current_panel(tab) == ["{done + 1}"] }
+    wait(100ms)
+  }
+
+  expect tab.is_visible(swept) and shows_from(tab, deep, Point {}, scale: 1)
+  expect ticked_panels(tab).size == 12 and tab.attribute("Blink", "aria-pressed") == "true"
+  tab.click("Panel 5, ticked")
+  expect shows_from(tab, deep, Point { x: 200, y: 100 }) and not tab.is_visible(swept)
+  tab.click("Zoom in")
+  expect ticked_panels(tab) == [1, 2, 3, 4, 6, 7, 8, 9, 10, 11, 12]
+  expect current_panel(tab) == [] and tab.is_disabled("Panel done")
+
+  for label in ["Sweep", "Panel done", "Sweep"] { tab.click(label) }
+  expect ticked_panels(tab) == [] and current_panel(tab) == ["1"]
+  tab.reload()
+  expect ticked_panels(tab) == []
+}
+
+type Departure = drag | wheel | zoom_out | show_all | arrows
+
+test "each way to pan or zoom leaves the sweep and keeps the ticks, but a click stays in it" {
+  set_time_limit(120s)
+  tab = helpers.open_after([:tick(1)])
+  for departure in Departure.all {
+    tab.click("Sweep")
+    click_at(tab, Point { x: 548, y: 536 })
+    expect current_panel(tab) == ["2"]
+    match departure {
+      :drag => helpers.drag_by(tab, Point { x: 60 })
+      :wheel => tab.scroll_by(css("#viewer"), 0.0, 100.0)
+      :zoom_out => tab.press("-")
+      :show_all => tab.click("Show all")
+      :arrows => for _ in 0..2 { tab.press("shift+down") }
+    }
+
+    tab.press("d")
+    expect current_panel(tab) == [] and ticked_panels(tab) == [1]
+  }
+
+  expect marks(tab)[0] == "Marked"
+}
+
+test "the keys' cursor starts afresh in each panel, and stays in the sweep at the plate's edge" {
+  set_time_limit(120s)
+  tab = helpers.open_after([])
+  tab.press("w")
+  for _ in 0..11 { tab.press("shift+left") }
+  expect current_panel(tab) == ["1"]
+  tab.press("d")
+  tab.press("enter")
+  tab.press("right")
+  expect current_panel(tab) == ["2"] and marks(tab) == unmarked
 }

@@ -1,7 +1,9 @@
 // The controls of the tools for searching by method.
 import icons { Icon }
 import ../game
+import ../lens
 import ../rules/ruler { Reading }
+import ../rules/sweep { Panel, panel_count }
 import ../rules/world
 import ../tools { Pencil }
 
@@ -10,6 +12,13 @@ pub view Toolbox() {
     <div class="buttons">
       <div role="group" aria-label="Pencil">
         for pencil in Pencil.all { <PencilButton pencil={pencil}/> }
+      </div>
+      <div>
+        <button on.click={tools.start_sweep()}>"Sweep"</button>
+        <button disabled={lens.panel is none} on.click={tools.finish_panel()}>
+          <Icon name={icons.check}/>
+          "Panel done"
+        </button>
       </div>
       <div>
         <button aria-pressed={tools.is_ruler_on} on.click={tools.toggle_ruler()}>"Ruler"</button>
@@ -25,7 +34,13 @@ pub view Toolbox() {
         </button>
       </div>
     </div>
+    <div class="map" role="group" aria-label="Map of the sweep">
+      for panel in 1..=panel_count { <PanelButton panel={panel}/> }
+    </div>
     <div class="findings" role="status">
+      if tools.is_swept {
+        <p class="swept">"It's all been swept. Sweep again to start afresh."</p>
+      }
       if tools.reading is some(reading) { <p class="reading">{describe(reading)}</p> }
     </div>
   </div>
@@ -40,6 +55,20 @@ view PencilButton(pencil: Pencil) {
       :rule_out => <Icon name={icons.square}/>
     }
     {pencil.label}
+  </button>
+}
+
+view PanelButton(panel: Panel) {
+  live is_ticked = game.hunt.ticks.has(panel)
+
+  <button
+    class="plain"
+    class.ticked={@is_ticked}
+    aria-label="Panel {panel}{if @is_ticked { ", ticked" } else { "" }}"
+    aria-current={if lens.panel == some(panel) { "true" }}
+    on.click={tools.reopen_panel(panel)}
+  >
+    if @is_ticked { <Icon name={icons.check}/> } else { "{panel}" }
   </button>
 }
 
