@@ -1,7 +1,8 @@
-import test_tabs { BrowserTab, css, open_tab, role }
+import test_tabs { BrowserTab, css, open_blank_tab, open_tab, role }
 import ./helpers { discover, open_field, shown_plate }
 import ./rules/field { Field }
 import ./rules/hunt { Stage }
+import ./rules/point { Point }
 
 with test_tabs
 
@@ -51,7 +52,11 @@ test "nothing panics when the page is used at random, from the middle of a hunt"
 }
 
 fn expect_comparator_in_view(tab: BrowserTab, width: Int, height: Int) {
-  for target in [css("#viewer"), "Flip", "Blink"] {
+  expect_in_view(tab, [css("#viewer"), "Flip", "Blink"], width, height)
+}
+
+fn expect_in_view(tab: BrowserTab, targets: [Text], width: Int, height: Int) {
+  for target in targets {
     box = tab.bounding_box(target)
     expect box.x >= 0.0 and box.x + box.width <= F64(width)
     expect box.y >= 0.0 and box.y + box.height <= F64(height)
@@ -67,6 +72,66 @@ test "on a phone that's held sideways, the whole plate, Flip and Blink are in vi
   expect_comparator_in_view(tab, 844, 390)
 }
 
+// In a short window the logbook scrolls, and hides what's past its own edge.
+fn expect_tools_in_view(tab: BrowserTab, width: Int, height: Int) {
+  logbook = tab.bounding_box(css(".logbook"))
+  bottom = min(height, (logbook.y + logbook.height).to_int_clamped(0, 10_000))
+  expect_in_view(tab, ["Mark", "Suspect", "Rule out", "Sweep", "Panel done"], width, bottom)
+  expect not tab.overflows_horizontally(css(".logbook"))
+}
+
+const deep = Field { level: :deep, number: 77 }
+const deep_wanderer = Point { x: 715, y: 537 }
+
+fn expect_suspected_and_swept(tab: BrowserTab) {
+  expect shown_plate(tab) == "II" and tab.attribute("Rule out", "aria-pressed") == "true"
+  expect helpers.ticked_panels(tab) == [1] and helpers.current_panel(tab) == ["2"]
+  tab.press("-")
+  expect helpers.notes_on(tab, [deep_wanderer]) == ["suspect"]
+}
+
+test "on a phone either way up, the tools work by touch with the comparator in view" {
+  set_time_limit(120s)
+  (width, height) = each((390, 800), (844, 390))
+  tab = open_blank_tab()
+  tab.add_touch_screen()
+  tab.resize(width, height)
+  tab.visit("/?field=deep-77")
+  helpers.align(tab, deep)
+  start = tab.bounding_box("Suspect")
+  for label in ["Suspect", "Flip", "Rule out", "Sweep", "Panel done"] {
+    tab.tap(label)
+    if label == "Suspect" {
+      (x, y) = helpers.pixel_of(tab, deep_wanderer)
+      tab.finger_down(css("#viewer"), x, y)
+      tab.finger_up()
+    }
+
+    // A tap scrolls to its target if it has to.
+    expect tab.bounding_box("Suspect") == start
+    expect_comparator_in_view(tab, width, height)
+    expect_tools_in_view(tab, width, height)
+  }
+
+  expect_in_view(tab, [css(".map"), "Report a wanderer"], width, height)
+  expect_suspected_and_swept(tab)
+}
+
+test "on a desktop, the tools work by keys alone" {
+  set_time_limit(120s)
+  tab = helpers.open_after([], deep)
+  tab.press("s")
+  for _ in 0..16 { tab.press("shift+right") }
+  for _ in 0..12 { tab.press("shift+down") }
+  for key in ["left", "up", "enter", "space", "x", "w", "d", "u"] { tab.press(key) }
+  expect tab.attribute("Ruler", "aria-pressed") == "true"
+  expect_comparator_in_view(tab, 1280, 800)
+  expect_in_view(tab, [css(".toolbox"), "Report a wanderer", "Give up"], 1280, 800)
+  expect_suspected_and_swept(tab)
+  tab.press_in("Panel 1, ticked", "enter")
+  expect helpers.ticked_panels(tab) == [] and helpers.current_panel(tab) == ["1"]
+}
+
 // These are phones and tablets both ways up, and windows on each side of the style sheet's limits.
 const screens = [
   (1280, 800), (1920, 1080), (1366, 620), (320, 568), (390, 844), (768, 1024), (1024, 768),
@@ -76,7 +141,11 @@ const screens = [
 
 test "on each size of screen and at each stage, the whole plate, Flip and Blink are in view" {
   set_time_limit(120s)
-  tab = open_field()
+  tab = open_blank_tab()
+
+  // A touch screen has larger controls.
+  if each(false, true) { tab.add_touch_screen() }
+  tab.visit("/?field=survey-13")
   for stage in [Stage.aligning, :searching, :predicting, :discovered] {
     tab.resize(1280, 800)
     if stage == :searching { helpers.align(tab) }
@@ -86,6 +155,11 @@ test "on each size of screen and at each stage, the whole plate, Flip and Blink 
       tab.resize(width, height)
       expect_comparator_in_view(tab, width, height)
       expect not tab.overflows_horizontally(css("html"))
+
+      // That one isn't a phone, and its whole logbook is below the fold.
+      if stage == :searching and (width, height) != (960, 769) {
+        expect_tools_in_view(tab, width, height)
+      }
 
       // A plate the size of a stamp would be in view too.
       expect tab.bounding_box(css("#viewer")).width >= 0.75 * F64(min(width, height))

@@ -42,6 +42,11 @@ h3 {
 .instructions { display: grid; gap: 0.8rem; padding: 0.7rem 0 0.3rem; line-height: 1.5; }
 .instructions :global(p) { margin: 0; }
 
+/* The search's tools need this room, or the last row would be off a laptop's screen. */
+@media (max-height: 56rem) {
+  .crowded [aria-current] ~ li { display: none; }
+}
+
 /* In a narrow or short window, the current step has to come first, or it would be off the screen. */
 @media (max-width: 60rem), (max-height: 35rem) {
   .logbook { gap: 0.4rem; padding: 0.3rem 1rem 1rem; }
@@ -49,4 +54,9 @@ h3 {
   .logbook > :global(footer) { order: 2; }
   li { border-top: none; }
   li:not([aria-current]) { display: none; }
+}
+
+/* The smallest phones have room for the tools only if the step's title makes way. */
+@media (max-height: 22rem), (max-width: 22rem) and (max-height: 37rem) {
+  .crowded h3 { position: absolute; clip-path: inset(50%); }
 }

@@ -9,7 +9,7 @@ import ./predicting { Predicting }
 import ./searching { Searching }
 
 pub view Logbook() {
-  <aside class="logbook" aria-label="Logbook">
+  <aside class="logbook" class.crowded={game.hunt.stage == :searching} aria-label="Logbook">
     <header>
       <h2>"{game.hunt.field.level.title} " <span>"No. {game.hunt.field.number}"</span></h2>
       <p>"Three nights, one patch of sky. One of these specks is a world that nobody has seen."</p>

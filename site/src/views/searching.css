@@ -14,3 +14,9 @@ li {
 b { font: 600 1rem var(--font-heading); }
 .marked { color: var(--brass); }
 .wrong { color: var(--bad); }
+
+/* On a phone the toolbox comes first, and these follow it, so that they're still in view. */
+@media (max-width: 60rem), (max-height: 35rem) {
+  .row { order: -2; }
+  .marks:has(.wrong) { order: -1; }
+}

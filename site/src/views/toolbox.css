@@ -1,9 +1,9 @@
 /* Quick taps mustn't be taken for a double tap, which zooms a phone's page. */
-.toolbox { display: flex; flex-wrap: wrap; gap: 0.4rem; touch-action: manipulation; }
+.controls { display: flex; flex-wrap: wrap; gap: 0.4rem; touch-action: manipulation; }
 
-.buttons { display: grid; flex: auto; gap: 0.3rem; }
+.buttons { display: grid; flex: auto; gap: 0.25rem; }
 .buttons > div { display: flex; gap: 0.2rem; }
-.buttons button { flex: auto; gap: 0.2rem; padding: 0 0.3rem; font-size: 0.8rem; }
+.buttons button { flex: auto; gap: 0.2rem; height: 2.25rem; min-height: 0; padding: 0 0.3rem; font-size: 0.8rem; }
 .buttons [aria-pressed="true"] { box-shadow: inset 0 0 0 1px var(--brass); background: #33291a; color: var(--brass); }
 
 .mark { color: var(--brass); }
@@ -28,6 +28,10 @@
 .map .ticked { background: #1b3330; color: var(--good); }
 .map [aria-current] { border: 2px solid var(--brass); background: #33291a; color: var(--brass); font-weight: 700; }
 
-.findings { flex: 100%; font-size: 0.85rem; }
-.findings:empty { margin-top: -0.4rem; }
+.findings p { padding-top: 0.4rem; font-size: 0.85rem; }
 .reading { color: var(--good); }
+
+/* On a phone the tools come first, so that they're in view along with the eyepiece. */
+@media (max-width: 60rem), (max-height: 35rem) {
+  .toolbox { order: -3; }
+}

@@ -9,39 +9,40 @@ import ../tools { Pencil }
 
 pub view Toolbox() {
   <div class="toolbox">
-    <div class="buttons">
-      <div role="group" aria-label="Pencil">
-        for pencil in Pencil.all { <PencilButton pencil={pencil}/> }
-      </div>
-      <div>
-        <button on.click={tools.start_sweep()}>"Sweep"</button>
-        <button disabled={lens.panel is none} on.click={tools.finish_panel()}>
-          <Icon name={icons.check}/>
-          "Panel done"
-        </button>
-      </div>
-      <div>
-        <button aria-pressed={tools.is_ruler_on} on.click={tools.toggle_ruler()}>"Ruler"</button>
-        <button
-          aria-pressed={tools.is_hiding_notes}
-          disabled={not tools.has_notes}
-          on.click={tools.toggle_notes()}
-        >
-          "Hide notes"
-        </button>
-        <button disabled={not tools.has_notes} on.click={tools.ask_to_rub_out()}>
-          "Rub out all"
-        </button>
-      </div>
-    </div>
-    <div class="map" role="group" aria-label="Map of the sweep">
-      for panel in 1..=panel_count { <PanelButton panel={panel}/> }
-    </div>
+    <div class="controls"><Buttons/><SweepMap/></div>
     <div class="findings" role="status">
       if tools.is_swept {
         <p class="swept">"It's all been swept. Sweep again to start afresh."</p>
       }
       if tools.reading is some(reading) { <p class="reading">{describe(reading)}</p> }
+    </div>
+  </div>
+}
+
+view Buttons() {
+  <div class="buttons">
+    <div role="group" aria-label="Pencil">
+      for pencil in Pencil.all { <PencilButton pencil={pencil}/> }
+    </div>
+    <div>
+      <button on.click={tools.start_sweep()}>"Sweep"</button>
+      <button disabled={lens.panel is none} on.click={tools.finish_panel()}>
+        <Icon name={icons.check}/>
+        "Panel done"
+      </button>
+    </div>
+    <div>
+      <button aria-pressed={tools.is_ruler_on} on.click={tools.toggle_ruler()}>"Ruler"</button>
+      <button
+        aria-pressed={tools.is_hiding_notes}
+        disabled={not tools.has_notes}
+        on.click={tools.toggle_notes()}
+      >
+        "Hide notes"
+      </button>
+      <button disabled={not tools.has_notes} on.click={tools.ask_to_rub_out()}>
+        "Rub out all"
+      </button>
     </div>
   </div>
 }
@@ -56,6 +57,12 @@ view PencilButton(pencil: Pencil) {
     }
     {pencil.label}
   </button>
+}
+
+view SweepMap() {
+  <div class="map" role="group" aria-label="Map of the sweep">
+    for panel in 1..=panel_count { <PanelButton panel={panel}/> }
+  </div>
 }
 
 view PanelButton(panel: Panel) {
