@@ -23,6 +23,12 @@ test "the guide warns of the two kinds of run that are left in the sky" {
   expect tab.has_text(role(:dialog), "Even steps over uneven nights aren't steady motion")
 }
 
+test "the guide explains the three tools" {
+  tab = open_field()
+  tab.click("How to play")
+  expect tab.texts(css(".help p b")) == ["The pencil", "The ruler", "The sweep"]
+}
+
 test "the negative is switched by its button and by its key" {
   tab = open_field()
   tab.click("Negative")
@@ -47,6 +53,14 @@ test "a whole field can be played on a phone, and nothing runs off the side" {
 test "nothing panics when the page is used at random, from the middle of a hunt" {
   set_time_limit(120s)
   tab = helpers.open_confirmed()
+  tab.set_frame_rate(4)
+  tab.run_random_steps(60)
+}
+
+test "nothing panics when the page is used at random, with the tools out" {
+  set_time_limit(120s)
+  tab = helpers.open_after([:suspect(:first, helpers.true_places()[0]), :tick(1)])
+  for key in ["x", "u", "w"] { tab.press(key) }
   tab.set_frame_rate(4)
   tab.run_random_steps(60)
 }

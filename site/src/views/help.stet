@@ -57,6 +57,7 @@ view Help(on.close) {
       "Check the nights, too. Even steps over uneven nights aren't steady motion: in twice the "
       "nights, the wanderer goes twice as far."
     </p>
+    <Methods/>
     <h3>"Keys"</h3>
     <p>
       "The arrows move a loose plate, the cursor, the telescope or the view. "
@@ -64,6 +65,30 @@ view Help(on.close) {
     </p>
     <shortcuts.Sheet class="keys" commands={@keys}/>
   </dialog.Dialog>
+}
+
+view Methods() {
+  <h3>"Searching by method"</h3>
+  <p>"Three tools help while you search. They cost no stars, and know no more than you do."</p>
+  <p>
+    <b>"The pencil"</b>
+    " chooses what a click, a tap or Enter does. Mark rings the speck that you'll report. Suspect "
+    "draws a diamond, with the numeral of the plate that you saw it on. Rule out draws a square, and "
+    "takes your marks off that speck. These notes show on every plate, and the same tool removes one. "
+    "Hide notes clears the view for a while, and Rub out all removes them for good."
+  </p>
+  <p>
+    <b>"The ruler"</b>
+    " needs two marks. Its green ring shows where steady motion would put that speck on the remaining "
+    "plate. With three marks, the logbook says how far II's is from its steady place, so you can test "
+    "them before you report."
+  </p>
+  <p>
+    <b>"The sweep"</b>
+    " shows the plate in 12 overlapping panels, and at least one of them holds the wanderer on all "
+    "three plates. Press Sweep to begin, and Panel done to tick one and go on. Choose a panel on the "
+    "map to look at it again. Panning or zooming leaves the sweep, and keeps your ticks."
+  </p>
 }
 
 view Frame(specimen: Specimen, plate: Plate) {
