@@ -97,6 +97,21 @@ A plate is 800 by 600 units. These are **proved**, for calls that don't panic:
   at most 52 units wider and taller than its path. A plate that's in line can't be nudged out.
   Whatever has been done so far, the right moves win any hunt that isn't lost. No move panics,
   unless the count of false alarms overflows.
+- **The pencil keeps its rules.** A note goes on just the speck that a mark would find, where it
+  removes a note of its own kind or replaces the other. Ruling out, marking, a false alarm and "Rub
+  out all" change just the notes and marks that are given above. No speck is ever both marked and
+  ruled out, and no note is at the wanderer's fourth place. Which pencil makes which note is only
+  tested.
+- **Notes and ticks are harmless.** They can be made only during the search. Making one changes
+  neither the stage nor the rating, and the right moves still win afterwards.
+- **The ruler is right.** Given the marks and the nights, and nothing of the sky, it finds the steady
+  place, rounded as above. It says that the place is off the plate, or that the speck hasn't moved,
+  just when that's so. From two or three of the wanderer's places it gives exactly one of the first
+  three, and never the fourth. The distance in arcseconds is only tested.
+- **The sweep misses nothing.** Its panels are at lefts of 0, 200 and 400 and tops of 0, 100, 200
+  and 300. The next is the first that's unticked, wrapping round, and there's none just when all
+  are ticked. One of them holds the wanderer's first three places 12 units inside its edges, if
+  those span at most 176 units each way. That they do is tested, in all 299,997 fields.
 - **Replaying a hunt's moves** gives exactly the hunt that making them one at a time does, however
   many there are. It starts from the sky and the misalignments that are generated for its own field.
   Saving the moves and reading them back is only tested.
@@ -120,9 +135,13 @@ The proofs stop at the rules' own functions, and at the sizes that the painter a
   wanderer's size looks just like it.
 - **That the player's notes don't hide the wanderer.** In three fields, page tests see that no mark,
   numeral, cross or cursor is inked over the middle of a speck during the search.
-- **That numerals can be read.** In 60 fields, each is on the plate and clear of the rings and the
-  other numerals. Away from the plate's edges, none is on a speck at a desktop's size, and at most
-  5% are at a phone's. In one field, a page test counts their strokes.
+- **What the tools show.** In one field, page tests see that a crowd of notes and the ruler's ring
+  leave the specks' middles bare, that a ruled-out place is the same on each plate, and that a
+  suspect has its plate's numeral, and the same diamond on the wanderer as on dust. Others play each
+  tool by mouse and by keys, and the pencil and the sweep by touch.
+- **That the marks' numerals can be read.** In 60 fields with no notes, each is on the plate and
+  clear of the rings and the other numerals. Away from the plate's edges, none is on a speck at a
+  desktop's size, and at most 5% are at a phone's. In one field, a page test counts their strokes.
 - **That Blink keeps to its pause,** and doesn't start by itself. Page tests count the flips.
 - **That plate IV is sealed** until the hunt is over. That's checked after each event in every page
   test and in a development build, but not in a release.
@@ -130,7 +149,8 @@ The proofs stop at the rules' own functions, and at the sizes that the painter a
 - **Which hunts the browser keeps, resumes and drops,** with several tabs, damaged or full storage,
   an earlier version's hunt and one of 5,000 moves.
 - **That a name is kept as it's typed,** and is said to be saved just when storage has it.
-- **That the whole plate, Flip and Blink are in view together,** on 18 sizes of screen. A script
+- **That the whole plate, Flip and Blink are in view together,** on 18 sizes of screen. So are the
+  pencil, "Sweep" and "Panel done", on all of those but a desktop window of 960 by 769. A script
   checks in screenshots that the catalog and two dialogs have no gray surface.
 - **All else that's on the screen,** including where on the plate a click lands, how far a drag
   goes, the words of a verdict, and a world's figures. Page tests read back pixels of the marks, and
@@ -163,6 +183,18 @@ that a catalog which is read from storage has no field twice.
 - A numeral goes where there's room by its ring, and stays there as you flip. In a crowd it has a
   gap wherever it crosses a speck. While you search, so do the rings and the cursor.
 - In a short window the toolbar is beside the plate, and only the logbook scrolls.
+- Making a note stops Blink, as a mark does. A note on dust or the wanderer is changed from that
+  speck's own plate, since a click on another can't find it there.
+- Hidden notes also come back when a mark or a false alarm changes one. Hiding them, the ruler and
+  the panel in view aren't kept with the hunt.
+- A note has a gap wherever it crosses a speck of any of the three plates, so that the gap doesn't
+  wink. A hint dims the notes outside its box.
+- The ruler measures from its ring's rounded center. Marks on other specks could put the ring near
+  the fourth place by chance. It's drawn all the same, since leaving it out would give that away.
+- In the sweep, the keys' cursor starts from the middle of each panel. Steering it out of the panel
+  pans the view, and so leaves the sweep.
+- To make room for the tools, a window under about 900 pixels tall leaves out the logbook's later
+  steps during the search. On a phone, the tools and "Report a wanderer" come first in the step.
 - A link, a saved hunt and a catalog entry name a field only by its level and number, so a field
   never changes. A different kind of sky needs a new level.
 - Blink never goes faster than three flips a second, and never starts by itself.
@@ -173,9 +205,10 @@ that a catalog which is read from storage has no field twice.
 
 | In site/src | |
 |-|-|
-| rules/ | The sky, its generator, the hunt and the catalog, with their claims. Start at sky.stet. |
+| rules/ | The sky, its generator, the hunt, the tools and the catalog, with their claims. Start at sky.stet. |
 | game, kept, collection | The hunt that's under way, the unfinished ones and the saved catalog |
 | comparator, lens, eyepiece, keyboard | Flipping, zooming, the pointer and the keys |
+| tools | How the pencil, the ruler and the sweep are set, and what their controls do |
 | paint/ | What's drawn on the canvases |
 | app, views/ | The markup, with a style sheet beside each view |
 
