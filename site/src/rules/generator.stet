@@ -51,6 +51,7 @@ pub fn generate(field: Field) -> Sky {
   var sky = Sky(random_wanderer(edit rng, level))
 
   for _ in 0..level.variables {
+    // Each light that's added keeps the claim above.
     invariant has_good_impostors(sky, level)
 
     scatter(edit sky, edit rng, suspect_radius(edit rng, level), :variable(light_curve(edit rng)))

@@ -33,6 +33,7 @@ pub fn Journal.replay(self) -> Hunt {
 
   var hunt = Hunt(@field)
   for at, move in @moves {
+    // The hunt so far is the one that the moves so far would give.
     invariant identical(hunt, as_played(Hunt(@field), @moves[..at]))
 
     apply(edit hunt, move)
