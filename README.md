@@ -47,6 +47,27 @@ tick is a move, so it's kept with the hunt.
   - Panning or zooming leaves the sweep, and keeps the ticks.
   - After the last tick the whole plate shows. "Sweep" then clears the ticks and starts again.
 
+## Undo
+
+**A question for the owner.** The ticket says that Undo takes back the last move, and names no
+exception. But each slip is counted, a plate that's in line can't be knocked out, a hunt never goes
+back a stage, and one that's over stays over. Those rules are kept, so these moves are **final**: a
+hint, a report, an exposure, giving up, and the nudge that clicks a plate into place. Undo stops at
+a final move, and is disabled until you make another. Should it reach past a hint instead, to the
+marks before it? It doesn't, because someone who meant to give back the hint would lose a mark, and
+there's no redo.
+
+- The Undo button, Z and Ctrl+Z (Cmd+Z on a Mac) take back the last move, and put back all that it
+  replaced or removed. Pressing again takes back the one before. There's no limit and no redo.
+- It takes back a mark, a note, "Rub out all", a change to the ticks, an aim, and a nudge that
+  leaves its plate loose. It costs no stars, and the page says what it took back.
+- The plate in view, the zoom and Blink stay as they are, except that taking back "Panel done" shows
+  that panel again.
+- With nothing to take back, the button is disabled and the keys do nothing. A held key undoes once.
+  The keys leave the hunt alone in a name box, in the catalog and while a dialog is open.
+- A hunt resumes just as Undo left it, and you can go on undoing, even in one that an earlier
+  version saved. Undoing counts as playing the hunt, which stays kept even if every move is undone.
+
 ## The owner's answers
 
 1. **No more runs are removed.** A star is on every plate, so it can't be the wanderer, and even
