@@ -148,7 +148,7 @@ test "on a phone, the few pixels that a plate is out of line are enough of a dra
 
 fn saved_offset(tab: BrowserTab) -> Point {
   saved = tab.stored(:session, "speck-hunt") else panic("nothing is saved")
-  (json.try_decode<Journal>(saved) else panic("it can't be read")).replay().offset_of(:second)
+  (json.try_decode<Journal>(saved) else panic("it can't be read")).replay().hunt.offset_of(:second)
 }
 
 test "a loose plate goes just as far as the pointer does, however short the drag" {

@@ -5,14 +5,17 @@ import widgets/toasts
 import ./collection
 import ./kept
 import ./rules/field { Field, Level, most_fields }
+import ./rules/history { History }
 import ./rules/hunt { Hunt }
-import ./rules/move { Journal, Move, after_move }
+import ./rules/move { Journal, Move }
 
 // Each tab has a hunt of its own, which outlasts a reload.
 live saved = storage.slot<Journal?>("speck-hunt", none, area: :session, shows_notice: false)
 
 var journal = opening_journal(@saved.value)
-pub var hunt: Hunt = @journal.replay()
+var history: History = @journal.replay()
+
+pub live hunt: Hunt = @history.hunt
 
 // Whether the browser failed to keep the latest move.
 pub var is_unsaved = false
@@ -46,11 +49,8 @@ task save {
 }
 
 pub fn play(made: Move) {
-  next = after_move(@hunt, made)
-
   // A stray click or key mustn't replace the hunt that another tab has kept.
-  if next == @hunt { return }
-  @hunt = next
+  if not @history.play(made) { return }
   @journal.moves.push(made)
   if @hunt.is_over() {
     kept.drop(@hunt.field)
@@ -70,7 +70,7 @@ task record_discovery {
 pub fn start(level: Level) {
   if is_own_hunt_kept() { kept.drop(@hunt.field) }
   @journal = journal_for(random_field(level))
-  @hunt = @journal.replay()
+  @history = @journal.replay()
   @is_unsaved = false
 
   // A link's field would come back at a reload, so this empties the query and keeps the path.

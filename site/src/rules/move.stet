@@ -1,6 +1,7 @@
 // Everything that a player can do to a hunt, and a journal of what they've done.
 import json { Json }
 import ./field { Field }
+import ./history { History }
 import ./hunt { Hunt, too_many_false_alarms }
 import ./plate { Plate, searched }
 import ./point { Point }
@@ -20,37 +21,38 @@ pub type Move =
   | tick(Panel)
   | untick(Panel)
   | clear_ticks
+  | undo
 
 pub Move is Json
 
 // A hunt is saved as its moves, so a saved one can't be in any state that play couldn't reach.
+// An undo is added like any other move, so a journal only grows, and shows which tab is ahead.
 pub data Journal { field: Field, moves: List<Move> = [] }
 pub Journal is Json { is_saved = true }
 
-pub fn Journal.replay(self) -> Hunt {
-  claim result.field == @field
-  claim identical(result, as_played(Hunt(@field), @moves))
+pub fn Journal.replay(self) -> History {
+  claim result.hunt.field == @field
+  claim identical(result, as_played(History(@field), @moves))
 
-  var hunt = Hunt(@field)
+  var history = History(@field)
   for at, move in @moves {
-    // The hunt so far is the one that the moves so far would give.
-    invariant identical(hunt, as_played(Hunt(@field), @moves[..at]))
+    // The hunt so far is the one that the moves so far would give, with the same way back.
+    invariant identical(history, as_played(History(@field), @moves[..at]))
 
-    apply(edit hunt, move)
+    history.play(move)
   }
 
-  hunt
+  history
 }
 
-pub fn Journal.is_under_way(self) -> Bool { not @moves.is_empty() and not @replay().is_over() }
+pub fn Journal.is_under_way(self) -> Bool { not @moves.is_empty() and not @replay().hunt.is_over() }
 
-// The hunt that a player has in front of them, once they've made these moves one at a time.
-spec fn as_played(start: Hunt, moves: [Move]) -> Hunt {
+// What a player has in front of them, once they've made these moves one at a time.
+spec fn as_played(start: History, moves: [Move]) -> History {
   last = moves.last() else return start
-  after_move(as_played(start, moves[..moves.size - 1]), last)
+  as_played(start, moves[..moves.size - 1]).after(last)
 }
 
-// The page changes a hunt only through this.
 pub fn after_move(take hunt: Hunt, move: Move) -> Hunt {
   apply(edit hunt, move)
   hunt
@@ -94,6 +96,7 @@ pub fn apply(edit hunt: Hunt, move: Move) {
     :tick(panel) => hunt.set_tick(panel, true)
     :untick(panel) => hunt.set_tick(panel, false)
     :clear_ticks => hunt.clear_ticks()
+    :undo => return  // A hunt has no past of its own, so its History does this.
   }
 }
 

@@ -3,7 +3,7 @@ import ./helpers
 test "any journal reads back from JSON, and replays without a panic" (moves: List<Move>) {
   journal = Journal { field: Field { level: :bright, number: 1 }, moves }
   expect json.try_decode<Journal>(json.encode(journal)) == journal
-  expect journal.replay().field == journal.field
+  expect journal.replay().hunt.field == journal.field
 }
 
 test "no moves at all can take a world away once it's discovered" (moves: List<Move>) {
@@ -27,7 +27,7 @@ const first_version_hunt = `
 
 test "a hunt that the first version saved still ends as it did" {
   journal = json.try_decode<Journal>(first_version_hunt) else panic("it can't be read")
-  hunt = journal.replay()
+  hunt = journal.replay().hunt
   expect hunt.stage == :discovered and hunt.hints == 1 and hunt.false_alarms == 1
   expect hunt.misses == [Point { x: 233, y: 382 }]
   expect hunt.mistakes.map(mistake => mistake.light.nature) == [:dust(:second)]
