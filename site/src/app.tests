@@ -66,7 +66,7 @@ test "nothing panics when the page is used at random, with the tools out" {
 }
 
 fn expect_comparator_in_view(tab: BrowserTab, width: Int, height: Int) {
-  expect_in_view(tab, [css("#viewer"), "Flip", "Blink"], width, height)
+  expect_in_view(tab, [css("#viewer"), "Flip", "Blink", "Undo"], width, height)
 }
 
 fn expect_in_view(tab: BrowserTab, targets: [Text], width: Int, height: Int) {
@@ -153,7 +153,7 @@ const screens = [
   (961, 561), (1400, 400),
 ]
 
-test "on each size of screen and at each stage, the whole plate, Flip and Blink are in view" {
+test "on each size of screen and at each stage, the plate, Flip, Blink and Undo are in view" {
   set_time_limit(120s)
   tab = open_blank_tab()
 

@@ -16,6 +16,7 @@ var journal = opening_journal(@saved.value)
 var history: History = @journal.replay()
 
 pub live hunt: Hunt = @history.hunt
+pub live undoable: Move? = @history.undoable()
 
 // Whether the browser failed to keep the latest move.
 pub var is_unsaved = false

@@ -32,6 +32,13 @@ pub fn color_at(tab: BrowserTab, place: Point) -> TestColor {
 
 pub fn is_lit(tab: BrowserTab, place: Point) -> Bool { color_at(tab, place).g > 110 }
 
+// Whether the bright stars are where they'd be if the eyepiece showed the plate from this corner.
+pub fn shows_from(tab: BrowserTab, field: Field, corner: Point, scale: Int = 2) -> Bool {
+  stars = Hunt(field).sky.lights.filter(it => it.nature is :star and 8 <= it.radius <= 12)
+  seen = stars.map(it => it.place.minus(corner).times(scale)).filter(it => plate.is_inside(it, 5))
+  seen[..8].all(place => is_lit(tab, place))
+}
+
 pub fn point_at(tab: BrowserTab, place: Point) {
   (x, y) = pixel_of(tab, place)
   tab.point_at(css("#viewer"), x, y)
@@ -79,6 +86,17 @@ pub fn note_at(tab: BrowserTab, place: Point) -> TestColor {
 
 // Whether there's a bold stroke here.
 pub fn is_inked(tab: BrowserTab, place: Point) -> Bool { note_at(tab, place).a > 220 }
+
+fn is_green(tab: BrowserTab, place: Point) -> Bool {
+  color = note_at(tab, place)
+  color.a > 200 and color.g > color.r + 40
+}
+
+// Whether the ruler's ring is here. A speck may have made a gap on one side of it.
+pub fn is_ringed(tab: BrowserTab, center: Point) -> Bool {
+  sides = [Point { x: 22 }, Point { x: -22 }, Point { y: 22 }, Point { y: -22 }]
+  sides.count(side => is_green(tab, center.plus(side))) >= 3
+}
 
 pub fn penciled_at(tab: BrowserTab, place: Point) -> TestColor {
   (x, y) = pixel_of(tab, place)

@@ -89,6 +89,18 @@ test "of two tabs in one field the one that moved last is kept, and each reloads
   expect moves_of(open_field()) == moves_of(first)
 }
 
+test "an undo counts as moving last, so another tab's new plates leave that hunt alone" {
+  set_time_limit(120s)
+  first = open_and_nudge("survey-13")
+  first.click("Nudge up")
+  second = open_field()
+  second.click("Undo")
+  choose_new_plates(first)
+  expect moves_of(open_field()) == moves_of(second) and moves_of(second).last() == some(:undo)
+  choose_new_plates(second)
+  expect moves_of(open_field()).is_empty()
+}
+
 test "a tab that has given up doesn't disturb one that goes on to win" {
   set_time_limit(120s)
   (quitter, winner) = (open_aligned(), open_field())
@@ -166,4 +178,24 @@ test "a reload doesn't bring back a kept hunt that another tab has ended" {
   give_up(open_field())
   tab.reload()
   expect moves_of(tab) == one_nudge and moves_of(open_field()).is_empty()
+}
+
+const hunt_from_before_undo = `
+  {"field": {"level": "survey", "number": 13}, "moves": [
+    {"nudge": ["second", {"x": 17, "y": -4}]}, {"nudge": ["third", {"x": 17, "y": -13}]},
+    {"mark": ["first", {"x": 474, "y": 268}]}, {"tick": 7},
+    {"rule_out": ["first", {"x": 474, "y": 268}]}
+  ]}
+  `
+
+test "the moves of a hunt that was saved before there was an Undo can be taken back" {
+  set_time_limit(120s)
+  tab = open_blank_tab()
+  tab.store(:local, "speck-hunt/survey-13", hunt_from_before_undo)
+  tab.visit("/?field=survey-13")
+  tab.click("Undo")
+  expect tab.texts(css(".marks span"))[0] == "Marked" and helpers.ticked_panels(tab) == [7]
+  for _ in 0..2 { tab.click("Undo") }
+  expect tab.texts(css(".marks span"))[0] == "Not marked yet" and helpers.ticked_panels(tab) == []
+  expect tab.is_disabled("Undo")
 }

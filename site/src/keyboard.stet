@@ -8,6 +8,7 @@ import ./lens
 import ./rules/direction { Direction }
 import ./rules/plate { Plate }
 import ./tools { Pencil }
+import ./undoing
 
 pub type Order =
   | flip
@@ -25,6 +26,7 @@ pub type Order =
   | ruler
   | sweep
   | panel_done
+  | undo
 
 // A control that has the focus needs these keys for itself.
 pub fn plate_commands() -> List<Command<Order>> {
@@ -58,6 +60,8 @@ pub fn letter_commands() -> List<Command<Order>> {
     Command { id: :ruler, label: "Switch the ruler on or off", keys: "u" },
     Command { id: :sweep, label: "Sweep", keys: "w" },
     Command { id: :panel_done, label: "Panel done", keys: "d" },
+    Command { id: :undo, label: "Undo", keys: "z" },
+    Command { id: :undo, label: "Undo", keys: "mod+z" },
   ]
 
   for plate in Plate.all {
@@ -106,6 +110,7 @@ fn obey(order: Order) {
     :ruler => tools.toggle_ruler()
     :sweep => tools.start_sweep()
     :panel_done => tools.finish_panel()
+    :undo => undoing.undo()
   }
 }
 

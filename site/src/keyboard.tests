@@ -92,17 +92,18 @@ test "each key that the guide lists does something, pressed as a person types it
 
   keys = [
     "Enter", "1", "2", "3", "Space", "B", "N", "H", "+", "-", "S", "X", "M", "V", "E", "U", "W",
-    "D", "R", "4",
+    "D", "Z", "Ctrl Z", "R", "4",
   ]
-  expect listed.sorted() == keys.map(key => "{key}").sorted()
+  expect listed.sorted() == keys.join(" ").words().list().map(key => "{key}").sorted()
   for key in keys {
     if key == "4" {
       helpers.give_up(tab)
       tab.press("1")
     }
 
+    if key == "Ctrl Z" { tab.press("d") }
     before = state_of(tab)
-    tab.press(key.lower_ascii())
+    tab.press(key.lower_ascii().replace(" ", "+"))
     expect state_of(tab) != before
     if key == "E" { tab.press("escape") }
   }
@@ -132,7 +133,7 @@ test "Space flips after a click on any control, once what that opened is closed"
     "Plates", "Catalog 0", "How to play", "Plate I, night 1", "Plate II, night 2",
     "Plate III, night 4", "Flip", "Blink", "Pace", "Negative", "Zoom in", "Zoom out", "Show all",
     "Hint (3)", "New plates", "Give up", "Copy link", "Mark", "Suspect", "Rule out", "Hide notes",
-    "Rub out all", "Ruler", "Sweep", "Panel done",
+    "Rub out all", "Ruler", "Sweep", "Panel done", "Undo",
   ]
 
   // "Panel done" is disabled outside a sweep.

@@ -1,10 +1,9 @@
 import test_tabs { BrowserTab, css, wait }
 import ./helpers {
-  click_at, current_panel, notes_on, open_aligned, pencil_at, penciled_at, ticked_panels,
-  true_places,
+  click_at, current_panel, notes_on, open_aligned, pencil_at, penciled_at, shows_from,
+  ticked_panels, true_places,
 }
 import ./rules/field { Field }
-import ./rules/hunt { Hunt }
 import ./rules/plate { searched }
 
 with test_tabs
@@ -129,13 +128,6 @@ test "a false alarm takes its specks' notes, and rubbing out the rest leaves mar
 }
 
 const deep = Field { level: :deep, number: 77 }
-
-// Whether the bright stars are where they'd be if the eyepiece showed the plate from this corner.
-fn shows_from(tab: BrowserTab, field: Field, corner: Point, scale: Int = 2) -> Bool {
-  stars = Hunt(field).sky.lights.filter(it => it.nature is :star and 8 <= it.radius <= 12)
-  seen = stars.map(it => it.place.minus(corner).times(scale)).filter(it => plate.is_inside(it, 5))
-  seen[..8].all(place => helpers.is_lit(tab, place))
-}
 
 test "notes and ticks outlast the tab, the settings don't, and giving up puts the tools away" {
   set_time_limit(120s)

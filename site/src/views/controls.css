@@ -23,7 +23,7 @@
 .tag { color: var(--brass); font: italic 0.95rem var(--font-heading); }
 .marked { color: var(--brass); }
 
-.toolbar { position: relative; display: flex; flex-wrap: wrap; align-items: center; gap: 0.5rem; }
+.toolbar { position: relative; display: flex; flex-wrap: wrap; align-items: center; gap: 0.5rem; container-type: inline-size; }
 .toolbar [aria-pressed="true"] { border-color: var(--brass); color: var(--brass); }
 /* Quick taps on Flip mustn't be taken for a double tap, which zooms a phone's page. */
 .toolbar, .rack { touch-action: manipulation; }
@@ -36,6 +36,12 @@
 /* These would float over a corner of the picture, where they could hide the wanderer. */
 .zoom > :global(*) { position: static; display: flex; flex-direction: row; }
 
+/* On a small laptop the toolbar would wrap, and its second row would be below the fold. */
+@container (34rem < width < 43rem) {
+  .flip { min-width: 0; }
+  .wide-only { display: none; }
+}
+
 @media (max-width: 40rem), (max-height: 35rem), (max-width: 60rem) and (max-height: 48rem) {
   .rack { gap: 0.3rem; }
   .plate { position: relative; gap: 0.35rem; padding: 0 0.2rem; font-size: 0.8rem; }
@@ -45,8 +51,8 @@
   .plate > :global(svg), .tag { position: absolute; top: -0.5rem; right: 0.2rem; background: #0f121c; }
   .tag { padding: 0 0.25rem; font-size: 0.8rem; }
 
-  .flip { flex: 1 1 50%; }
-  .flip + button { flex: 1 1 30%; }
+  .flip, .flip + button, .undo { flex: 1 1 25%; gap: 0.3rem; min-width: 0; padding-inline: 0.2rem; }
+  .flip { flex: 3 1 30%; }
   .pace { flex: 1 1 6rem; }
   .pace input { flex: 1; width: 3rem; }
 }

@@ -6,6 +6,7 @@ import ../game
 import ../lens
 import ../rules/pace { fastest_pace, slowest_pace }
 import ../rules/plate { Plate }
+import ../undoing
 
 pub view PlateRack() {
   <div class="rack" role="group" aria-label="Plates">
@@ -42,6 +43,7 @@ pub view Toolbar() {
       <Icon name={if comparator.is_blinking { icons.pause } else { icons.play }}/>
       "Blink"
     </button>
+    <UndoButton/>
     <label class="pace">
       <span>"Pace"</span>
       <input
@@ -68,4 +70,17 @@ pub view Toolbar() {
       />
     </div>
   </div>
+}
+
+// A browser presses the focused button again and again while Enter is held.
+view UndoButton() {
+  <button
+    class="undo"
+    disabled={game.undoable is none}
+    on.click={undoing.undo()}
+    on.keydown.enter={if event.repeat { event.prevent_default() }}
+  >
+    <Icon name={icons.undo_2}/>
+    "Undo"
+  </button>
 }

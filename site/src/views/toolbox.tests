@@ -1,5 +1,5 @@
 import test_tabs { BrowserTab, css }
-import ../helpers { note_at, open_aligned, pencil_at, true_places }
+import ../helpers { is_ringed, note_at, open_aligned, pencil_at, true_places }
 import ../rules/plate { searched }
 import ../rules/point { Point }
 
@@ -8,17 +8,6 @@ with test_tabs
 fn at(x: Int, y: Int) -> Point { Point { x, y } }
 
 fn reading(tab: BrowserTab) -> Text { tab.texts(css(".reading")).join(" ") }
-
-fn is_green(tab: BrowserTab, place: Point) -> Bool {
-  color = note_at(tab, place)
-  color.a > 200 and color.g > color.r + 40
-}
-
-// A speck may have made a gap on one side of the ring.
-fn is_ringed(tab: BrowserTab, center: Point) -> Bool {
-  sides = [at(22, 0), at(-22, 0), at(0, 22), at(0, -22)]
-  sides.count(side => is_green(tab, center.plus(side))) >= 3
-}
 
 // The pointer is moved off the plate first, so that there's no cursor.
 fn is_blank_round(tab: BrowserTab, center: Point) -> Bool {
