@@ -131,6 +131,45 @@ test "on a phone either way up, the tools work by touch with the comparator in v
   expect_suspected_and_swept(tab)
 }
 
+test "on a phone either way up, a tap on Undo removes a note, and all of it stays in view" {
+  set_time_limit(120s)
+  (width, height) = each((390, 800), (844, 390))
+  dust = Point { x: 778, y: 249 }
+  tab = open_blank_tab()
+  tab.add_touch_screen()
+  tab.resize(width, height)
+  tab.visit("/?field=survey-13")
+  helpers.align(tab)
+  start = tab.bounding_box("Suspect")
+  tab.tap("Suspect")
+  (x, y) = helpers.pixel_of(tab, dust)
+  tab.finger_down(css("#viewer"), x, y)
+  tab.finger_up()
+  expect helpers.notes_on(tab, [dust]) == ["suspect"]
+  tab.tap("Undo")
+  expect helpers.notes_on(tab, [dust]) == ["none"] and tab.bounding_box("Suspect") == start
+  expect_comparator_in_view(tab, width, height)
+  expect_tools_in_view(tab, width, height)
+}
+
+test "on each size of screen, the words for an undo are in view, and clear of the plate and tools" {
+  set_time_limit(120s)
+  tab = open_blank_tab()
+  if each(false, true) { tab.add_touch_screen() }
+  tab.visit("/?field=survey-13")
+  helpers.align(tab)
+  helpers.click_at(tab, helpers.true_places()[0])
+  tab.press("z")
+  for (width, height) in screens {
+    tab.resize(width, height)
+    expect_in_view(tab, [css(".taken-back p")], width, height)
+    words = tab.bounding_box(css(".taken-back p"))
+    for target in [css("#viewer"), "Flip", "Blink", "Undo", css(".toolbox")] {
+      expect not words.overlaps(tab.bounding_box(target))
+    }
+  }
+}
+
 test "on a desktop, the tools work by keys alone" {
   set_time_limit(120s)
   tab = helpers.open_after([], deep)

@@ -17,9 +17,13 @@ var history: History = @journal.replay()
 
 pub live hunt: Hunt = @history.hunt
 pub live undoable: Move? = @history.undoable()
+pub live move_count = @journal.moves.size
 
 // Whether the browser failed to keep the latest move.
 pub var is_unsaved = false
+
+// What Undo has just taken back, until the next move.
+pub var taken_back: Move? = none
 
 fn opening_journal(earlier: Journal?) -> Journal {
   field = linked_field()
@@ -50,9 +54,12 @@ task save {
 }
 
 pub fn play(made: Move) {
+  last = @history.undoable()
+
   // A stray click or key mustn't replace the hunt that another tab has kept.
   if not @history.play(made) { return }
   @journal.moves.push(made)
+  @taken_back = if made == :undo { last } else { none }
   if @hunt.is_over() {
     kept.drop(@hunt.field)
     @is_unsaved = false
@@ -73,6 +80,7 @@ pub fn start(level: Level) {
   @journal = journal_for(random_field(level))
   @history = @journal.replay()
   @is_unsaved = false
+  @taken_back = none
 
   // A link's field would come back at a reload, so this empties the query and keeps the path.
   if router.query("field") is not none { router.replace("?") }

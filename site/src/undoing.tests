@@ -3,8 +3,6 @@ import ./helpers {
   click_at, current_panel, is_inked, is_ringed, notes_on, open_after, open_aligned, open_field,
   pencil_at, shown_plate, shows_from, test_field, ticked_panels, true_places,
 }
-import ./rules/plate
-import ./rules/point { Point }
 
 with test_tabs
 
@@ -13,6 +11,8 @@ const dust = [Point { x: 778, y: 249 }, Point { x: 379, y: 163 }, Point { x: 420
 const dust_on_second = Point { x: 710, y: 311 }
 
 fn marked(tab: BrowserTab) -> List<Bool> { tab.texts(css(".marks span")).map(it => it == "Marked") }
+
+fn said(tab: BrowserTab) -> Text { tab.texts(css(".taken-back p")).join(" ") }
 
 test "Z puts back a mark that was replaced, and the ruler's ring, while Blink runs on" {
   set_time_limit(120s)
@@ -24,6 +24,7 @@ test "Z puts back a mark that was replaced, and the ruler's ring, while Blink ru
   for key in ["3", "b", "z"] { tab.press(key) }
   expect shown_plate(tab) == "III" and tab.attribute("Blink", "aria-pressed") == "true"
   expect is_ringed(tab, Point { x: 552, y: 250 }) and not is_ringed(tab, Point { x: 660, y: 324 })
+  expect said(tab) == "Took back a mark on I."
   wait(550ms)
   expect shown_plate(tab) == "I" and is_inked(tab, Point { x: 486, y: 268 })
 }
@@ -139,6 +140,7 @@ test "a loose plate goes back to where it began, and its hunt is still the one t
   expect is_second_at(first, 40) and not is_second_at(first, 0)
   first.click("Undo")
   expect is_second_at(first, 0) and first.is_disabled("Undo")
+  expect said(first) == "Took back a nudge of plate II."
   first.close()
   for tab in [open_tab("/"), open_field()] {
     expect tab.texts(css(".logbook h2")) == ["Survey field No. 13"]
@@ -156,12 +158,43 @@ test "undoing a mark and an aim costs no star" {
   click_at(tab, Point { x: 640, y: 200 })
   tab.click("Undo")
   expect is_inked(tab, Point { x: 618, y: 238 }) and not is_inked(tab, Point { x: 654, y: 200 })
+  expect said(tab) == "Took back the last aim."
   tab.click("Expose plate IV")
   expect tab.texts(css(".logbook .stars")) == ["★★★"]
 
   tab.type("Name", "Oz")
   tab.press("z")
   expect tab.value("Name") == "Ozz" and tab.is_disabled("Undo")
+}
+
+test "the page says what each undo took back, until the next move or new plates" {
+  set_time_limit(120s)
+  moves: List<(Move, Text)> = [
+    (:mark(:third, variable), "a mark on III"),
+    (:mark(:third, variable), "removing the mark on III"),
+    (:suspect(:second, variable), "a suspect on II"),
+    (:suspect(:first, variable), "removing a note"),
+    (:rule_out(:first, variable), "ruling out a speck"),
+    (:rule_out(:first, variable), "removing a note"),
+    (:rule_out(:first, dust[0]), "ruling out a speck"),
+    (:suspect(:first, dust[0]), "a suspect on I"),
+    (:rub_out_notes, "rubbing out the notes"),
+    (:tick(7), "the tick on panel 7"),
+    (:untick(7), "unticking panel 7"),
+    (:tick(2), "the tick on panel 2"),
+    (:clear_ticks, "clearing the ticks"),
+  ]
+
+  tab = open_after(moves.map(it => it.0))
+  for (_, words) in moves.reversed() {
+    tab.click("Undo")
+    expect said(tab) == "Took back {words}."
+  }
+
+  tab.click("Panel done")
+  expect said(tab) == ""
+  for label in ["Undo", "New plates", "Bright field"] { tab.click(label) }
+  expect said(tab) == ""
 }
 
 fn expect_no_undo(tab: BrowserTab) {

@@ -33,6 +33,24 @@
 .pace span { color: var(--muted-foreground); }
 .pace input { width: 6rem; }
 
+/* This hangs under the toolbar, or at the foot of a shorter window, and moves nothing. */
+.taken-back { position: absolute; inset: 0 0 -1.65rem; z-index: 1; display: grid; place-items: end center; pointer-events: none; }
+
+.taken-back p {
+  position: sticky;
+  bottom: 0;
+  margin: 0;
+  padding: 0 0.6rem;
+  border-radius: 4px;
+  background: #33291a;
+  color: var(--brass);
+  font-size: 0.85rem;
+  line-height: 1.4rem;
+  animation: appear 0.25s;
+}
+
+@keyframes appear { from { opacity: 0.3; } }
+
 /* These would float over a corner of the picture, where they could hide the wanderer. */
 .zoom > :global(*) { position: static; display: flex; flex-direction: row; }
 

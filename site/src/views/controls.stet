@@ -69,6 +69,7 @@ pub view Toolbar() {
         on.zoom={lens.magnify(value)}
       />
     </div>
+    <TakenBack/>
   </div>
 }
 
@@ -83,4 +84,13 @@ view UndoButton() {
     <Icon name={icons.undo_2}/>
     "Undo"
   </button>
+}
+
+// The key makes each undo a new line, which is seen and heard even if its words are the same.
+view TakenBack() {
+  <div class="taken-back" role="status">
+    if game.taken_back is some(move) {
+      <p key={game.move_count}>"Took back {undoing.describe(move, game.hunt)}."</p>
+    }
+  </div>
 }
