@@ -29,6 +29,13 @@ test "the guide explains the three tools" {
   expect tab.texts(css(".help p b")) == ["The pencil", "The ruler", "The sweep"]
 }
 
+test "the guide explains Undo, and which moves are final" {
+  tab = open_field()
+  tab.click("How to play")
+  expect tab.has_text(role(:dialog), "Undo takes back your last mark, note, tick, nudge or aim")
+  expect tab.has_text(role(:dialog), "Some moves are final: a hint, a report, an exposure")
+}
+
 test "the negative is switched by its button and by its key" {
   tab = open_field()
   tab.click("Negative")

@@ -58,6 +58,7 @@ view Help(on.close) {
       "nights, the wanderer goes twice as far."
     </p>
     <Methods/>
+    <Undoing/>
     <h3>"Keys"</h3>
     <p>
       "The arrows move a loose plate, the cursor, the telescope or the view. "
@@ -75,7 +76,7 @@ view Methods() {
     " chooses what a click, a tap or Enter does. Mark rings the speck that you'll report. Suspect "
     "draws a diamond, with the numeral of the plate that you saw it on. Rule out draws a square, and "
     "takes your marks off that speck. These notes show on every plate, and the same tool removes one. "
-    "Hide notes clears the view for a while, and Rub out all removes them for good."
+    "Hide notes clears the view for a while, and Rub out all removes them."
   </p>
   <p>
     <b>"The ruler"</b>
@@ -88,6 +89,18 @@ view Methods() {
     " shows the plate in 12 overlapping panels, and at least one of them holds the wanderer on all "
     "three plates. Press Sweep to begin, and Panel done to tick one and go on. Choose a panel on the "
     "map to look at it again. Panning or zooming leaves the sweep, and keeps your ticks."
+  </p>
+}
+
+view Undoing() {
+  <h3>"Taking a move back"</h3>
+  <p>
+    "Undo takes back your last mark, note, tick, nudge or aim, and puts back whatever that replaced "
+    "or removed. Press it again for the one before. It costs no stars, and there's no redo."
+  </p>
+  <p>
+    "Some moves are final: a hint, a report, an exposure, giving up, and a plate's clicking into "
+    "place. Undo can't take those back, or anything that came before them."
   </p>
 }
 
