@@ -133,9 +133,16 @@ A plate is 800 by 600 units. These are **proved**, for calls that don't panic:
   and 300. The next is the first that's unticked, wrapping round, and there's none just when all
   are ticked. One of them holds the wanderer's first three places 12 units inside its edges, if
   those span at most 176 units each way. That they do is tested, in all 299,997 fields.
-- **Replaying a hunt's moves** gives exactly the hunt that making them one at a time does, however
-  many there are. It starts from the sky and the misalignments that are generated for its own field.
-  Saving the moves and reading them back is only tested.
+- **Undo puts everything back.** After any move that changes the hunt and isn't final, it gives
+  exactly the hunt that there was before, with every mark, note and tick, and the same moves left to
+  undo. With nothing to take back, it changes nothing.
+- **Undo can't be used to cheat, and costs nothing.** It never changes the hints, false alarms or
+  misses, the stage, or which plates are in line. It stops at just the moves that changed one of
+  those, and has nothing to take back once the hunt is over.
+- **Replaying a hunt's moves,** undos included, gives exactly the hunt that making them one at a time
+  does, and the same moves to undo, however many there are. It starts from the sky and the
+  misalignments that are generated for its own field. Saving the moves and reading them back is only
+  tested.
 - **The catalog** gains an entry just for a discovery in a field that it doesn't have yet, with that
   hunt's rating. Entering or renaming a world loses no entry, and leaves the others as they were.
   When saved entries are read one by one, each is listed, or else kept as text because it can't be
@@ -166,12 +173,14 @@ The proofs stop at the rules' own functions, and at the sizes that the painter a
 - **That Blink keeps to its pause,** and doesn't start by itself. Page tests count the flips.
 - **That plate IV is sealed** until the hunt is over. That's checked after each event in every page
   test and in a development build, but not in a release.
+- **Undo on the page:** its button and keys, its words, what it leaves in view, and undoing after a
+  reload, in a second tab or in a hunt that was saved before there was an Undo.
 - **That a reload keeps the hunt,** after each kind of move.
 - **Which hunts the browser keeps, resumes and drops,** with several tabs, damaged or full storage,
   an earlier version's hunt and one of 5,000 moves.
 - **That a name is kept as it's typed,** and is said to be saved just when storage has it.
-- **That the whole plate, Flip and Blink are in view together,** on 18 sizes of screen. So are the
-  pencil, "Sweep" and "Panel done", on all of those but a desktop window of 960 by 769. A script
+- **That the whole plate, Flip, Blink and Undo are in view together,** on 18 sizes of screen. So are
+  the pencil, "Sweep" and "Panel done", on all of those but a desktop window of 960 by 769. A script
   checks in screenshots that the catalog and two dialogs have no gray surface.
 - **All else that's on the screen,** including where on the plate a click lands, how far a drag
   goes, the words of a verdict, and a world's figures. Page tests read back pixels of the marks, and
@@ -216,6 +225,9 @@ that a catalog which is read from storage has no field twice.
   pans the view, and so leaves the sweep.
 - To make room for the tools, a window under about 900 pixels tall leaves out the logbook's later
   steps during the search. On a phone, the tools and "Report a wanderer" come first in the step.
+- Each press of an arrow key that nudges a plate or moves the aim is a move, and is undone by itself.
+- What Undo took back is said under the toolbar, until the next move. Hidden notes come back when
+  it changes one. Undoing a mark also brings back a false alarm's verdict that the mark took away.
 - A link, a saved hunt and a catalog entry name a field only by its level and number, so a field
   never changes. A different kind of sky needs a new level.
 - Blink never goes faster than three flips a second, and never starts by itself.
@@ -226,10 +238,11 @@ that a catalog which is read from storage has no field twice.
 
 | In site/src | |
 |-|-|
-| rules/ | The sky, its generator, the hunt, the tools and the catalog, with their claims. Start at sky.stet. |
+| rules/ | The sky, its generator, the hunt, its history, the tools and the catalog, with their claims. Start at sky.stet. |
 | game, kept, collection | The hunt that's under way, the unfinished ones and the saved catalog |
 | comparator, lens, eyepiece, keyboard | Flipping, zooming, the pointer and the keys |
 | tools | How the pencil, the ruler and the sweep are set, and what their controls do |
+| undoing | What Undo's button and keys do, and its words |
 | paint/ | What's drawn on the canvases |
 | app, views/ | The markup, with a style sheet beside each view |
 
@@ -237,4 +250,6 @@ It uses Stet's look, icons, tabs, dialogs, toasts, shortcuts, data table and ges
 extra/zoomable it takes the zoom's rules and its buttons, but not the `Zoomable` view. That takes
 drags and the arrow keys for panning, which are needed here to move a plate, and the canvas is
 repainted at each zoom so that it stays sharp. Tooltips were left out, since they don't help on a
-touch screen and the main controls have words on them.
+touch screen and the main controls have words on them. Undo's words aren't a toast, since a few of
+those in a row would cover the pencil on a phone. extra/undo was left out because it can't say which
+move it would take back, and has a redo and a limit that aren't wanted here.
