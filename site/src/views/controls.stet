@@ -43,7 +43,10 @@ pub view Toolbar() {
       <Icon name={if comparator.is_blinking { icons.pause } else { icons.play }}/>
       "Blink"
     </button>
-    <UndoButton/>
+    <button class="undo" disabled={game.undoable is none} on.click={undoing.undo()}>
+      <Icon name={icons.undo_2}/>
+      "Undo"
+    </button>
     <label class="pace">
       <span>"Pace"</span>
       <input
@@ -71,19 +74,6 @@ pub view Toolbar() {
     </div>
     <TakenBack/>
   </div>
-}
-
-// A browser presses the focused button again and again while Enter is held.
-view UndoButton() {
-  <button
-    class="undo"
-    disabled={game.undoable is none}
-    on.click={undoing.undo()}
-    on.keydown.enter={if event.repeat { event.prevent_default() }}
-  >
-    <Icon name={icons.undo_2}/>
-    "Undo"
-  </button>
 }
 
 // The key makes each undo a new line, which is seen and heard even if its words are the same.
