@@ -90,39 +90,44 @@ there's no redo.
 
 ## The rules that it keeps
 
-A plate is 800 by 600 units. These are **proved**, for calls that don't panic:
+A plate is 800 by 600 units. A *slip* is a hint, a false alarm or a missed prediction.
+
+The rules below are **proved**, for calls that don't panic. For all of them, three jobs are only
+tested: passing each click, key or saved move to the right rule, showing the result, and saving. So
+it isn't proved that a hunt has its latest marks and slips when you come back to it.
 
 - **The wanderer is never hidden.** It takes the same step every night, and it's wholly on the
   glass on all four plates. A plate is painted from a list that has the wanderer, every light that
   shows on that plate at its own radius, and nothing else. Each of those leaves at least 6 units of
   empty sky round the wanderer. The painter sizes no spot or spike beyond its image's radius.
 - **Dust is on one plate.** On the other three, no image in that list touches its outline.
-- **Only the wanderer moves steadily.** Take one speck from each of the first three plates, among
-  the dust, the variable stars and the wanderer. They make a *run* just when all three are the
-  wanderer. In a run, the specks aren't all in one place, and the middle one is within 12 units of
-  where steady motion would put it. Stars that sit still on every plate aren't counted as part of a
-  run, since nobody would see them jump. The sky checks each light as it's offered, and refuses it
-  just when there's no room for it, or it would make a false run.
-- **Size and brightness don't give it away.** Dust, variable stars and the wanderer take their radii
-  from one range, and differ by 3 units at most. Dust and steady stars are as bright as the
-  wanderer. So is a variable star on one of the first three plates, and it's faint on another.
+- **Only the wanderer moves steadily.** A *run* is three specks, one from each of the first three
+  plates and not all in one place, with the middle one within 12 units of where steady motion would
+  put it. Among the dust, the variable stars and the wanderer, the only run is the wanderer's own.
+  Steady stars aren't counted, so one may lie in line between two specks of dust. The sky refuses
+  a light just when there's no room at its place, or it would make a second run.
+- **Dust and variable stars look like the wanderer.** Their radii are within 3 units of its own.
+  Dust and steady stars are as bright as it is. So is a variable star on one of the first three
+  plates, and it's faint on another. That the wanderer doesn't tend to be the largest or the
+  smallest of them is only tested.
 - **A discovery is earned.** A report is accepted just when all three marks are on the wanderer,
   and a prediction just when it's within 14 units of the fourth place. There's no discovery without
-  both. Each miss, hint and false alarm is counted once, the rating follows from their number, and
-  the third miss loses the wanderer. No move changes a hunt that's over, or any hunt's sky.
-- **The game is fair.** A click marks or unmarks the nearest speck whose middle is on that plate, if
-  there's one within 22 units, and within 7 units of the wanderer that's always the wanderer. A
-  false alarm rubs out just the wrong marks. It gives a verdict of what each was really on, which
-  goes when that plate is marked again. Carrying the accepted marks on at the same pace leads
-  exactly to the fourth place. A hint's box holds the wanderer on all three plates, and the last is
-  at most 52 units wider and taller than its path. A plate that's in line can't be nudged out.
-  Whatever has been done so far, the right moves win any hunt that isn't lost. No move panics,
-  unless the count of false alarms overflows.
+  both. Each slip is counted once, the rating follows from their number, and the third miss loses
+  the wanderer. No move changes a hunt that's over, or any hunt's sky. A field that's begun again is
+  a new hunt, with no slips.
+- **A mark finds the nearest speck** whose middle is on that plate, if there's one within 22 units,
+  and marks or unmarks it. Within 7 units of the wanderer, that's always the wanderer.
+- **A false alarm rubs out just the wrong marks,** and gives a verdict of what each was really on.
+  The verdict goes when that plate is marked again.
+- **A hint's box holds the wanderer** on all three plates. The last box is at most 52 units wider
+  and taller than its path.
+- **You can't get stuck.** Whatever has been done so far, the right moves win any hunt that isn't
+  lost. A plate that's in line can't be nudged out. Carrying the accepted marks on at the same pace
+  leads exactly to the fourth place. No move panics, unless the count of false alarms overflows.
 - **The pencil keeps its rules.** A note goes on just the speck that a mark would find, where it
   removes a note of its own kind or replaces the other. Ruling out, marking, a false alarm and "Rub
   out all" change just the notes and marks that are given above. No speck is ever both marked and
-  ruled out, and no note is at the wanderer's fourth place. Which pencil makes which note is only
-  tested.
+  ruled out, and no note is at the wanderer's fourth place.
 - **Notes and ticks are harmless.** They can be made only during the search. Making one changes
   neither the stage nor the rating, and the right moves still win afterwards.
 - **The ruler is right.** Given the marks and the nights, and nothing of the sky, it finds the steady
@@ -136,21 +141,19 @@ A plate is 800 by 600 units. These are **proved**, for calls that don't panic:
 - **Undo puts everything back.** After any move that changes the hunt and isn't final, it gives
   exactly the hunt that there was before, with every mark, note and tick, and the same moves left to
   undo. With nothing to take back, it changes nothing.
-- **Undo can't be used to cheat, and costs nothing.** It never changes the hints, false alarms or
-  misses, the stage, or which plates are in line. It stops at just the moves that changed one of
-  those, and has nothing to take back once the hunt is over.
+- **Undo gives back no slip, and costs nothing.** It never changes the slips, the stage, or which
+  plates are in line. It stops at just the moves that changed one of those, and has nothing to take
+  back once the hunt is over.
 - **Replaying a hunt's moves,** undos included, gives exactly the hunt that making them one at a time
-  does, and the same moves to undo, however many there are. It starts from the sky and the
-  misalignments that are generated for its own field. Saving the moves and reading them back is only
-  tested.
+  does, and the same moves to undo, however many there are. It starts from its own field's sky and
+  loose plates.
 - **The catalog** gains an entry just for a discovery in a field that it doesn't have yet, with that
   hunt's rating. Entering or renaming a world loses no entry, and leaves the others as they were.
   When saved entries are read one by one, each is listed, or else kept as text because it can't be
-  read or repeats a field. Splitting the saved text into entries is only tested.
+  read or repeats a field.
 - **Blink's pause** between flips is over a third of a second, at every pace.
 
-The proofs stop at the rules' own functions, and at the sizes that the painter asks for. These are
-**only tested**:
+These are **only tested**:
 
 - **A field stays the same** from one version to the next. Tests hold fingerprints of the wanderer,
   the exposures and the misalignments of all 299,997 fields, and of 36 whole skies. They also keep
