@@ -49,18 +49,13 @@ tick is a move, so it's kept with the hunt.
 
 ## Undo
 
-**A question for the owner.** The ticket says that Undo takes back the last move, and names no
-exception. But each slip is counted, a plate that's in line can't be knocked out, a hunt never goes
-back a stage, and one that's over stays over. Those rules are kept, so these moves are **final**: a
-hint, a report, an exposure, giving up, and the nudge that clicks a plate into place. Undo stops at
-a final move, and is disabled until you make another. Should it reach past a hint instead, to the
-marks before it? It doesn't, because someone who meant to give back the hint would lose a mark, and
-there's no redo.
-
 - The Undo button, Z and Ctrl+Z (Cmd+Z on a Mac) take back the last move, and put back all that it
   replaced or removed. Pressing again takes back the one before. There's no limit and no redo.
 - It takes back a mark, a note, "Rub out all", a change to the ticks, an aim, and a nudge that
   leaves its plate loose. It costs no stars, and the page says what it took back.
+- These moves are **final**: a hint, a report, an exposure, giving up, and the nudge that clicks a
+  plate into place. Undo neither takes one back nor reaches past it, and is disabled until you make
+  another move.
 - The plate in view, the zoom and Blink stay as they are, except that taking back "Panel done" shows
   that panel again.
 - With nothing to take back, the button is disabled and the keys do nothing. A held key undoes once.
