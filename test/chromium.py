@@ -17,7 +17,7 @@ import time
 PATIENCE = 60  # Seconds. The gate runs several browsers side by side.
 
 # The drags that line up plates II and III, and the four places of survey-13's wanderer.
-DRAGS = {"survey-13": [(17, -4), (17, -13)]}
+DRAGS = {"survey-13": [(17, -4), (17, -13)], "bright-7": [(13, -6), (2, 21)]}
 WANDERER = [(474, 268), (500, 262), (552, 250), (604, 238)]
 
 

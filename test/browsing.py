@@ -1,0 +1,93 @@
+#!/usr/bin/env python3
+"""Uses one tab at random, and compares what it shows after each step with a plain model.
+
+The model knows only what a player would: how far each hunt has got, and how much of that was played
+while there was room to save it.
+"""
+import random
+from collections import defaultdict
+from dataclasses import dataclass, replace
+
+from chromium import DRAGS, Browser, expect
+
+
+@dataclass(frozen=True)
+class Hunt:
+    step: str = "Line up the plates"
+    ticks: int = 0
+    hints: int = 0
+
+
+LOST = Hunt("This one got away")
+
+
+def seen_in(tab):
+    step = tab.texts(".logbook [aria-current] h3, .loss h3")[0].lstrip("1234")
+    hints = [3 - int(label[6]) for label in tab.texts("button") if label.startswith("Hint (")]
+    return Hunt(step, len(tab.texts(".map .ticked")), sum(hints))
+
+
+class Walk:
+    def __init__(self, browser, seed):
+        self.browser, self.random = browser, random.Random(seed)
+        self.played, self.saved = defaultdict(Hunt), defaultdict(Hunt)
+        self.field, self.is_full = "survey-13", False
+        self.tab = browser.open(self.field)
+
+    def play(self):
+        hunt = self.played[self.field]
+        if hunt == LOST or hunt.ticks == 12 or self.field not in DRAGS:
+            return
+
+        # A hunt that has been dropped leaves some room.
+        if self.is_full:
+            self.tab.fill_storage()
+        if hunt == Hunt():
+            self.tab.line_up()
+            hunt = Hunt("Find the wanderer")
+        elif hunt.hints < 3 and self.random.random() < 0.3:
+            self.tab.click(f"Hint ({3 - hunt.hints})")
+            hunt = replace(hunt, hints=hunt.hints + 1)
+        else:
+            self.tab.click("Sweep")
+            self.tab.click("Panel done")
+            hunt = replace(hunt, ticks=hunt.ticks + 1)
+        self.played[self.field] = hunt
+        if not self.is_full:
+            self.saved[self.field] = hunt
+
+    def fill_or_make_room(self):
+        self.is_full = not self.is_full
+        self.tab.make_room()
+
+    def reload(self):
+        self.tab.reload()
+
+    def open_link(self):
+        self.tab.visit(self.field)
+
+    def give_up(self):
+        if self.played[self.field] != LOST:
+            self.tab.click("Give up")
+            self.tab.click("Show me")
+            self.played[self.field], self.saved[self.field] = LOST, Hunt()
+
+    def open_second_tab(self):
+        other = self.browser.open(self.field)
+        expect((seen_in(other), other.is_warning()), (self.saved[self.field], False))
+        other.close()
+
+    def take(self, count):
+        weights = {self.play: 6, self.fill_or_make_room: 2, self.reload: 3, self.open_link: 2,
+                   self.give_up: 0.5, self.open_second_tab: 1}
+        for step in self.random.choices(list(weights), list(weights.values()), k=count):
+            step()
+            hunt = self.played[self.field]
+            print(step.__name__, self.field, hunt)
+            expect((self.tab.field(), seen_in(self.tab)), (self.field, hunt))
+            expect(self.tab.is_warning(), hunt not in [LOST, self.saved[self.field]])
+
+
+for seed in [1, 2]:
+    with Browser() as browser:
+        Walk(browser, seed).take(30)
