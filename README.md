@@ -207,7 +207,8 @@ that a catalog which is read from storage has no field twice.
 - "New plates" leaves a kept hunt alone if another tab has moved in it since. If it happens to pick
   a field that has a kept hunt, it resumes that.
 - If storage is full, play goes on, and the logbook or the catalog says what couldn't be saved. The
-  browser still has the hunt as it was last saved.
+  browser still has the hunt as it was last saved. The logbook's warning stays, through any reloads,
+  until a later move saves them all or the hunt is ended or replaced.
 - A numeral goes where there's room by its ring, and stays there as you flip. In a crowd it has a
   gap wherever it crosses a speck. While you search, so do the rings and the cursor.
 - In a short window the toolbar is beside the plate, and only the logbook scrolls.

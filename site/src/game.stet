@@ -8,6 +8,7 @@ import ./rules/field { Field, Level, most_fields }
 import ./rules/history { History }
 import ./rules/hunt { Hunt }
 import ./rules/move { Journal, Move }
+import ./session
 
 // Each tab has a hunt of its own, which outlasts a reload.
 live saved = storage.slot<Journal?>("speck-hunt", none, area: :session, shows_notice: false)
@@ -19,7 +20,7 @@ pub live hunt: Hunt = @history.hunt
 pub live undoable: Move? = @history.undoable()
 pub live move_count = @journal.moves.size
 
-// Whether the browser failed to keep the latest move.
+// Whether the hunt has moves that the browser failed to keep.
 pub var is_unsaved = false
 
 // What Undo has just taken back, until the next move.
@@ -39,7 +40,7 @@ live is_taken_over =
 
 var inherited: Journal? = if @is_taken_over.value { none } else { @saved.value }
 
-task take_over {
+fn take_over() {
   if @inherited is some(older) and older.is_under_way() and kept.find(older.field) is none {
     if not kept.keep(older) { return }
   }
@@ -47,10 +48,15 @@ task take_over {
   @is_taken_over.set(true)
 }
 
-task save {
-  restart on @journal
+task arrive {
+  take_over()
+  remember(is_unsaved: session.is_unsaved(@journal))
+}
 
+fn remember(is_unsaved: Bool = false) {
+  @is_unsaved = is_unsaved
   @saved.set(@journal)
+  if not is_unsaved { session.note_saved(@journal) }
 }
 
 pub fn play(made: Move) {
@@ -62,9 +68,9 @@ pub fn play(made: Move) {
   @taken_back = if made == :undo { last } else { none }
   if @hunt.is_over() {
     kept.drop(@hunt.field)
-    @is_unsaved = false
+    remember()
   } else {
-    @is_unsaved = not kept.keep(@journal)
+    remember(is_unsaved: not kept.keep(@journal))
   }
 }
 
@@ -79,8 +85,8 @@ pub fn start(level: Level) {
   if is_own_hunt_kept() { kept.drop(@hunt.field) }
   @journal = journal_for(random_field(level))
   @history = @journal.replay()
-  @is_unsaved = false
   @taken_back = none
+  remember()
 
   // A link's field would come back at a reload, so this empties the query and keeps the path.
   if router.query("field") is not none { router.replace("?") }

@@ -147,6 +147,23 @@ test "the logbook says when a move couldn't be kept, and a later move saves them
   expect not tab.has_text(css(".logbook"), "couldn't be saved") and moves_of(open_field()).size == 3
 }
 
+fn is_warning(tab: BrowserTab) -> Bool { tab.has_text(css(".logbook"), "couldn't be saved") }
+
+test "a reload gives no warning of moves that were saved, whatever another tab has done since" {
+  set_time_limit(120s)
+  tab = open_and_nudge("survey-13")
+  (reader, other) = (open_field(), open_field())
+  other.click("Undo")
+  tab.click("Nudge up")
+  other.reload()
+  expect not is_warning(other)
+  give_up(other)
+  for stale in [tab, reader] {
+    stale.reload()
+    expect not is_warning(stale)
+  }
+}
+
 test "a hunt of thousands of moves is resumed and kept whole" {
   set_time_limit(120s)
   moves = List.filled_by(5000, i => Move.nudge(:second, Point { x: 1 - 2 * (i % 2) }))
@@ -167,9 +184,23 @@ test "a hunt that an earlier version saved opens, and outlasts its tab or a frie
   tab.store(:session, "speck-hunt", earlier_version_hunt)
   address = each("/", "/?field=survey-13", "/?field=deep-5")
   tab.visit(address)
-  expect (moves_of(tab) == one_nudge) == (address != "/?field=deep-5")
+  expect (moves_of(tab) == one_nudge) == (address != "/?field=deep-5") and not is_warning(tab)
   tab.close()
   expect moves_of(open_field()) == one_nudge
+}
+
+test "the logbook warns of moves that an earlier version couldn't save" {
+  set_time_limit(120s)
+  tab = open_blank_tab()
+  tab.store(:session, "speck-hunt", earlier_version_hunt)
+  if each(true, false) {
+    tab.store(:session, "speck-hunt-taken-over", "true")
+  } else {
+    tab.set_storage_full(true)
+  }
+
+  tab.visit("/")
+  expect is_warning(tab)
 }
 
 test "a reload doesn't bring back a kept hunt that another tab has ended" {
