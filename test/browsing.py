@@ -5,10 +5,11 @@ The model knows only what a player would: how far each hunt has got, and how muc
 while there was room to save it.
 """
 import random
+import sys
 from collections import defaultdict
 from dataclasses import dataclass, replace
 
-from chromium import DRAGS, Browser, expect
+from chromium import DRAGS, NO_PAGES_KEPT, Browser, expect
 
 
 @dataclass(frozen=True)
@@ -33,6 +34,9 @@ class Walk:
         self.played, self.saved = defaultdict(Hunt), defaultdict(Hunt)
         self.field, self.is_full = "survey-13", False
         self.tab = browser.open(self.field)
+
+        # The field that each page of the tab's history was left on.
+        self.pages = {self.tab.position(): self.field}
 
     def play(self):
         hunt = self.played[self.field]
@@ -64,7 +68,35 @@ class Walk:
         self.tab.reload()
 
     def open_link(self):
-        self.tab.visit(self.field)
+        field = self.random.choice(list(DRAGS))
+        if field != self.field and self.played[field] == LOST:
+            self.played[field] = Hunt()
+        self.visit(field)
+        self.field = field
+
+    def open_without_link(self):
+        self.visit(None)
+
+    def visit(self, field):
+        self.tab.visit(field)
+        self.pages = {at: left for at, left in self.pages.items() if at <= self.tab.position()}
+
+    def back(self):
+        self.go(-self.random.randint(1, 2))
+
+    def forward(self):
+        self.go(1)
+
+    def go(self, step):
+        if self.tab.position() + step in self.pages:
+            self.tab.go(step)
+            self.field = self.pages[self.tab.position()]
+
+    def new_plates(self):
+        self.tab.click("New plates")
+        self.tab.click("Bright field")
+        self.played[self.field] = self.saved[self.field] = Hunt()
+        self.field = self.tab.field()
 
     def give_up(self):
         if self.played[self.field] != LOST:
@@ -78,16 +110,20 @@ class Walk:
         other.close()
 
     def take(self, count):
-        weights = {self.play: 6, self.fill_or_make_room: 2, self.reload: 3, self.open_link: 2,
-                   self.give_up: 0.5, self.open_second_tab: 1}
+        weights = {self.play: 6, self.fill_or_make_room: 2, self.reload: 3, self.open_link: 5,
+                   self.open_without_link: 1, self.back: 4, self.forward: 2, self.give_up: 0.7,
+                   self.new_plates: 0.5, self.open_second_tab: 1}
         for step in self.random.choices(list(weights), list(weights.values()), k=count):
             step()
+            self.pages[self.tab.position()] = self.field
             hunt = self.played[self.field]
             print(step.__name__, self.field, hunt)
             expect((self.tab.field(), seen_in(self.tab)), (self.field, hunt))
             expect(self.tab.is_warning(), hunt not in [LOST, self.saved[self.field]])
 
 
-for seed in [1, 2]:
-    with Browser() as browser:
-        Walk(browser, seed).take(30)
+# A browser may bring a page back as it was left, or load it anew. Pass seeds to try other walks.
+for seed in sys.argv[1:] or ["1"]:
+    for flags in [[], [NO_PAGES_KEPT]]:
+        with Browser(*flags) as browser:
+            Walk(browser, seed).take(80)

@@ -16,6 +16,9 @@ import time
 
 PATIENCE = 60  # Seconds. The gate runs several browsers side by side.
 
+# With this flag, Back and Forward load a page anew.
+NO_PAGES_KEPT = "--disable-features=BackForwardCache"
+
 # The drags that line up plates II and III, and the four places of survey-13's wanderer.
 DRAGS = {"survey-13": [(17, -4), (17, -13)], "bright-7": [(13, -6), (2, 21)]}
 WANDERER = [(474, 268), (500, 262), (552, 250), (604, 238)]
@@ -141,6 +144,9 @@ class Tab:
 
     def reload(self):
         self.leave("Page.reload")
+
+    def position(self):
+        return self.call("Page.getNavigationHistory")["currentIndex"]
 
     def go(self, step):
         history = self.call("Page.getNavigationHistory")
