@@ -72,6 +72,8 @@ tick is a move, so it's kept with the hunt.
      resumes it exactly, slips included.
    - A new tab with no link resumes the kept hunt that was played last, or starts a bright field if
      there's none. A reload stays on its own tab's hunt, even a finished one.
+   - Back and Forward show a page's hunt as that tab last played it, and play goes on from there.
+     One that has ended since shows as ended, and one that "New plates" replaced starts afresh.
    - A kept hunt is dropped when it ends, or when "New plates" replaces it, after a warning. Its
      link then starts afresh in a new tab.
    - There are two limits. If two tabs play one field, only the one that moved last is kept. And you
@@ -203,7 +205,11 @@ that a catalog which is read from storage has no field twice.
 - An edit of a name ends when it's saved by hand or the focus leaves the box. Blanking the box after
   that goes back to that name.
 - A click or a key that changes nothing isn't a move, and nor is opening or reloading a hunt.
-- In a tab that's already on a field, that field's link acts as a reload.
+- In a tab that's already on a field, that field's link acts as a reload. In one that has moves there
+  which couldn't be saved, the link resumes those, with their warning.
+- If Back or Forward finds that the hunt has moved on, it opens with the view and the tools reset.
+  In a browser with no Navigation API, a page that Back has to load anew acts as a fresh visit to
+  its address.
 - "New plates" leaves a kept hunt alone if another tab has moved in it since. If it happens to pick
   a field that has a kept hunt, it resumes that.
 - If storage is full, play goes on, and the logbook or the catalog says what couldn't be saved. The
@@ -238,7 +244,8 @@ that a catalog which is read from storage has no field twice.
 | In site/src | |
 |-|-|
 | rules/ | The sky, its generator, the hunt, its history, the tools and the catalog, with their claims. Start at sky.stet. |
-| game, kept, collection | The hunt that's under way, the unfinished ones and the saved catalog |
+| game, session, kept | The hunt that's under way, this tab's copies of its hunts, and the browser's |
+| collection | The saved catalog |
 | comparator, lens, eyepiece, keyboard | Flipping, zooming, the pointer and the keys |
 | tools | How the pencil, the ruler and the sweep are set, and what their controls do |
 | undoing | What Undo's button and keys do, and its words |

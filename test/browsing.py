@@ -123,7 +123,7 @@ class Walk:
 
 
 # A browser may bring a page back as it was left, or load it anew. Pass seeds to try other walks.
-for seed in sys.argv[1:] or ["1"]:
+for seed in sys.argv[1:] or ["3"]:
     for flags in [[], [NO_PAGES_KEPT]]:
         with Browser(*flags) as browser:
             Walk(browser, seed).take(80)

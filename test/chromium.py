@@ -169,11 +169,11 @@ class Tab:
     def is_warning(self):
         return "Your latest moves couldn't be saved" in self.texts(".logbook")[0]
 
-    def fill_storage(self):
-        """Fills localStorage to the last byte. The tab's own storage has a separate quota."""
-        self.run("""for (let size = 1 << 22; size; size >>= 1) {
-            try { localStorage.filler = (localStorage.filler ?? '') + 'x'.repeat(size) } catch {}
-        }""")
+    def fill_storage(self, area="localStorage"):
+        """Fills one area to the last byte. The tab's own sessionStorage has a separate quota."""
+        self.run(f"""for (let size = 1 << 22; size; size >>= 1) {{
+            try {{ {area}.filler = ({area}.filler ?? '') + 'x'.repeat(size) }} catch {{}}
+        }}""")
 
     def make_room(self):
         self.run("localStorage.removeItem('filler')")

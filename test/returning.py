@@ -47,6 +47,46 @@ def a_page_with_no_link_shares_its_hunt_with_that_link(browser):
     expect(browser.open(field).moves(), moves)
 
 
+def back_to_an_ended_hunt_that_was_begun_again_seals_plate_four(browser):
+    tab = browser.open("survey-13")
+    tab.click("Give up")
+    tab.click("Show me")
+    tab.visit("bright-7")
+    tab.visit("survey-13")
+    tab.line_up()
+    expect(tab.go(-2), True)
+    expect((progress(tab), tab.texts(".plate[aria-pressed=true] b")), (([False] * 3, 0, ["Hint (3)"]), ["I"]))
+
+
+def back_shows_this_tabs_hunt_and_a_link_shows_the_one_that_moved_last(browser):
+    tab = browser.open("survey-13")
+    tab.line_up()
+    tab.mark(1, WANDERER[0])
+    tab.visit("bright-7")
+    browser.open("survey-13").mark(2, WANDERER[1])
+    tab.go(-1)
+    expect((tab.marks(), tab.is_warning()), ([True, False, False], False))
+    tab.go(1)
+    tab.visit("survey-13")
+    expect(tab.marks(), [True, True, False])
+
+
+def a_tab_with_no_room_for_its_own_copy_loses_no_move(browser):
+    tab = browser.open("survey-13")
+    tab.line_up()
+    tab.fill_storage("sessionStorage")
+    tab.mark(1, WANDERER[0])
+    tab.reload()
+    expect((tab.marks(), tab.is_warning()), ([True, False, False], False))
+
+    # Now only the page itself has the second mark.
+    tab.fill_storage("sessionStorage")
+    tab.fill_storage()
+    tab.mark(2, WANDERER[1])
+    tab.visit("bright-7")
+    expect((tab.go(-1), tab.marks(), tab.is_warning()), (True, [True, True, False], True))
+
+
 def the_warning_lasts_until_the_moves_are_saved(browser):
     tab = browser.open("survey-13")
     tab.line_up()
@@ -68,6 +108,9 @@ def the_warning_lasts_until_the_moves_are_saved(browser):
 for case in [
     back_shows_the_latest_moves_and_play_goes_on_from_them,
     a_page_with_no_link_shares_its_hunt_with_that_link,
+    back_to_an_ended_hunt_that_was_begun_again_seals_plate_four,
+    back_shows_this_tabs_hunt_and_a_link_shows_the_one_that_moved_last,
+    a_tab_with_no_room_for_its_own_copy_loses_no_move,
     the_warning_lasts_until_the_moves_are_saved,
 ]:
     with Browser() as browser:

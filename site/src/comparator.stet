@@ -69,11 +69,11 @@ action move_on_from(plate: Plate) {
 
 // Each stage begins with the plate that it's about.
 task follow_hunt {
-  restart on game.hunt.field, game.hunt.stage
+  restart on game.openings, game.hunt.stage
 
   match game.hunt.stage {
     :aligning => show(first_to_align())
-    :searching => return
+    :searching => if not @available.has(@shown) { show(:first) }
     :predicting => show(:third)
     :discovered | :lost => show(:fourth)
   }

@@ -121,7 +121,7 @@ pub fn act_at_cursor() {
 
 // Neither a cursor that the keys left on a speck nor a drag should stray into the next stage.
 task let_go {
-  restart on game.hunt.field, game.hunt.stage
+  restart on game.openings, game.hunt.stage
 
   @drag = none
   @cursor = none

@@ -1,4 +1,5 @@
 // The hunt that's under way.
+import browser
 import router
 import storage
 import widgets/toasts
@@ -10,15 +11,15 @@ import ./rules/hunt { Hunt }
 import ./rules/move { Journal, Move }
 import ./session
 
-// Each tab has a hunt of its own, which outlasts a reload.
-live saved = storage.slot<Journal?>("speck-hunt", none, area: :session, shows_notice: false)
-
-var journal = opening_journal(@saved.value)
+var journal = opening_journal()
 var history: History = @journal.replay()
 
 pub live hunt: Hunt = @history.hunt
 pub live undoable: Move? = @history.undoable()
 pub live move_count = @journal.moves.size
+
+// How many times another hunt, or a later copy of this one, has taken its place on this page.
+pub var openings = 0
 
 // Whether the hunt has moves that the browser failed to keep.
 pub var is_unsaved = false
@@ -26,22 +27,36 @@ pub var is_unsaved = false
 // What Undo has just taken back, until the next move.
 pub var taken_back: Move? = none
 
-fn opening_journal(earlier: Journal?) -> Journal {
+fn opening_journal() -> Journal {
+  (earlier, revisited) = (session.current(), session.field_of_page())
   field = linked_field()
+    else revisited
     else return earlier else kept.played_last() else Journal { field: random_field(:bright) }
-  if earlier is some(same) and same.field == field { same } else { journal_for(field) }
+  if revisited == field or earlier?.field == field {
+    own_journal(field)
+  } else {
+    journal_for(field)
+  }
 }
 
-fn journal_for(field: Field) -> Journal { kept.find(field) else Journal { field } }
+// The hunt as this tab last had it, whatever other tabs have done.
+fn own_journal(field: Field) -> Journal {
+  session.find(field) else kept.find(field) else Journal { field }
+}
+
+// The hunt that the browser keeps, unless this tab has later moves that couldn't be saved.
+fn journal_for(field: Field) -> Journal {
+  if session.find(field) is some(own) and session.is_unsaved(own) { return own }
+  kept.find(field) else Journal { field }
+}
 
 // Earlier versions saved a hunt only in its tab, so the browser takes that one over, once.
 live is_taken_over =
   storage.slot("speck-hunt-taken-over", false, area: :session, shows_notice: false)
 
-var inherited: Journal? = if @is_taken_over.value { none } else { @saved.value }
-
 fn take_over() {
-  if @inherited is some(older) and older.is_under_way() and kept.find(older.field) is none {
+  if @is_taken_over.value { return }
+  if session.current() is some(older) and older.is_under_way() and kept.find(older.field) is none {
     if not kept.keep(older) { return }
   }
 
@@ -50,13 +65,35 @@ fn take_over() {
 
 task arrive {
   take_over()
-  remember(is_unsaved: session.is_unsaved(@journal))
+  turn_tab_here()
 }
 
-fn remember(is_unsaved: Bool = false) {
-  @is_unsaved = is_unsaved
-  @saved.set(@journal)
-  if not is_unsaved { session.note_saved(@journal) }
+fn turn_tab_here() {
+  @is_unsaved = session.is_unsaved(@journal)
+  session.turn_to(@journal, @is_unsaved)
+}
+
+fn open(take next: Journal) {
+  @journal = next
+  @history = @journal.replay()
+  @taken_back = none
+  @openings += 1
+}
+
+// What storage had when this page was left. The page itself has more if storage was full or
+// refused.
+var stored_when_left: Journal? = none
+
+// Back and Forward can bring this page back as it was left, though the tab has played on in
+// another.
+task follow_history {
+  window.on_pagehide(_ => @stored_when_left = own_journal(@hunt.field))
+  window.on_pageshow(event => {
+    if not event.persisted { return }
+    stored = own_journal(@hunt.field)
+    if @stored_when_left != stored { open(stored) }
+    turn_tab_here()
+  })
 }
 
 pub fn play(made: Move) {
@@ -68,10 +105,12 @@ pub fn play(made: Move) {
   @taken_back = if made == :undo { last } else { none }
   if @hunt.is_over() {
     kept.drop(@hunt.field)
-    remember()
+    @is_unsaved = false
   } else {
-    remember(is_unsaved: not kept.keep(@journal))
+    @is_unsaved = not kept.keep(@journal)
   }
+
+  session.hold(@journal, @is_unsaved)
 }
 
 // This runs after a reload too, in case the catalog couldn't be saved the first time.
@@ -83,10 +122,9 @@ task record_discovery {
 
 pub fn start(level: Level) {
   if is_own_hunt_kept() { kept.drop(@hunt.field) }
-  @journal = journal_for(random_field(level))
-  @history = @journal.replay()
-  @taken_back = none
-  remember()
+  session.drop_current()
+  open(journal_for(random_field(level)))
+  turn_tab_here()
 
   // A link's field would come back at a reload, so this empties the query and keeps the path.
   if router.query("field") is not none { router.replace("?") }

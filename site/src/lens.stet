@@ -73,7 +73,7 @@ fn close_in_on_path() {
 }
 
 task follow_hunt {
-  restart on game.hunt.field, game.hunt.stage
+  restart on game.openings, game.hunt.stage
 
   @panel = none
   match game.hunt.stage {

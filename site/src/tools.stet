@@ -104,7 +104,7 @@ fn sweep_from(start: Panel) {
 }
 
 task put_away {
-  restart on game.hunt.field, game.hunt.stage
+  restart on game.openings, game.hunt.stage
 
   @pencil = :mark
   @is_ruler_on = false
