@@ -70,6 +70,10 @@ class Browser:
             stdin=subprocess.PIPE, stdout=subprocess.PIPE, bufsize=0, start_new_session=True)
         self.unread = b""
 
+    def close(self):
+        self.call("Browser.close")
+        self.process.wait(PATIENCE)
+
     def kill(self):
         os.killpg(self.process.pid, signal.SIGKILL)
         self.process.wait()
