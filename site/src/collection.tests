@@ -1,5 +1,7 @@
-import test_tabs { BrowserTab, css, wait }
+import test_tabs { BrowserTab, css, open_tab, wait }
 import ./helpers { discover, open_field, test_field }
+import ./rules/move { Move }
+import ./rules/plate { searched }
 
 with test_tabs
 
@@ -42,4 +44,72 @@ test "wherever a world is named, the page says that it's saved just when storage
 
   expect tab.has_text(css(".catalog"), "is kept in this browser") == has_room
   expect tab.has_text(css(".catalog"), "couldn't be saved") != has_room
+}
+
+fn open_discovered(field: Field) -> BrowserTab {
+  wanderer = Hunt(field).sky.wanderer
+  marks = searched.map(plate => Move.mark(plate, wanderer.place_on(plate)))
+  tab = helpers.open_after(marks + [:report, :aim(wanderer.place_on(:fourth))], field)
+  tab.click("Expose plate IV")
+  tab
+}
+
+fn listed_names(tab: BrowserTab) -> List<Text> {
+  tab.click(css("[role=tab]:last-child"))
+  tab.texts(css(".title b"))
+}
+
+fn rename_listed(tab: BrowserTab, name: Str, new_name: Str) {
+  tab.click(css("[role=tab]:last-child"))
+  tab.click("Rename {name}")
+  tab.type("Name", new_name)
+  tab.click("Save name")
+}
+
+type Snapshot = List<(Text, Text?)>
+
+fn snapshot_of(tab: BrowserTab) -> Snapshot {
+  tab.stored_keys(:local).map(key => (key, tab.stored(:local, key)))
+}
+
+// A crash takes :local back to an earlier moment, and spares the files.
+fn crash(tab: BrowserTab, back_to: Snapshot) {
+  for key in tab.stored_keys(:local) { tab.store(:local, key, none, is_heard: false) }
+  for (key, text) in back_to {
+    tab.store(:local, key, text.map(it => it[..]), is_heard: false)
+  }
+}
+
+test "however far back a crash takes storage, the catalog has each world under its latest name" {
+  set_time_limit(120s)
+
+  // A browser may offer to restore its tabs, and a discovery's tab enters its world as it opens.
+  is_tab_restored = each(true, false)
+  var tab = open_field()
+  var moments: List<Snapshot> = [], names: List<Text> = []
+  for step in 0..6 {
+    moments.push(snapshot_of(tab))
+    name = "Name {6 - step}"
+    if step % 3 == 0 {
+      tab.close()
+      tab = open_discovered(Field { level: :bright, number: 1 + step })
+      names.insert(0, tab.value("Name"))
+    } else if step % 3 == 1 {
+      tab.click("Plates")
+      tab.type("Name", name)
+      names[0] = name
+    } else {
+      rename_listed(tab, names[names.size - 1], name)
+      names[names.size - 1] = name
+    }
+
+    for moment in moments {
+      wait(5s)
+      crash(tab, moment)
+      if is_tab_restored { tab.reload() }
+      reopened = if is_tab_restored { tab } else { open_tab("/") }
+      expect listed_names(reopened) == names
+      if not is_tab_restored { reopened.close() }
+    }
+  }
 }
