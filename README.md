@@ -84,6 +84,14 @@ tick is a move, so it's kept with the hunt.
 3. **A name is kept as it's typed.** A valid name in the logbook's box needs no "Save name", even if
    the tab closes next. While the box is blank or too long, the world has the name it had before the
    box was edited. In the catalog, Rename's Cancel changes nothing.
+4. **The catalog outlasts a crash.** An entry and its name outlast one that comes five seconds or
+   more after they were saved. An unfinished hunt may lose its last minute or so, and one that ended
+   in that time may come back unfinished.
+   - The catalog has a backup on the disk, and what a crash took comes back a moment after the page
+     opens. An earlier version's catalog keeps every entry, and is backed up as it's opened.
+   - If the backup fails, the logbook's name box and the catalog say so.
+   - A tab that's still running an earlier version can't rename for good a world that this one has
+     named, since the backup's name counts as the later one.
 
 ## The rules that it keeps
 
@@ -148,6 +156,9 @@ it isn't proved that a hunt has its latest marks and slips when you come back to
   hunt's rating. Entering or renaming a world loses no entry, and leaves the others as they were.
   When saved entries are read one by one, each is listed, or else kept as text because it can't be
   read or repeats a field.
+- **Merging the catalog with its backup** loses no world of either and makes none up. Each has the
+  name with the later time, and keeps the backup's date and rating. A rename always has a later time
+  than the name that it replaces.
 - **Blink's pause** between flips is over a third of a second, at every pace.
 
 These are **only tested**:
@@ -245,7 +256,7 @@ that a catalog which is read from storage has no field twice.
 |-|-|
 | rules/ | The sky, its generator, the hunt, its history, the tools and the catalog, with their claims. Start at sky.stet. |
 | game, session, kept | The hunt that's under way, this tab's copies of its hunts, and the browser's |
-| collection | The saved catalog |
+| collection | The saved catalog, and its backup |
 | comparator, lens, eyepiece, keyboard | Flipping, zooming, the pointer and the keys |
 | tools | How the pencil, the ruler and the sweep are set, and what their controls do |
 | undoing | What Undo's button and keys do, and its words |

@@ -1,8 +1,10 @@
 // The catalog that this browser keeps.
+import browser
+import json
 import locale
 import storage
 import time
-import ./rules/catalog { Catalog, Name, read_saved }
+import ./rules/catalog { Catalog, Name, merge, read_saved }
 import ./rules/field { Field }
 import ./rules/hunt { Hunt }
 
@@ -20,4 +22,44 @@ pub fn record(hunt: Hunt) {
   @saved.change(it => it.enter(hunt, today))
 }
 
-pub fn rename(field: Field, name: Name) { @saved.change(it => it.rename(field, name)) }
+pub fn rename(field: Field, name: Name) {
+  now = Clock.now()
+  @saved.change(it => it.rename(field, name, now))
+}
+
+// A browser that's killed can lose a minute of a slot's saves, but a file is on the disk at once.
+const backup_key = "speck-catalog-backup"
+
+var has_backup_failed = false
+var is_recovered = false
+
+// Whether the catalog is saved, but might not outlast a crash.
+pub live is_at_risk = @is_saved and @has_backup_failed and not @catalog.entries.is_empty()
+
+task back_up {
+  restart on @catalog, @is_saved
+
+  // One that can't be read may have the only copy of a world, so it isn't replaced.
+  backup = await read_backup() else {
+    @has_backup_failed = true
+    return
+  }
+
+  merged = merge(@catalog, backup)
+  if not @is_recovered {
+    @is_recovered = true
+    if merged != @catalog { @saved.change(it => it = merge(it, backup)) }
+  }
+
+  if not @is_saved { return }
+  @has_backup_failed = merged != backup
+    and not await Storage.set_file(backup_key, File([json.encode(merged)], "catalog.json"))
+}
+
+fn read_backup() -> Catalog? {
+  match await Storage.get_file(backup_key) {
+    :found(file) => read_saved(try await Files.read_text(file))
+    :missing => Catalog()
+    :failed(_) => none
+  }
+}

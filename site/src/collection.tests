@@ -113,3 +113,44 @@ test "however far back a crash takes storage, the catalog has each world under i
     }
   }
 }
+
+test "a name that comes back after a crash is in the logbook's box too" {
+  tab = open_discovered(test_field)
+  unnamed = snapshot_of(tab)
+  tab.type("Name", "Mine")
+  crash(tab, unnamed)
+  tab.reload()
+  expect tab.texts(css(".world h4")) == ["Mine"] and tab.value("Name") == "Mine"
+}
+
+test "a world that comes back into full storage is listed, and stays in the backup" {
+  tab = open_discovered(test_field)
+  tab.visit("/?field=bright-7")
+  crash(tab, [])
+  tab.set_storage_full(true)
+  for _ in 0..2 {
+    tab.reload()
+    expect listed_names(tab) == ["Alaepe"] and tab.has_text(css(".catalog"), "couldn't be saved")
+  }
+}
+
+test "an earlier version's catalog is backed up as it's opened, or else the page says so" {
+  tab = open_discovered(test_field)
+  tab.visit("/?field=bright-7")
+  tab.store_file(backup_key, none)
+  for is_full in [true, false] {
+    tab.set_storage_full(is_full)
+    tab.reload()
+    expect listed_names(tab) == ["Alaepe"]
+    expect tab.has_text(css(".catalog"), "couldn't be backed up") == is_full
+    expect (tab.stored_file(backup_key) is none) == is_full
+  }
+}
+
+test "a backup that can't be read isn't replaced, and the logbook says that there's none" {
+  tab = open_discovered(test_field)
+  tab.store_file(backup_key, [255])
+  tab.type("Name", "Mine")
+  expect tab.has_text(css(".logbook"), "couldn't be backed up") and stored_name(tab) == "Mine"
+  expect tab.stored_file(backup_key)?.body == [255]
+}

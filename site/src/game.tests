@@ -74,6 +74,7 @@ test "a discovery that the catalog has lost is entered again at a reload" {
   helpers.discover(tab)
   tab.store(:local, "speck-catalog", `{"entries": []}`)
   expect tab.texts(css(".badge")) == ["0"]
+  tab.store_file("speck-catalog-backup", none)
   tab.reload()
   expect tab.texts(css(".badge")) == ["1"]
 }

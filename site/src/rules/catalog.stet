@@ -12,7 +12,16 @@ pub type Name = Text where 1 <= it.char_count() <= longest_name
 
 pub fn read_name(typed: Str) -> Name? { Name.of(unicode.trim(typed)) }
 
-pub data Entry { field: Field, name: Name, found_on: Date, rating: Rating, motion: Motion }
+// `named_at` tells which of two copies has the later name. It's in milliseconds, or 0 if unknown.
+pub data Entry {
+  field: Field,
+  name: Name,
+  found_on: Date,
+  rating: Rating,
+  motion: Motion,
+  named_at: Int = 0,
+}
+
 pub Entry is Json
 
 // The entries are in the order that they were earned. `unread` is saved text that this version
@@ -27,7 +36,7 @@ pub type Catalog { pub readonly entries: List<Entry> = [], pub readonly unread: 
   // Nothing takes an entry away, or changes more of it than its name.
   claim every method {
     @entries.size >= old @entries.size and every i, before in old @entries {
-      @entries[i] == Entry { ..before, name: @entries[i].name }
+      @entries[i] == Entry { ..before, name: @entries[i].name, named_at: @entries[i].named_at }
     }
   }
   claim every method except [enter] { @entries.size == old @entries.size }
@@ -108,12 +117,62 @@ pub fn Catalog.enter(edit self, hunt: Hunt, today: Date) {
   })
 }
 
-pub fn Catalog.rename(edit self, field: Field, take name: Name) {
+pub fn Catalog.rename(edit self, field: Field, take name: Name, now: Moment) {
   claim @entries.size == old @entries.size
   claim every i, before in old @entries {
-    @entries[i] == if before.field == field { Entry { ..before, name } } else { before }
+    spec named_at = @entries[i].named_at
+    if before.field == field {
+      // The new name counts as the later one, even if the clock has been put back.
+      @entries[i] == Entry { ..before, name, named_at } and named_at > before.named_at
+    } else {
+      @entries[i] == before
+    }
   }
 
   position = @entries.find_where(entry => entry.field == field) else return
   @entries[position].name = name
+  @entries[position].named_at = max(now.ms(), @entries[position].named_at + 1)
+}
+
+// All that either a catalog or its backup has. A crash can leave either one behind the other.
+pub fn merge(take catalog: Catalog, backup: Catalog) -> Catalog {
+  // The backup's entries were earned first, so they keep their places, dates and ratings.
+  claim result.entries.size >= backup.entries.size and every i, first in backup.entries {
+    spec merged = result.entries[i]
+    merged == Entry { ..first, name: merged.name, named_at: merged.named_at }
+  }
+
+  // No world is lost, and none goes back to an earlier name.
+  claim every entry in catalog.entries { is_in(result, entry) }
+  claim every entry in backup.entries { is_in(result, entry) }
+
+  // No world or name is made up.
+  claim every entry in result.entries {
+    any it in catalog.entries + backup.entries {
+      (it.field, it.name, it.named_at) == (entry.field, entry.name, entry.named_at)
+    }
+  }
+
+  claim every entry in catalog.entries {
+    result.entries.has(entry) or any first in backup.entries { first.field == entry.field }
+  }
+
+  claim every text in catalog.unread + backup.unread { result.unread.has(text) }
+
+  Catalog {
+    entries: backup.entries.map(first => with_later_name(first, catalog))
+      + catalog.entries.filter(entry => backup.entry_for(entry.field) is none),
+    unread: catalog.unread + backup.unread.filter(text => not catalog.unread.has(text)),
+  }
+}
+
+// Whether a catalog lists this world, under a name that's no older than this one.
+spec fn is_in(catalog: Catalog, entry: Entry) -> Bool {
+  any it in catalog.entries { it.field == entry.field and it.named_at >= entry.named_at }
+}
+
+fn with_later_name(first: Entry, catalog: Catalog) -> Entry {
+  other = catalog.entry_for(first.field) else return first
+  if other.named_at < first.named_at { return first }
+  Entry { ..first, name: other.name, named_at: other.named_at }
 }

@@ -25,9 +25,27 @@ test "a field keeps its first entry, even if it's played better later" {
 test "a renamed catalog reads back from JSON" {
   var catalog = Catalog()
   catalog.enter(discovery(1), today)
-  catalog.rename(Field { level: :bright, number: 1 }, "Éowyn's \"rock\"")
+  catalog.rename(Field { level: :bright, number: 1 }, "Éowyn's \"rock\"", Clock.now())
   expect json.try_decode<Catalog>(json.encode(catalog)) == catalog
   expect catalog.entries[0].name == "Éowyn's \"rock\""
+}
+
+test "a merge keeps a world's first rating and its later name, even if the clock went back" {
+  field = Field { level: :bright, number: 1 }
+  var backup = Catalog(), catalog = Catalog()
+  backup.enter(discovery(1, misses: 1), today)
+  backup.rename(field, "First", Moment.from_ms(9000))
+  for hunt in [discovery(2), discovery(1)] { catalog.enter(hunt, today) }
+  var merged = merge(catalog, backup)
+  expect merged.entries == [backup.entries[0], catalog.entries[0]]
+  merged.rename(field, "Second", Moment.from_ms(5))
+  expect merge(merged, backup) == merged and merge(backup, merged) == merged
+}
+
+test "a name that an earlier version changed outranks the backup's, if neither has a time" {
+  (backup, catalog) =
+    (read_entries([saved_entry(1, :sound, "Old")]), read_entries([saved_entry(1, :sound, "New")]))
+  expect merge(catalog, backup) == catalog
 }
 
 test "a name is trimmed, and has from 1 to 24 characters" {

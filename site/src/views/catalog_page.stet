@@ -10,7 +10,7 @@ import ../rules/catalog { Entry }
 import ../rules/field { Field }
 import ../rules/hunt { Rating }
 import ../rules/world
-import ./entry { NameForm, Portrait, Stars }
+import ./entry { CrashWarning, NameForm, Portrait, Stars }
 
 // An entry, with a field for each column to sort by.
 data Row {
@@ -48,6 +48,7 @@ pub view CatalogPage(on.leave) {
     if not collection.is_saved {
       <p class="danger">"Your latest changes couldn't be saved, and won't outlast this page."</p>
     }
+    <CrashWarning/>
     if collection.catalog.entries.is_empty() {
       <div class="empty">
         <Icon name={icons.telescope}/>

@@ -24,12 +24,30 @@ pub view Stars(rating: Rating) {
   </span>
 }
 
+pub view CrashWarning() {
+  if collection.is_at_risk {
+    <p class="danger" role="status">
+      "Your catalog couldn't be backed up, so a crash could cost its latest changes."
+    </p>
+  }
+}
+
 pub view NameForm(entry: Entry, saves_as_typed: Bool = false, on.done) {
   var typed: Text = entry.name
   live name = read_name(@typed)
 
   // An edit lasts until the name is saved by hand, or the focus leaves the box.
   var name_before_edit: Name? = none
+
+  // A name that a crash took comes back after the box is drawn, and the box mustn't save over it.
+  var last_name: Name = entry.name
+
+  task follow_name {
+    restart on entry.name
+
+    if @name == @last_name and @name != entry.name { @typed = entry.name }
+    @last_name = entry.name
+  }
 
   fn save_typed() {
     before = @name_before_edit else entry.name
