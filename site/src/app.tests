@@ -1,4 +1,4 @@
-import test_tabs { BrowserTab, css, open_blank_tab, open_tab, role }
+import test_tabs { BrowserTab, css, open_blank_tab, open_tab, role, wait }
 import ./helpers { discover, open_field, shown_plate }
 import ./rules/field { Field }
 import ./rules/hunt { Stage }
@@ -225,4 +225,39 @@ test "on each size of screen and at each stage, the plate, Flip, Blink and Undo 
       expect tab.bounding_box(css("#viewer")).width >= 0.75 * F64(min(width, height))
     }
   }
+}
+
+fn open_on_touch_screen(width: Int, height: Int) -> BrowserTab {
+  tab = open_blank_tab()
+  tab.add_touch_screen()
+  tab.resize(width, height)
+  tab.visit("/?field=survey-13")
+  tab
+}
+
+// Touches a point of the window, whatever is there.
+fn touch(tab: BrowserTab, x: F64, y: F64) {
+  page = tab.bounding_box(css("html"))
+  tab.finger_down(css("html"), x - page.x, y - page.y)
+  tab.finger_up()
+}
+
+test "on a phone either way up, a few nudges too many take no hint" {
+  set_time_limit(120s)
+  (width, height) = each((390, 800), (844, 390))
+  tab = open_on_touch_screen(width, height)
+  helpers.drag_by(tab, helpers.answers().offset_of(:second).times(-1))
+  wait(1s)
+  for _ in 0..4 { tab.tap("Nudge up") }
+  for _ in 0..4 { tab.tap("Nudge right") }
+  button = tab.bounding_box("Nudge right")
+  for _ in 0..4 {
+    touch(tab, button.x + button.width / 2.0, button.y + button.height / 2.0)
+    wait(1s)
+  }
+
+  expect tab.has_text(css(".logbook [aria-current]"), "Find the wanderer")
+  expect tab.texts(css(".instructions .row button"))[1] == "Hint (3)"
+  tab.tap("Hint (3)")
+  expect tab.is_visible("Hint (2)")
 }
