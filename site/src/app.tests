@@ -1,7 +1,9 @@
-import test_tabs { BrowserTab, css, open_blank_tab, open_tab, role, wait }
+import json
+import test_tabs { BoundingBox, BrowserTab, css, open_blank_tab, open_tab, role, wait }
 import ./helpers { discover, open_field, shown_plate }
 import ./rules/field { Field }
 import ./rules/hunt { Stage }
+import ./rules/move { Journal, Move }
 import ./rules/point { Point }
 
 with test_tabs
@@ -260,4 +262,43 @@ test "on a phone either way up, a few nudges too many take no hint" {
   expect tab.texts(css(".instructions .row button"))[1] == "Hint (3)"
   tab.tap("Hint (3)")
   expect tab.is_visible("Hint (2)")
+}
+
+// A browser gives a finger's tap to a button that it only just misses.
+fn within_reach_of(box: BoundingBox) -> BoundingBox {
+  BoundingBox {
+    x: box.x - 20.0,
+    y: box.y - 20.0,
+    width: box.width + 40.0,
+    height: box.height + 40.0,
+  }
+}
+
+test "on each size of screen, nothing that can cost a star comes to where a nudge button was" {
+  set_time_limit(180s)
+  tab = open_blank_tab()
+  if each(false, true) { tab.add_touch_screen() }
+  scroll = each(0.0, 90.0, 1000.0)
+  moves: List<Move> = [
+    :nudge(:second, Point { x: 17, y: -4 }),
+    :nudge(:third, Point { x: 10, y: -13 }),
+  ]
+  for (width, height) in screens.list() + [(390, 800), (844, 390), (360, 740)] {
+    tab.resize(width, height)
+    tab.store(:session, "speck-hunt", json.encode(Journal { field: helpers.test_field, moves }))
+    tab.visit("/")
+    tab.scroll_by(css(".logbook [aria-current] h3"), 0.0, scroll)
+    spots = tab.bounding_boxes(css(".pad button"))
+    tab.press("right")
+    wait(1s)
+
+    // A report needs marks, which only a tap on the plate can make.
+    expect tab.is_disabled("Report a wanderer")
+    for costly in ["Hint (3)", "Give up", "New plates", css("#viewer")] {
+      box = tab.bounding_box(costly)
+      if spots.any(spot => within_reach_of(spot).overlaps(box)) {
+        panic("{costly} is under the finger at {width} by {height}")
+      }
+    }
+  }
 }
