@@ -241,6 +241,9 @@ that a catalog which is read from storage has no field twice.
   pans the view, and so leaves the sweep.
 - To make room for the tools, a window under about 900 pixels tall leaves out the logbook's later
   steps during the search. On a phone, the tools and "Report a wanderer" come first in the step.
+- On a phone the nudge buttons come first in their step too, in one row. So once the last plate is in
+  place, a tap too many lands on a tool, and never on Hint, "Give up" or "New plates". On the
+  smallest phones, the step's words are then below the fold.
 - Each press of an arrow key that nudges a plate or moves the aim is a move, and is undone by itself.
 - What Undo took back is said under the toolbar, until the next move. Hidden notes come back when
   it changes one. Undoing a mark also brings back a false alarm's verdict that the mark took away.

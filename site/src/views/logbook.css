@@ -6,6 +6,9 @@
   border: 1px solid var(--line);
   border-radius: 6px;
   background: var(--panel);
+
+  /* The browser would scroll as a step changes, which could bring any button under the finger. */
+  overflow-anchor: none;
 }
 
 h2 { margin: 0; font-size: 1.35rem; font-weight: 500; }
