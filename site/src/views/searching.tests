@@ -1,5 +1,7 @@
 import test_tabs { BrowserTab, css }
 import ../helpers { answers, click_at, drag_by, is_inked, mark_each, open_aligned, true_places }
+import ../rules/field { Field }
+import ../rules/hint { Region }
 import ../rules/point { Point }
 
 with test_tabs
@@ -65,4 +67,47 @@ test "unmarking the wanderer after a false alarm doesn't say that it was dust" {
   click_at(tab, true_places()[0])
   click_at(tab, true_places()[0])
   expect marks(tab)[0] == "Not marked yet"
+}
+
+const bright = Field { level: :bright, number: 7 }
+
+// Whether the eyepiece is clear in each corner of this part of it, and dim just to the left.
+fn shows_box(tab: BrowserTab, box: Region) -> Bool {
+  tab.hover("Flip")
+  [box.top + 6, box.bottom - 6].all(y => {
+    [box.left + 6, box.right - 6].all(x => helpers.note_at(tab, Point { x, y }).a == 0)
+      and helpers.note_at(tab, Point { x: box.left - 6, y }).a > 100
+  })
+}
+
+test "a hint leaves the sweep only if its box doesn't fit the panel, and keeps the ticks" {
+  set_time_limit(120s)
+  tab = helpers.open_after([], bright)
+  for label in ["Sweep", "Panel done", "Panel done", "Hint (3)"] { tab.click(label) }
+  expect tab.is_disabled("Zoom out") and helpers.current_panel(tab) == []
+  expect shows_box(tab, Region { left: 469, top: 166, right: 800, bottom: 550 })
+  expect helpers.ticked_panels(tab) == [1, 2]
+  tab.click("Panel 9")
+  tab.click("Hint (2)")
+  expect helpers.current_panel(tab) == ["9"]
+
+  // That panel has (537, 234) to (781, 448) here, at twice the size.
+  expect shows_box(tab, Region { left: 274, top: 68, right: 762, bottom: 496 })
+}
+
+fn zoom_in_on_corner(tab: BrowserTab) {
+  for _ in 0..2 { tab.press("+") }
+  for _ in 0..4 { drag_by(tab, Point { x: 390, y: 290 }) }
+}
+
+test "H shows the whole plate from a far corner, but not once the hints have run out" {
+  set_time_limit(120s)
+  tab = helpers.open_after([], bright)
+  zoom_in_on_corner(tab)
+  tab.press("h")
+  expect tab.is_disabled("Zoom out")
+  for _ in 0..2 { tab.press("h") }
+  zoom_in_on_corner(tab)
+  tab.press("h")
+  expect tab.is_disabled("Hint (0)") and tab.is_disabled("Zoom in")
 }
