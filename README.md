@@ -44,7 +44,8 @@ tick is a move, so it's kept with the hunt.
   field, one of them holds the wanderer's first three places, each at least 12 units inside it.
   - "Sweep" shows the first unticked panel. "Panel done" ticks the one in view and shows the next
     unticked, wrapping round. Choosing a panel on the map shows it and unticks it. Blink carries on.
-  - Panning or zooming leaves the sweep, and keeps the ticks.
+  - Panning or zooming leaves the sweep, and keeps the ticks. So does a hint whose box isn't all in
+    the panel.
   - After the last tick the whole plate shows. "Sweep" then clears the ticks and starts again.
 
 ## Undo
@@ -205,6 +206,8 @@ that a catalog which is read from storage has no field twice.
 ## What the brief left open
 
 - A plate clicks into place within 4 units, and nothing can be marked until both loose ones have.
+- If any of a new hint's box would be out of the eyepiece, the whole plate shows. If any is scrolled
+  out of the window, the page scrolls to the eyepiece. Otherwise the view stays.
 - A wrong report rubs out the wrong marks, and says what they were on. You may report again.
 - Three missed predictions lose the wanderer, as giving up does. Its path is then shown.
 - A discovery has three stars if there were no hints, false alarms or misses, two for one or two of

@@ -102,7 +102,7 @@ fn obey(order: Order) {
     :steer(direction, is_far) => eyepiece.steer(direction.step(if is_far { 20 } else { 4 }))
     :choose => eyepiece.act_at_cursor()
     :report => game.play(:report)
-    :hint => game.play(:take_hint)
+    :hint => tools.take_hint()
     :magnify(factor) => lens.magnify(factor)
     :pencil(pencil) => tools.choose_pencil(pencil)
     :hide_notes => tools.toggle_notes()

@@ -1,7 +1,9 @@
 // How far the eyepiece is zoomed in, and on what.
+import browser
 import extra/gestures { Motion }
-import extra/zoomable/zoom { Extent, Zoom, point_at }
+import extra/zoomable/zoom { Extent, Zoom, drawn_at, point_at }
 import ./game
+import ./rules/hint { Region }
 import ./rules/plate { height, width }
 import ./rules/point { Point }
 import ./rules/sweep { Panel, panel_width }
@@ -54,6 +56,30 @@ pub fn keep_in_view(place: Point) {
   if @panel is some(shown) and sweep.region_of(shown).has(place) { return }
   (near, far) = (place_at(0.0, 0.0), place_at(F64(width), F64(height)))
   if not (near.x < place.x < far.x and near.y < place.y < far.y) { center_on(place, @zoom.scale) }
+}
+
+// Shows the whole plate if any of the box is out of the eyepiece, and scrolls to the eyepiece if
+// any is out of the window.
+pub fn bring_into_view(box: Region) {
+  if not (fits(box.left, box.right, @zoom.x, across) and fits(box.top, box.bottom, @zoom.y, down)) {
+    magnify(0.0)
+  }
+
+  frame = document.element("div#viewer").get_bounding_client_rect()
+  pixels_per_unit = frame.height / down.frame
+  top = frame.top + in_eyepiece(box.top, @zoom.y, down) * pixels_per_unit
+  bottom = frame.top + in_eyepiece(box.bottom, @zoom.y, down) * pixels_per_unit
+  if top < 0.0 or bottom > F64(Window.size().1) { Window.scroll_into_view("viewer") }
+}
+
+// Rounding mustn't put a box out of view when it shares an edge with a panel or the plate.
+fn fits(from: Int, to: Int, middle: F64, extent: Extent) -> Bool {
+  in_eyepiece(from, middle, extent) > -0.001
+    and in_eyepiece(to, middle, extent) < extent.frame + 0.001
+}
+
+fn in_eyepiece(place: Int, middle: F64, extent: Extent) -> F64 {
+  drawn_at(F64(place) / extent.picture, middle, @zoom.scale, extent)
 }
 
 fn center_on(place: Point, scale: F64) {

@@ -103,6 +103,12 @@ fn sweep_from(start: Panel) {
   }
 }
 
+pub fn take_hint() {
+  if not game.hunt.can_take_hint() { return }
+  game.play(:take_hint)
+  lens.bring_into_view(game.hunt.hinted_region() else panic("a hint has a box"))
+}
+
 task put_away {
   restart on game.openings, game.hunt.stage
 

@@ -4,6 +4,7 @@ import ../game
 import ../rules/hint { most_hints }
 import ../rules/light { Nature }
 import ../rules/plate { Plate, searched }
+import ../tools
 import ./toolbox { Toolbox }
 
 pub view Searching() {
@@ -25,7 +26,7 @@ pub view Searching() {
     >
       "Report a wanderer"
     </button>
-    <button class="ghost" disabled={not game.hunt.can_take_hint()} on.click={game.play(:take_hint)}>
+    <button class="ghost" disabled={not game.hunt.can_take_hint()} on.click={tools.take_hint()}>
       <Icon name={icons.lightbulb}/>
       "Hint ({@hints_left})"
     </button>
