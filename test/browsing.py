@@ -20,6 +20,7 @@ class Hunt:
 
 
 LOST = Hunt("This one got away")
+ELSEWHERE = "another site"
 
 
 def seen_in(tab):
@@ -74,6 +75,11 @@ class Walk:
         self.visit(field)
         self.field = field
 
+    def open_link_from_another_site(self):
+        self.tab.visit_another_site()
+        self.pages[self.tab.position()] = ELSEWHERE
+        self.open_link()
+
     def open_without_link(self):
         self.visit(None)
 
@@ -85,11 +91,13 @@ class Walk:
         self.go(-self.random.randint(1, 2))
 
     def forward(self):
-        self.go(1)
+        self.go(self.random.randint(1, 2))
 
     def go(self, step):
         if self.tab.position() + step in self.pages:
             self.tab.go(step)
+            if self.pages[self.tab.position()] == ELSEWHERE:
+                self.tab.go(1 if step > 0 else -1)
             self.field = self.pages[self.tab.position()]
 
     def new_plates(self):
@@ -110,9 +118,9 @@ class Walk:
         other.close()
 
     def take(self, count):
-        weights = {self.play: 6, self.fill_or_make_room: 2, self.reload: 3, self.open_link: 5,
-                   self.open_without_link: 1, self.back: 4, self.forward: 2, self.give_up: 0.7,
-                   self.new_plates: 0.5, self.open_second_tab: 1}
+        weights = {self.play: 6, self.fill_or_make_room: 2, self.reload: 3, self.open_link: 4,
+                   self.open_link_from_another_site: 2, self.open_without_link: 1, self.back: 5,
+                   self.forward: 2, self.give_up: 0.7, self.new_plates: 0.5, self.open_second_tab: 1}
         for step in self.random.choices(list(weights), list(weights.values()), k=count):
             step()
             self.pages[self.tab.position()] = self.field

@@ -146,6 +146,10 @@ class Tab:
     def visit(self, field=None):
         self.leave("Page.navigate", url=f"{site()}/?field={field}" if field else f"{site()}/")
 
+    def visit_another_site(self):
+        """To the browser, the same server under another name is another site."""
+        self.leave("Page.navigate", url=site().replace("127.0.0.1", "localhost"))
+
     def reload(self):
         self.leave("Page.reload")
 

@@ -47,6 +47,21 @@ def a_page_with_no_link_shares_its_hunt_with_that_link(browser):
     expect(browser.open(field).moves(), moves)
 
 
+def back_past_another_site_shows_the_latest_moves(browser):
+    tab = browser.open("survey-13")
+    tab.line_up()
+    tab.visit_another_site()
+    tab.visit("survey-13")
+    tab.mark(1, WANDERER[0])
+    tab.fill_storage()
+    tab.click("Hint (3)")
+    tab.go(-2)
+    expect((progress(tab), tab.is_warning()), (([True, False, False], 0, ["Hint (2)"]), True))
+    tab.mark(2, WANDERER[1])
+    tab.go(2)
+    expect((progress(tab), tab.is_warning()), (([True, True, False], 0, ["Hint (2)"]), True))
+
+
 def back_to_an_ended_hunt_that_was_begun_again_seals_plate_four(browser):
     tab = browser.open("survey-13")
     tab.click("Give up")
@@ -108,6 +123,7 @@ def the_warning_lasts_until_the_moves_are_saved(browser):
 for case in [
     back_shows_the_latest_moves_and_play_goes_on_from_them,
     a_page_with_no_link_shares_its_hunt_with_that_link,
+    back_past_another_site_shows_the_latest_moves,
     back_to_an_ended_hunt_that_was_begun_again_seals_plate_four,
     back_shows_this_tabs_hunt_and_a_link_shows_the_one_that_moved_last,
     a_tab_with_no_room_for_its_own_copy_loses_no_move,
