@@ -2,6 +2,7 @@
 // which outlast a reload, and go when the tab is closed.
 import browser
 import json
+import page
 import storage
 import ./kept
 import ./rules/field { Field }
@@ -66,4 +67,22 @@ pub fn field_of_page() -> Field? { Field.from_code(try Storage.get(:session, try
 fn page_key() -> Text? {
   if not window.supports("navigation") { return none }
   "speck-page/{(try window.navigation.current_entry).key}"
+}
+
+// A page that's reached from another site may get a new process, and Chromium gives each process a
+// copy of the tab's storage that never hears of another's writes. So such a page sends a message
+// to the ones that the tab has left. That makes the browser discard them, and load them anew.
+task discard_stale_pages {
+  tab_id = Storage.get(:session, "speck-tab") else page.uuid()
+  _ = Storage.set(:session, "speck-tab", tab_id)
+  channel = BroadcastChannel("speck-tab/{tab_id}")
+  channel.on_message(_ => {})
+  if not follows_own_page() { channel.post_message("arrived") }
+}
+
+// Whether the tab came here from one of this site's pages, with no other site in between.
+fn follows_own_page() -> Bool {
+  if not window.supports("navigation") { return false }
+  from = window.navigation.activation?.from else return false
+  from.index >= 0.0
 }
