@@ -67,7 +67,8 @@ class Browser:
              "--no-sandbox", "--disable-gpu", "--disable-background-networking", "--no-first-run",
              "--remote-debugging-pipe", "--window-size=1280,1000", f"--user-data-dir={self.profile}",
              *self.flags],
-            stdin=subprocess.PIPE, stdout=subprocess.PIPE, bufsize=0, start_new_session=True)
+            stdin=subprocess.PIPE, stdout=subprocess.PIPE, bufsize=0, start_new_session=True,
+            env={**os.environ, "TMPDIR": self.profile})
         self.unread = b""
 
     def close(self):
