@@ -14,7 +14,7 @@ There are three levels, and "Copy link" gives a friend the same plates. It can b
 touch or keys, and "How to play" lists the keys. It can't be played without seeing the plates.
 
     stet run --watch    # serves it at http://127.0.0.1:8080, with Node 22.15 or later
-    stet test --scripts # most of the page's tests need Chromium, and the script needs Python 3
+    stet test --scripts # the scripts and most of the page's tests need Chromium, and the scripts Python 3
     stet prove
     stet release        # writes the site to site/dist, which works from any folder
 
@@ -90,7 +90,7 @@ tick is a move, so it's kept with the hunt.
    in that time may come back unfinished.
    - The catalog has a backup on the disk, and what a crash took comes back a moment after the page
      opens. An earlier version's catalog keeps every entry, and is backed up as it's opened.
-   - If the backup fails, the logbook's name box and the catalog say so.
+   - If the backup fails, the catalog says so, and so does the logbook under a world's name.
    - A tab that's still running an earlier version can't rename for good a world that this one has
      named, since the backup's name counts as the later one.
 
@@ -190,6 +190,13 @@ These are **only tested**:
 - **That a reload keeps the hunt,** after each kind of move.
 - **Which hunts the browser keeps, resumes and drops,** with several tabs, damaged or full storage,
   an earlier version's hunt and one of 5,000 moves.
+- **That Back, Forward, a link and a reload show the tab's latest moves,** and that the warning
+  shows just while some are unsaved. A script compares a random walk in a real Chromium with a model,
+  both when pages come back as they were left and when they load anew.
+- **That the catalog outlasts a crash.** A script kills Chromium five seconds after a name is saved.
+  A page test takes storage back to each earlier moment, and others make the backup fail.
+- **That a nudge too many costs nothing,** on each tested size of screen, at three scroll positions.
+- **That a new hint's whole box shows,** from 45 random views, and that the view stays if it can.
 - **That a name is kept as it's typed,** and is said to be saved just when storage has it.
 - **That the whole plate, Flip, Blink and Undo are in view together,** on 18 sizes of screen. So are
   the pencil, "Sweep" and "Panel done", on all of those but a desktop window of 960 by 769. A script
@@ -217,18 +224,19 @@ that a catalog which is read from storage has no field twice.
 - A saved entry that can't be read is kept, and the catalog says so. If a later version can read it,
   it's listed after the others.
 - An edit of a name ends when it's saved by hand or the focus leaves the box. Blanking the box after
-  that goes back to that name.
+  that goes back to that name. A box that hasn't been edited follows a name that changes elsewhere.
 - A click or a key that changes nothing isn't a move, and nor is opening or reloading a hunt.
 - In a tab that's already on a field, that field's link acts as a reload. In one that has moves there
   which couldn't be saved, the link resumes those, with their warning.
 - If Back or Forward finds that the hunt has moved on, it opens with the view and the tools reset.
-  In a browser with no Navigation API, a page that Back has to load anew acts as a fresh visit to
-  its address.
+  So does a page that the browser loads anew, as it does if you've since come back to the game by a
+  link on another site. In a browser with no Navigation API, that acts as a fresh visit to its address.
 - "New plates" leaves a kept hunt alone if another tab has moved in it since. If it happens to pick
   a field that has a kept hunt, it resumes that.
 - If storage is full, play goes on, and the logbook or the catalog says what couldn't be saved. The
   browser still has the hunt as it was last saved. The logbook's warning stays, through any reloads,
-  until a later move saves them all or the hunt is ended or replaced.
+  until a later move saves them all or the hunt is ended or replaced. If the tab's own storage is
+  full or refused too, unsaved moves last only as long as the page.
 - A numeral goes where there's room by its ring, and stays there as you flip. In a crowd it has a
   gap wherever it crosses a speck. While you search, so do the rings and the cursor.
 - In a short window the toolbar is beside the plate, and only the logbook scrolls.

@@ -80,12 +80,10 @@ fn open(take next: Journal) {
   @openings += 1
 }
 
-// What storage had when this page was left. The page itself has more if storage was full or
-// refused.
+// What storage had when this page was left. The page has more if storage was full or refused.
 var stored_when_left: Journal? = none
 
-// Back and Forward can bring this page back as it was left, though the tab has played on in
-// another.
+// Back and Forward can bring this page back as it was left, though its tab has played on.
 task follow_history {
   window.on_pagehide(_ => @stored_when_left = own_journal(@hunt.field))
   window.on_pageshow(event => {
