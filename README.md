@@ -14,7 +14,7 @@ There are three levels, and "Copy link" gives a friend the same plates. It can b
 touch or keys, and "How to play" lists the keys. It can't be played without seeing the plates.
 
     stet run --watch    # serves it at http://127.0.0.1:8080, with Node 22.15 or later
-    stet test --scripts # the scripts and most of the page's tests need Chromium, and the scripts Python 3
+    stet test --scripts # most tests need Chromium, and the scripts need Python 3 too
     stet prove
     stet release        # writes the site to site/dist, which works from any folder
 
@@ -191,7 +191,7 @@ These are **only tested**:
 - **Which hunts the browser keeps, resumes and drops,** with several tabs, damaged or full storage,
   an earlier version's hunt and one of 5,000 moves.
 - **That Back, Forward, a link and a reload show the tab's latest moves,** and that the warning
-  shows just while some are unsaved. A script compares a random walk in a real Chromium with a model,
+  shows just while some are unsaved. A script compares a random walk in Chromium with a model,
   both when pages come back as they were left and when they load anew.
 - **That the catalog outlasts a crash.** A script kills Chromium five seconds after a name is saved.
   A page test takes storage back to each earlier moment, and others make the backup fail.
@@ -228,9 +228,10 @@ that a catalog which is read from storage has no field twice.
 - A click or a key that changes nothing isn't a move, and nor is opening or reloading a hunt.
 - In a tab that's already on a field, that field's link acts as a reload. In one that has moves there
   which couldn't be saved, the link resumes those, with their warning.
-- If Back or Forward finds that the hunt has moved on, it opens with the view and the tools reset.
+- If Back or Forward finds that the hunt has moved on, it opens with the zoom and the pencil reset.
   So does a page that the browser loads anew, as it does if you've since come back to the game by a
-  link on another site. In a browser with no Navigation API, that acts as a fresh visit to its address.
+  link on another site. In a browser with no Navigation API, loading a page anew acts as a fresh
+  visit to its address.
 - "New plates" leaves a kept hunt alone if another tab has moved in it since. If it happens to pick
   a field that has a kept hunt, it resumes that.
 - If storage is full, play goes on, and the logbook or the catalog says what couldn't be saved. The
