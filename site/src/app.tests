@@ -1,6 +1,6 @@
 import json
 import test_tabs { BoundingBox, BrowserTab, css, open_blank_tab, open_tab, role, wait }
-import ./helpers { discover, open_field, shown_plate }
+import ./helpers { discover, open_field, open_on_phone, show_catalog, shown_plate }
 import ./rules/field { Field }
 import ./rules/hunt { Stage }
 import ./rules/move { Journal, Move }
@@ -55,7 +55,7 @@ test "a whole field can be played on a phone, and nothing runs off the side" {
   tab.type("Name", "W".repeat(24))
   tab.click("Save name")
   expect not tab.overflows_horizontally(css("html"))
-  tab.click(css("[role=tab]:last-child"))
+  show_catalog(tab)
   expect not tab.overflows_horizontally(css("html"))
 }
 
@@ -116,10 +116,7 @@ fn expect_suspected_and_swept(tab: BrowserTab) {
 test "on a phone either way up, the tools work by touch with the comparator in view" {
   set_time_limit(120s)
   (width, height) = each((390, 800), (844, 390))
-  tab = open_blank_tab()
-  tab.add_touch_screen()
-  tab.resize(width, height)
-  tab.visit("/?field=deep-77")
+  tab = open_on_phone(size: (width, height), field: deep)
   helpers.align(tab, deep)
   start = tab.bounding_box("Suspect")
   for label in ["Suspect", "Flip", "Rule out", "Sweep", "Panel done"] {
@@ -144,10 +141,7 @@ test "on a phone either way up, a tap on Undo removes a note, and all of it stay
   set_time_limit(120s)
   (width, height) = each((390, 800), (844, 390))
   dust = Point { x: 778, y: 249 }
-  tab = open_blank_tab()
-  tab.add_touch_screen()
-  tab.resize(width, height)
-  tab.visit("/?field=survey-13")
+  tab = open_on_phone(size: (width, height))
   helpers.align(tab)
   start = tab.bounding_box("Suspect")
   tab.tap("Suspect")
@@ -229,14 +223,6 @@ test "on each size of screen and at each stage, the plate, Flip, Blink and Undo 
   }
 }
 
-fn open_on_touch_screen(width: Int, height: Int) -> BrowserTab {
-  tab = open_blank_tab()
-  tab.add_touch_screen()
-  tab.resize(width, height)
-  tab.visit("/?field=survey-13")
-  tab
-}
-
 // Touches a point of the window, whatever is there.
 fn touch(tab: BrowserTab, x: F64, y: F64) {
   page = tab.bounding_box(css("html"))
@@ -247,7 +233,7 @@ fn touch(tab: BrowserTab, x: F64, y: F64) {
 test "on a phone either way up, a few nudges too many take no hint" {
   set_time_limit(120s)
   (width, height) = each((390, 800), (844, 390))
-  tab = open_on_touch_screen(width, height)
+  tab = open_on_phone(size: (width, height))
   helpers.drag_by(tab, helpers.answers().offset_of(:second).times(-1))
   wait(1s)
   for _ in 0..4 { tab.tap("Nudge up") }
@@ -258,7 +244,7 @@ test "on a phone either way up, a few nudges too many take no hint" {
     wait(1s)
   }
 
-  expect tab.has_text(css(".logbook [aria-current]"), "Find the wanderer")
+  expect helpers.is_at(tab, "Find the wanderer")
   expect tab.texts(css(".instructions .row button"))[1] == "Hint (3)"
   tab.tap("Hint (3)")
   expect tab.is_visible("Hint (2)")

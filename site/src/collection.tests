@@ -1,5 +1,5 @@
 import test_tabs { BrowserTab, css, open_tab, wait }
-import ./helpers { discover, open_field, test_field }
+import ./helpers { discover, listed_names, open_field, show_catalog, test_field }
 import ./rules/move { Move }
 import ./rules/plate { searched }
 
@@ -31,7 +31,7 @@ test "wherever a world is named, the page says that it's saved just when storage
   has_room = trouble is :no_trouble | :room_again
   for name in ["Far Hope", "Other"] {
     if name == "Other" {
-      tab.click(css("[role=tab]:last-child"))
+      show_catalog(tab)
       tab.click("Rename Far Hope")
     }
 
@@ -54,13 +54,8 @@ fn open_discovered(field: Field) -> BrowserTab {
   tab
 }
 
-fn listed_names(tab: BrowserTab) -> List<Text> {
-  tab.click(css("[role=tab]:last-child"))
-  tab.texts(css(".title b"))
-}
-
 fn rename_listed(tab: BrowserTab, name: Str, new_name: Str) {
-  tab.click(css("[role=tab]:last-child"))
+  show_catalog(tab)
   tab.click("Rename {name}")
   tab.type("Name", new_name)
   tab.click("Save name")

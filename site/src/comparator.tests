@@ -31,8 +31,7 @@ test "Blink flips at the pace that's set, until a plate is chosen by hand" {
 
 test "new plates seal the fourth again, even from Blink" {
   tab = open_field()
-  tab.click("Give up")
-  tab.click("Show me")
+  helpers.give_up(tab)
   expect shown_plate(tab) == "IV"
   tab.click("New plates")
   tab.click("Survey field")

@@ -1,12 +1,11 @@
-import json
 import test_tabs { BrowserTab, css, open_blank_tab, open_tab, wait }
 import ./helpers {
-  answers, color_at, drag_by, is_lit, open_aligned, open_field, point_at, shown_plate,
+  answers, color_at, drag_by, is_lit, marks, open_aligned, open_field, open_on_phone, point_at,
+  shown_plate,
 }
 import ./rules/exposure
 import ./rules/field { Field }
 import ./rules/hunt { Hunt }
-import ./rules/move { Journal }
 
 with test_tabs
 
@@ -90,7 +89,7 @@ test "a click while the plates are blinking marks the one that was pressed, and 
   expect shown_plate(tab) == "II"
   tab.pointer_up()
   wait(600ms)
-  expect shown_plate(tab) == "I" and tab.texts(css(".marks span"))[0] == "Marked"
+  expect shown_plate(tab) == "I" and marks(tab)[0] == "Marked"
 }
 
 test "the faintest wanderer can be seen on its worst plate" {
@@ -100,8 +99,7 @@ test "the faintest wanderer can be seen on its worst plate" {
   expect exposure.exposures(field).any(night => night.depth == 58 and night.blur == 100)
 
   tab = open_tab("/?field={field.code()}")
-  tab.click("Give up")
-  tab.click("Show me")
+  helpers.give_up(tab)
   for shown in Plate.all {
     tab.click("Flip")
     expect is_lit(tab, wanderer.place_on(shown))
@@ -125,14 +123,6 @@ test "a finger drags the plates into line, and a tap marks a speck" {
   expect helpers.is_inked(tab, helpers.true_places()[0].plus(Point { x: 12 }))
 }
 
-fn open_on_phone() -> BrowserTab {
-  tab = open_blank_tab()
-  tab.add_touch_screen()
-  tab.resize(360, 740)
-  tab.visit("/?field={helpers.test_field.code()}")
-  tab
-}
-
 fn slide_by(tab: BrowserTab, step: Point, finger: Int = 1) {
   (x, y) = helpers.pixel_of(tab, step)
   tab.finger_down(css("#viewer"), 150.0, 120.0, finger: finger)
@@ -147,8 +137,7 @@ test "on a phone, the few pixels that a plate is out of line are enough of a dra
 }
 
 fn saved_offset(tab: BrowserTab) -> Point {
-  saved = tab.stored(:session, "speck-hunt") else panic("nothing is saved")
-  (json.try_decode<Journal>(saved) else panic("it can't be read")).replay().hunt.offset_of(:second)
+  helpers.journal_of(tab).replay().hunt.offset_of(:second)
 }
 
 test "a loose plate goes just as far as the pointer does, however short the drag" {

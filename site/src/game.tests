@@ -1,5 +1,7 @@
 import test_tabs { BrowserTab, css, open_blank_tab, open_tab }
-import ./helpers { click_at, expose_at, open_aligned, open_confirmed, shown_plate, true_places }
+import ./helpers {
+  click_at, expose_at, marks, open_aligned, open_confirmed, shown_plate, title, true_places,
+}
 import ./rules/point { Point }
 
 with test_tabs
@@ -9,7 +11,7 @@ test "a reload keeps the plates in line, with their marks and hints" {
   click_at(tab, true_places()[0])
   tab.click("Hint (3)")
   tab.reload()
-  expect tab.texts(css(".marks span")) == ["Marked", "Not marked yet", "Not marked yet"]
+  expect marks(tab) == ["Marked", "Not marked yet", "Not marked yet"]
   expect tab.is_visible("Hint (2)") and shown_plate(tab) == "I"
 }
 
@@ -50,13 +52,12 @@ test "a reload after any kind of move changes nothing, and the slips still cost 
 
 test "a reload keeps a field that has no link, and a link to another field replaces it" {
   tab = open_tab("/")
-  title = tab.texts(css(".logbook h2"))
-  tab.click("Give up")
-  tab.click("Show me")
+  opened = title(tab)
+  helpers.give_up(tab)
   tab.reload()
-  expect tab.texts(css(".logbook h2")) == title and tab.is_visible("This one got away")
+  expect title(tab) == opened and tab.is_visible("This one got away")
   tab.visit("/?field=deep-5")
-  expect tab.texts(css(".logbook h2")) == ["Deep field No. 5"] and shown_plate(tab) == "II"
+  expect title(tab) == "Deep field No. 5" and shown_plate(tab) == "II"
 }
 
 test "the game can be played when what was saved is damaged, or nothing can be saved" {
@@ -105,7 +106,7 @@ test "a reload keeps a hunt of more than a hundred moves" {
   helpers.align(tab)
   click_at(tab, Point { x: 474, y: 268 })
   tab.reload()
-  expect tab.has_text(css(".logbook [aria-current]"), "Find the wanderer")
-  expect tab.texts(css(".marks span")) == ["Marked", "Not marked yet", "Not marked yet"]
+  expect helpers.is_at(tab, "Find the wanderer")
+  expect marks(tab) == ["Marked", "Not marked yet", "Not marked yet"]
   expect helpers.is_inked(tab, Point { x: 486, y: 268 })
 }

@@ -15,6 +15,38 @@ pub fn answers() -> Hunt { Hunt(test_field) }
 
 pub fn open_field() -> BrowserTab { open_tab("/?field={test_field.code()}") }
 
+pub fn open_on_phone(size: (Int, Int) = (360, 740), field: Field = test_field) -> BrowserTab {
+  tab = open_blank_tab()
+  tab.add_touch_screen()
+  tab.resize(size.0, size.1)
+  tab.visit("/?field={field.code()}")
+  tab
+}
+
+// The tab's own copy of its hunt.
+pub fn journal_of(tab: BrowserTab) -> Journal {
+  saved = tab.stored(:session, "speck-hunt") else panic("the tab has no hunt")
+  json.try_decode<Journal>(saved) else panic("it can't be read")
+}
+
+pub fn title(tab: BrowserTab) -> Text { tab.texts(css(".logbook > header h2"))[0] }
+
+pub fn is_at(tab: BrowserTab, step: Str) -> Bool {
+  tab.has_text(css(".logbook [aria-current]"), step)
+}
+
+// What the logbook says of each plate's mark.
+pub fn marks(tab: BrowserTab) -> List<Text> { tab.texts(css(".marks span")) }
+
+// The Catalog tab has no steady label to click, since that includes the number of worlds.
+pub fn show_catalog(tab: BrowserTab) { tab.click(css("[role=tab]:last-child")) }
+
+// Goes to the catalog, and reads its worlds' names from the top.
+pub fn listed_names(tab: BrowserTab) -> List<Text> {
+  show_catalog(tab)
+  tab.texts(css(".title b"))
+}
+
 pub fn shown_plate(tab: BrowserTab) -> Text {
   tab.texts(css(".plate[aria-pressed=true] b")).join(" ")
 }

@@ -1,18 +1,13 @@
 import test_tabs { BrowserTab, css, open_blank_tab, open_tab }
-import ./helpers { align, click_at, give_up, open_aligned, open_field, test_field, true_places }
+import ./helpers {
+  align, click_at, give_up, is_at, marks, open_aligned, open_field, test_field, title, true_places,
+}
 import ./rules/move { Move }
 import ./rules/point { Point }
 
 with test_tabs
 
-fn title(tab: BrowserTab) -> Text { tab.texts(css(".logbook > header h2"))[0] }
-
-fn is_at(tab: BrowserTab, step: Str) -> Bool { tab.has_text(css(".logbook [aria-current]"), step) }
-
-fn moves_of(tab: BrowserTab) -> List<Move> {
-  saved = tab.stored(:session, "speck-hunt") else panic("the tab has no hunt")
-  (json.try_decode<Journal>(saved) else panic("it can't be read")).moves
-}
+fn moves_of(tab: BrowserTab) -> List<Move> { helpers.journal_of(tab).moves }
 
 fn choose_new_plates(tab: BrowserTab) {
   tab.click("New plates")
@@ -39,7 +34,7 @@ test "a friend's link doesn't cost a half-searched field, and both hunts outlast
   tab = open_tab("/")
   expect title(tab) == "Deep field No. 5" and moves_of(tab) == one_nudge
   tab.visit("/?field=survey-13")
-  expect tab.texts(css(".marks span")) == ["Marked", "Not marked yet", "Not marked yet"]
+  expect marks(tab) == ["Marked", "Not marked yet", "Not marked yet"]
   expect tab.is_visible("Hint (2)")
   tab.click("Flip")
   helpers.mark_each(tab, true_places()[1..3])
@@ -225,8 +220,8 @@ test "the moves of a hunt that was saved before there was an Undo can be taken b
   tab.store(:local, "speck-hunt/survey-13", hunt_from_before_undo)
   tab.visit("/?field=survey-13")
   tab.click("Undo")
-  expect tab.texts(css(".marks span"))[0] == "Marked" and helpers.ticked_panels(tab) == [7]
+  expect marks(tab)[0] == "Marked" and helpers.ticked_panels(tab) == [7]
   for _ in 0..2 { tab.click("Undo") }
-  expect tab.texts(css(".marks span"))[0] == "Not marked yet" and helpers.ticked_panels(tab) == []
+  expect marks(tab)[0] == "Not marked yet" and helpers.ticked_panels(tab) == []
   expect tab.is_disabled("Undo")
 }

@@ -1,5 +1,5 @@
 import test_tabs { BrowserTab, css, wait }
-import ./helpers { answers, open_aligned, open_field, shown_plate, true_places }
+import ./helpers { answers, open_aligned, open_field, show_catalog, shown_plate, true_places }
 import ./rules/point { Point }
 
 with test_tabs
@@ -64,7 +64,7 @@ test "a held key flips once, and 4 doesn't unseal the fourth plate" {
 
 test "the keys do nothing to the plates from the catalog" {
   tab = open_field()
-  tab.click(css("[role=tab]:last-child"))
+  show_catalog(tab)
   tab.press("3")
   tab.click("Plates")
   expect shown_plate(tab) == "II"
@@ -119,7 +119,7 @@ test "Space flips after the guide has been read, and doesn't open it again" {
 
 test "an arrow key stays with the plates after a visit to the catalog" {
   tab = open_field()
-  tab.click(css("[role=tab]:last-child"))
+  show_catalog(tab)
   tab.click("Plates")
   tab.press("right")
   expect tab.is_visible("Eyepiece")

@@ -1,6 +1,6 @@
 import random { Rng }
 import test_tabs { BrowserTab, css }
-import ./helpers { click_at, drag_by, is_lit, mark_each, open_aligned, true_places }
+import ./helpers { click_at, drag_by, is_lit, mark_each, marks, open_aligned, true_places }
 import ./rules/field { Field, Level }
 import ./rules/hint { Region }
 import ./rules/hunt { Hunt, Stage }
@@ -35,7 +35,7 @@ test "a pinch zooms, and neither moves a loose plate nor marks anything" {
   expect tab.is_enabled("Zoom out")
   tab.click("Zoom out")
   helpers.align(tab)
-  expect tab.texts(css(".marks span")).all(text => text == "Not marked yet")
+  expect marks(tab).all(text => text == "Not marked yet")
   expect tab.count(css(".logbook .done")) == 1
 }
 

@@ -1,6 +1,6 @@
 import test_tabs { BrowserTab, css, wait }
 import ./helpers {
-  click_at, current_panel, notes_on, open_aligned, pencil_at, penciled_at, shows_from,
+  click_at, current_panel, marks, notes_on, open_aligned, pencil_at, penciled_at, shows_from,
   ticked_panels, true_places,
 }
 import ./rules/field { Field }
@@ -12,8 +12,6 @@ const variable = Point { x: 249, y: 329 }
 const wanderer = Point { x: 474, y: 268 }
 const dust = [Point { x: 778, y: 249 }, Point { x: 710, y: 311 }, Point { x: 589, y: 400 }]
 const unmarked: List<Text> = ["Not marked yet", "Not marked yet", "Not marked yet"]
-
-fn marks(tab: BrowserTab) -> List<Text> { tab.texts(css(".marks span")) }
 
 fn chosen_pencil(tab: BrowserTab) -> List<Text> {
   tab.texts(css("[aria-label=Pencil] [aria-pressed=true]"))

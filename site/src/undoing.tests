@@ -1,7 +1,7 @@
 import test_tabs { BrowserTab, css, open_tab, wait }
 import ./helpers {
-  click_at, current_panel, is_inked, is_ringed, notes_on, open_after, open_aligned, open_field,
-  pencil_at, shown_plate, shows_from, test_field, ticked_panels, true_places,
+  click_at, current_panel, is_inked, is_ringed, marks, notes_on, open_after, open_aligned,
+  open_field, pencil_at, shown_plate, shows_from, test_field, ticked_panels, true_places,
 }
 
 with test_tabs
@@ -10,7 +10,7 @@ const variable = Point { x: 249, y: 329 }
 const dust = [Point { x: 778, y: 249 }, Point { x: 379, y: 163 }, Point { x: 420, y: 231 }]
 const dust_on_second = Point { x: 710, y: 311 }
 
-fn marked(tab: BrowserTab) -> List<Bool> { tab.texts(css(".marks span")).map(it => it == "Marked") }
+fn marked(tab: BrowserTab) -> List<Bool> { marks(tab).map(it => it == "Marked") }
 
 fn said(tab: BrowserTab) -> Text { tab.texts(css(".taken-back p")).join(" ") }
 
@@ -143,7 +143,7 @@ test "a loose plate goes back to where it began, and its hunt is still the one t
   expect said(first) == "Took back a nudge of plate II."
   first.close()
   for tab in [open_tab("/"), open_field()] {
-    expect tab.texts(css(".logbook h2")) == ["Survey field No. 13"]
+    expect helpers.title(tab) == "Survey field No. 13"
     expect is_second_at(tab, 0) and tab.is_disabled("Undo")
   }
 }

@@ -1,5 +1,5 @@
 import test_tabs { BrowserTab, css, open_blank_tab, role }
-import ../helpers { discover, open_aligned, open_field }
+import ../helpers { discover, listed_names, open_aligned, open_field, show_catalog }
 
 with test_tabs
 
@@ -14,22 +14,20 @@ fn open_catalog(saved: Str) -> BrowserTab {
   tab = open_blank_tab()
   tab.store(:local, "speck-catalog", saved)
   tab.visit("/?field=survey-13")
-  tab.click(css("[role=tab]:last-child"))
+  show_catalog(tab)
   tab
 }
 
-fn names(tab: BrowserTab) -> List<Text> { tab.texts(css(".title b")) }
-
 test "the catalog lists each world's figures, newest first" {
   tab = open_catalog(two_worlds)
-  expect names(tab) == ["Zip", "Slowcoach"] and tab.texts(css("[role=tab] .badge")) == ["2"]
+  expect listed_names(tab) == ["Zip", "Slowcoach"] and tab.texts(css("[role=tab] .badge")) == ["2"]
   expect not tab.has_text(css(".catalog"), "can't be read")
   expect tab.texts(css(".title small")) == ["Bright field No. 90", "Deep field No. 7"]
   cells = tab.texts(css("tbody tr > *"))
   expect cells[1..6] == ["No. 2", "35 AU", "207 years", "★★★", "Feb 10, 2027"]
   expect cells[8..13] == ["No. 1", "89 AU", "840 years", "★☆☆", "Jan 2, 2027"]
   tab.click("World")
-  expect names(tab) == ["Slowcoach", "Zip"]
+  expect listed_names(tab) == ["Slowcoach", "Zip"]
 }
 
 // An entry doesn't keep its portrait, which is painted again from its field each time.
@@ -58,16 +56,14 @@ test "renaming changes one world and lasts, and Cancel changes none" {
   tab.click("Save name")
   expect tab.count(role(:dialog)) == 0
   tab.reload()
-  tab.click(css("[role=tab]:last-child"))
-  expect names(tab) == ["Zip", "Tortoise"]
+  expect listed_names(tab) == ["Zip", "Tortoise"]
 }
 
 test "a discovery is added to the others, even if it's never named" {
   tab = open_catalog(two_worlds)
   tab.click("Plates")
   discover(tab)
-  tab.click(css("[role=tab]:last-child"))
-  expect names(tab) == ["Alaepe", "Zip", "Slowcoach"]
+  expect listed_names(tab) == ["Alaepe", "Zip", "Slowcoach"]
   expect tab.texts(css("tbody tr > *"))[1..6]
     == ["No. 3", "67 AU", "548 years", "★★★", "Mar 1, 2027"]
 }
@@ -79,12 +75,12 @@ test "two tabs that are open at once both keep their discoveries" {
   librarian.type("Name", "Hare")
   discover(player)
   librarian.click("Save name")
-  expect names(librarian) == ["Alaepe", "Hare", "Slowcoach"]
+  expect listed_names(librarian) == ["Alaepe", "Hare", "Slowcoach"]
 }
 
 test "an empty catalog leads back to the plates, which are as they were left" {
   tab = open_aligned()
-  tab.click(css("[role=tab]:last-child"))
+  show_catalog(tab)
   tab.click("Back to the plates")
   expect tab.count(css(".logbook .done")) == 1 and helpers.is_lit(tab, helpers.true_places()[0])
 }
@@ -92,12 +88,11 @@ test "an empty catalog leads back to the plates, which are as they were left" {
 // A tab that's still open when a level is added would find this, and so would a rollback.
 test "one entry that can't be read doesn't cost the player the rest of the catalog" {
   tab = open_catalog(two_worlds.replace("bright", "abyss"))
-  expect names(tab) == ["Slowcoach"] and tab.has_text(css(".catalog"), "can't be read")
+  expect listed_names(tab) == ["Slowcoach"] and tab.has_text(css(".catalog"), "can't be read")
   tab.click("Plates")
   discover(tab)
   tab.reload()
-  tab.click(css("[role=tab]:last-child"))
-  expect names(tab) == ["Alaepe", "Slowcoach"]
+  expect listed_names(tab) == ["Alaepe", "Slowcoach"]
   expect (tab.stored(:local, "speck-catalog") else "").contains("Zip")
 }
 

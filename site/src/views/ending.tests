@@ -1,5 +1,7 @@
 import test_tabs { BrowserTab, css, open_tab }
-import ../helpers { align, confirm, discover, expose_at, open_confirmed, open_field, true_places }
+import ../helpers {
+  align, confirm, discover, expose_at, listed_names, open_confirmed, open_field, true_places,
+}
 
 with test_tabs
 
@@ -55,11 +57,6 @@ test "with storage full, a name isn't said to be in the catalog until there's ro
   tab.set_storage_full(false)
   tab.click("Save name")
   expect tab.is_visible("Far Hope is in your catalog.")
-}
-
-fn listed_names(tab: BrowserTab) -> List<Text> {
-  tab.click(css("[role=tab]:last-child"))
-  tab.texts(css(".title b"))
 }
 
 test "a name that's typed is kept, whether new plates come next or the tab closes" {

@@ -1,10 +1,8 @@
 import test_tabs { BrowserTab, css, open_tab }
-import ../helpers { is_inked, is_lit, open_confirmed, open_field, shown_plate, true_places }
+import ../helpers { is_inked, is_lit, open_confirmed, open_field, shown_plate, title, true_places }
 import ../rules/point { Point }
 
 with test_tabs
-
-fn title(tab: BrowserTab) -> Text { tab.texts(css(".logbook > header h2"))[0] }
 
 test "new plates start from the beginning, at the level that was chosen" {
   tab = open_confirmed()

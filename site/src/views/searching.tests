@@ -1,12 +1,12 @@
 import test_tabs { BrowserTab, css }
-import ../helpers { answers, click_at, drag_by, is_inked, mark_each, open_aligned, true_places }
+import ../helpers {
+  answers, click_at, drag_by, is_inked, mark_each, marks, open_aligned, true_places,
+}
 import ../rules/field { Field }
 import ../rules/hint { Region }
 import ../rules/point { Point }
 
 with test_tabs
-
-fn marks(tab: BrowserTab) -> List<Text> { tab.texts(css(".marks span")) }
 
 fn place_of(is_wanted: fn(Nature) -> Bool) -> Point {
   answers().sky.lights
