@@ -5,6 +5,7 @@ import ./rules/field { Field }
 import ./rules/hunt { Stage }
 import ./rules/move { Journal, Move }
 import ./rules/point { Point }
+import ./rules/survey13 { dust_on_first, test_field, true_places }
 
 with test_tabs
 
@@ -68,7 +69,7 @@ test "nothing panics when the page is used at random, from the middle of a hunt"
 
 test "nothing panics when the page is used at random, with the tools out" {
   set_time_limit(120s)
-  tab = helpers.open_after([:suspect(:first, helpers.true_places()[0]), :tick(1)])
+  tab = helpers.open_after([:suspect(:first, true_places[0]), :tick(1)])
   for key in ["x", "u", "w"] { tab.press(key) }
   tab.set_frame_rate(4)
   tab.run_random_steps(60)
@@ -140,17 +141,16 @@ test "on a phone either way up, the tools work by touch with the comparator in v
 test "on a phone either way up, a tap on Undo removes a note, and all of it stays in view" {
   set_time_limit(120s)
   (width, height) = each((390, 800), (844, 390))
-  dust = Point { x: 778, y: 249 }
   tab = open_on_phone(size: (width, height))
   helpers.align(tab)
   start = tab.bounding_box("Suspect")
   tab.tap("Suspect")
-  (x, y) = helpers.pixel_of(tab, dust)
+  (x, y) = helpers.pixel_of(tab, dust_on_first)
   tab.finger_down(css("#viewer"), x, y)
   tab.finger_up()
-  expect helpers.notes_on(tab, [dust]) == ["suspect"]
+  expect helpers.notes_on(tab, [dust_on_first]) == ["suspect"]
   tab.tap("Undo")
-  expect helpers.notes_on(tab, [dust]) == ["none"] and tab.bounding_box("Suspect") == start
+  expect helpers.notes_on(tab, [dust_on_first]) == ["none"] and tab.bounding_box("Suspect") == start
   expect_comparator_in_view(tab, width, height)
   expect_tools_in_view(tab, width, height)
 }
@@ -161,7 +161,7 @@ test "on each size of screen, the words for an undo are in view, and clear of th
   if each(false, true) { tab.add_touch_screen() }
   tab.visit("/?field=survey-13")
   helpers.align(tab)
-  helpers.click_at(tab, helpers.true_places()[0])
+  helpers.click_at(tab, true_places[0])
   tab.press("z")
   for (width, height) in screens {
     tab.resize(width, height)
@@ -206,7 +206,7 @@ test "on each size of screen and at each stage, the plate, Flip, Blink and Undo 
     tab.resize(1280, 800)
     if stage == :searching { helpers.align(tab) }
     if stage == :predicting { helpers.confirm(tab) }
-    if stage == :discovered { helpers.expose_at(tab, helpers.true_places()[3]) }
+    if stage == :discovered { helpers.expose_at(tab, true_places[3]) }
     for (width, height) in screens {
       tab.resize(width, height)
       expect_comparator_in_view(tab, width, height)
@@ -271,7 +271,7 @@ test "on each size of screen, nothing that can cost a star comes to where a nudg
   ]
   for (width, height) in screens.list() + [(390, 800), (844, 390), (360, 740)] {
     tab.resize(width, height)
-    tab.store(:session, "speck-hunt", json.encode(Journal { field: helpers.test_field, moves }))
+    tab.store(:session, "speck-hunt", json.encode(Journal { field: test_field, moves }))
     tab.visit("/")
     tab.scroll_by(css(".logbook [aria-current] h3"), 0.0, scroll)
     spots = tab.bounding_boxes(css(".pad button"))

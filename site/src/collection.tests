@@ -1,7 +1,8 @@
 import test_tabs { BrowserTab, css, open_tab, wait }
-import ./helpers { discover, listed_names, open_field, show_catalog, test_field }
+import ./helpers { discover, listed_names, open_field, show_catalog }
 import ./rules/move { Move }
 import ./rules/plate { searched }
+import ./rules/survey13 { test_field }
 
 with test_tabs
 

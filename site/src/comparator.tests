@@ -1,6 +1,7 @@
 import test_tabs { BrowserTab, css, wait }
 import ./helpers { answers, is_lit, open_field, shown_plate }
 import ./rules/exposure
+import ./rules/survey13 { test_field, true_places }
 
 with test_tabs
 
@@ -85,7 +86,7 @@ test "Blink doesn't start by itself at any stage, or after a reload" {
   expect is_still(tab)
   helpers.confirm(tab)
   expect is_still(tab)
-  helpers.expose_at(tab, helpers.true_places()[3])
+  helpers.expose_at(tab, true_places[3])
   expect is_still(tab)
   tab.click("Blink")
   expect not is_still(tab)
@@ -139,6 +140,6 @@ test "a bright star's halo is widest on the plate with the worst blur" {
   star = answers().sky.lights.first_where(it => it.radius > 22 and plate.is_inside(it.place, 40))
     else panic("there's no bright star")
   seen = brightness_by_plate(tab, star.place.plus(Point { x: 6, y: 6 }))
-  blurs = exposure.exposures(helpers.test_field).map(night => night.blur)
+  blurs = exposure.exposures(test_field).map(night => night.blur)
   expect seen[blurs.find(75) else 0] > seen[blurs.find(10) else 0] + 10
 }

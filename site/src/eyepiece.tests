@@ -6,6 +6,7 @@ import ./helpers {
 import ./rules/exposure
 import ./rules/field { Field }
 import ./rules/hunt { Hunt }
+import ./rules/survey13 { true_places }
 
 with test_tabs
 
@@ -83,7 +84,7 @@ test "once they're in line, each plate shows the wanderer in its own place and n
 test "a click while the plates are blinking marks the one that was pressed, and stops on it" {
   tab = open_aligned()
   tab.click("Blink")
-  point_at(tab, helpers.true_places()[0])
+  point_at(tab, true_places[0])
   tab.pointer_down()
   wait(600ms)
   expect shown_plate(tab) == "II"
@@ -117,10 +118,10 @@ test "a finger drags the plates into line, and a tap marks a speck" {
     wait(1s)
   }
 
-  (x, y) = helpers.pixel_of(tab, helpers.true_places()[0])
+  (x, y) = helpers.pixel_of(tab, true_places[0])
   tab.finger_down(css("#viewer"), x, y)
   tab.finger_up()
-  expect helpers.is_inked(tab, helpers.true_places()[0].plus(Point { x: 12 }))
+  expect helpers.is_inked(tab, true_places[0].plus(Point { x: 12 }))
 }
 
 fn slide_by(tab: BrowserTab, step: Point, finger: Int = 1) {

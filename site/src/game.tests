@@ -1,14 +1,13 @@
 import test_tabs { BrowserTab, css, open_blank_tab, open_tab }
-import ./helpers {
-  click_at, expose_at, marks, open_aligned, open_confirmed, shown_plate, title, true_places,
-}
+import ./helpers { click_at, expose_at, marks, open_aligned, open_confirmed, shown_plate, title }
 import ./rules/point { Point }
+import ./rules/survey13 { true_places }
 
 with test_tabs
 
 test "a reload keeps the plates in line, with their marks and hints" {
   tab = open_aligned()
-  click_at(tab, true_places()[0])
+  click_at(tab, true_places[0])
   tab.click("Hint (3)")
   tab.reload()
   expect marks(tab) == ["Marked", "Not marked yet", "Not marked yet"]
@@ -17,7 +16,7 @@ test "a reload keeps the plates in line, with their marks and hints" {
 
 test "a reload doesn't give back an exposure" {
   tab = open_confirmed()
-  expose_at(tab, true_places()[0])
+  expose_at(tab, true_places[0])
   tab.reload()
   expect tab.is_visible("It wasn't there. You have time for 2 exposures.")
 }
@@ -34,16 +33,16 @@ test "a reload after any kind of move changes nothing, and the slips still cost 
   expect_same_after_reload(tab)
   dust = helpers.answers().sky.lights.first_where(light => light.nature == :dust(:first))
     else panic("there's no dust")
-  helpers.mark_each(tab, [dust.place, true_places()[1], true_places()[2]])
+  helpers.mark_each(tab, [dust.place, true_places[1], true_places[2]])
   tab.click("Report a wanderer")
   expect_same_after_reload(tab)
   tab.click("Hint (3)")
-  click_at(tab, true_places()[0])
+  click_at(tab, true_places[0])
   tab.click("Report a wanderer")
   expect_same_after_reload(tab)
   helpers.zoom_out(tab)
-  expose_at(tab, true_places()[0])
-  click_at(tab, true_places()[3])
+  expose_at(tab, true_places[0])
+  click_at(tab, true_places[3])
   expect_same_after_reload(tab)
   tab.click("Expose plate IV")
   expect_same_after_reload(tab)
@@ -104,9 +103,9 @@ test "a reload keeps a hunt of more than a hundred moves" {
   }
 
   helpers.align(tab)
-  click_at(tab, Point { x: 474, y: 268 })
+  click_at(tab, true_places[0])
   tab.reload()
   expect helpers.is_at(tab, "Find the wanderer")
   expect marks(tab) == ["Marked", "Not marked yet", "Not marked yet"]
-  expect helpers.is_inked(tab, Point { x: 486, y: 268 })
+  expect helpers.is_inked(tab, true_places[0].plus(Point { x: 12 }))
 }

@@ -7,8 +7,7 @@ import ./rules/hunt { Hunt }
 import ./rules/move { Journal, Move }
 import ./rules/plate { Plate }
 import ./rules/point { Point }
-
-pub const test_field = Field { level: :survey, number: 13 }
+import ./rules/survey13 { test_field, true_places }
 
 // The same puzzle as the page has, from which a test can read the answers.
 pub fn answers() -> Hunt { Hunt(test_field) }
@@ -174,11 +173,6 @@ pub fn pencil_at(tab: BrowserTab, pencil: Str, shown: Plate, place: Point) {
   click_at(tab, place)
 }
 
-pub fn true_places() -> List<Point> {
-  wanderer = answers().sky.wanderer
-  Plate.all.map(plate => wanderer.place_on(plate))
-}
-
 pub fn click_at(tab: BrowserTab, place: Point) {
   point_at(tab, place)
   tab.pointer_down()
@@ -198,7 +192,7 @@ pub fn zoom_out(tab: BrowserTab) {
 }
 
 pub fn confirm(tab: BrowserTab) {
-  mark_each(tab, true_places()[..3])
+  mark_each(tab, true_places[..3])
   tab.click("Report a wanderer")
   zoom_out(tab)
 }
@@ -218,7 +212,7 @@ pub fn expose_at(tab: BrowserTab, place: Point) {
 pub fn discover(tab: BrowserTab) {
   align(tab)
   confirm(tab)
-  expose_at(tab, true_places()[3])
+  expose_at(tab, true_places[3])
 }
 
 pub fn give_up(tab: BrowserTab) {

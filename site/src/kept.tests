@@ -1,9 +1,8 @@
 import test_tabs { BrowserTab, css, open_blank_tab, open_tab }
-import ./helpers {
-  align, click_at, give_up, is_at, marks, open_aligned, open_field, test_field, title, true_places,
-}
+import ./helpers { align, click_at, give_up, is_at, marks, open_aligned, open_field, title }
 import ./rules/move { Move }
 import ./rules/point { Point }
+import ./rules/survey13 { test_field, true_places }
 
 with test_tabs
 
@@ -25,7 +24,7 @@ const one_nudge: List<Move> = [:nudge(:second, Point { x: 3 })]
 test "a friend's link doesn't cost a half-searched field, and both hunts outlast the tab" {
   set_time_limit(120s)
   first = open_aligned()
-  click_at(first, true_places()[0])
+  click_at(first, true_places[0])
   first.click("Hint (3)")
   first.visit("/?field=deep-5")
   first.click("Nudge right")
@@ -37,10 +36,10 @@ test "a friend's link doesn't cost a half-searched field, and both hunts outlast
   expect marks(tab) == ["Marked", "Not marked yet", "Not marked yet"]
   expect tab.is_visible("Hint (2)")
   tab.click("Flip")
-  helpers.mark_each(tab, true_places()[1..3])
+  helpers.mark_each(tab, true_places[1..3])
   tab.click("Report a wanderer")
   helpers.zoom_out(tab)
-  helpers.expose_at(tab, true_places()[3])
+  helpers.expose_at(tab, true_places[3])
   expect tab.texts(css(".logbook .stars")) == ["★★☆"]
   expect title(open_tab("/")) == "Deep field No. 5" and moves_of(open_field()).is_empty()
 }
@@ -73,7 +72,7 @@ test "of two tabs in one field the one that moved last is kept, and each reloads
   set_time_limit(120s)
   (first, second) = (open_aligned(), open_field())
   first.click("Hint (3)")
-  click_at(second, true_places()[0])
+  click_at(second, true_places[0])
 
   // A reload isn't a move, and nor is a report with no marks.
   first.reload()
@@ -101,11 +100,11 @@ test "a tab that has given up doesn't disturb one that goes on to win" {
   (quitter, winner) = (open_aligned(), open_field())
   give_up(quitter)
   helpers.confirm(winner)
-  click_at(quitter, true_places()[0])
+  click_at(quitter, true_places[0])
   quitter.reload()
   choose_new_plates(quitter)
   expect is_at(open_field(), "Predict its place")
-  helpers.expose_at(winner, true_places()[3])
+  helpers.expose_at(winner, true_places[3])
   expect winner.texts(css(".world h4")) == ["Alaepe"]
 }
 

@@ -1,6 +1,7 @@
 import test_tabs { BrowserTab, css, wait }
-import ./helpers { answers, open_aligned, open_field, show_catalog, shown_plate, true_places }
+import ./helpers { answers, open_aligned, open_field, show_catalog, shown_plate }
 import ./rules/point { Point }
+import ./rules/survey13 { true_places }
 
 with test_tabs
 
@@ -26,14 +27,14 @@ test "a whole field can be played with the keys" {
   }
 
   var cursor = Point { x: 400, y: 300 }
-  for place in true_places()[..3] {
+  for place in true_places[..3] {
     cursor = cursor.plus(steer(tab, place.minus(cursor)))
     tab.press("enter")
     tab.press("space")
   }
 
   tab.press("r")
-  _ = steer(tab, true_places()[3].minus(true_places()[2]))
+  _ = steer(tab, true_places[3].minus(true_places[2]))
   tab.press("enter")
   expect tab.texts(css(".logbook .stars")) == ["★★★"]
 
@@ -77,7 +78,7 @@ test "+ zooms in on a keyboard where it's typed with Shift" {
 }
 
 // Some controls do nothing until there's a note.
-fn open_with_note() -> BrowserTab { helpers.open_after([:suspect(:first, true_places()[0])]) }
+fn open_with_note() -> BrowserTab { helpers.open_after([:suspect(:first, true_places[0])]) }
 
 fn state_of(tab: BrowserTab) -> (Text, Bool) { (tab.screen(), tab.is_enabled("Zoom out")) }
 
@@ -87,8 +88,8 @@ test "each key that the guide lists does something, pressed as a person types it
   tab.click("How to play")
   listed = tab.texts(css(".keys kbd kbd"))
   tab.press("escape")
-  helpers.mark_each(tab, true_places()[..2])
-  _ = steer(tab, true_places()[2].minus(Point { x: 400, y: 300 }))
+  helpers.mark_each(tab, true_places[..2])
+  _ = steer(tab, true_places[2].minus(Point { x: 400, y: 300 }))
 
   keys = [
     "Enter", "1", "2", "3", "Space", "B", "N", "H", "+", "-", "S", "X", "M", "V", "E", "U", "W",

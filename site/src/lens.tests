@@ -1,9 +1,10 @@
 import random { Rng }
 import test_tabs { BrowserTab, css }
-import ./helpers { click_at, drag_by, is_lit, mark_each, marks, open_aligned, true_places }
+import ./helpers { click_at, drag_by, is_lit, mark_each, marks, open_aligned }
 import ./rules/field { Field, Level }
 import ./rules/hint { Region }
 import ./rules/hunt { Hunt, Stage }
+import ./rules/survey13 { true_places }
 
 with test_tabs
 
@@ -15,14 +16,14 @@ fn doubled(place: Point, center: Point) -> Point { place.minus(center).times(2).
 test "what's drawn and what's clicked still agree after zooming and panning" {
   tab = open_aligned()
   tab.click("Zoom in")
-  expect is_lit(tab, doubled(true_places()[0], middle))
+  expect is_lit(tab, doubled(true_places[0], middle))
   drag_by(tab, Point { x: -100, y: 40 })
-  drawn = doubled(true_places()[0], Point { x: 450, y: 280 })
+  drawn = doubled(true_places[0], Point { x: 450, y: 280 })
   expect is_lit(tab, drawn)
 
   click_at(tab, drawn)
   tab.click("Zoom out")
-  expect helpers.is_inked(tab, true_places()[0].plus(Point { x: 12 }))
+  expect helpers.is_inked(tab, true_places[0].plus(Point { x: 12 }))
 }
 
 test "a pinch zooms, and neither moves a loose plate nor marks anything" {
@@ -41,7 +42,7 @@ test "a pinch zooms, and neither moves a loose plate nor marks anything" {
 
 test "a confirmed report closes in on the third mark, and new plates zoom out again" {
   tab = open_aligned()
-  mark_each(tab, true_places()[..3])
+  mark_each(tab, true_places[..3])
   tab.click("Report a wanderer")
   expect is_lit(tab, middle) and tab.is_enabled("Zoom out")
   tab.click("New plates")
@@ -61,7 +62,7 @@ test "once the hunt is over, the arrow keys move the view" {
   helpers.give_up(tab)
   tab.press("+")
   for _ in 0..5 { tab.press("shift+right") }
-  expect is_lit(tab, doubled(true_places()[3], Point { x: 500, y: 300 }))
+  expect is_lit(tab, doubled(true_places[3], Point { x: 500, y: 300 }))
 }
 
 test "at every stage, the keys can bring a far corner of the plate into a close view" {
@@ -70,7 +71,7 @@ test "at every stage, the keys can bring a far corner of the plate into a close 
   tab = helpers.open_field()
   if stage != :aligning { helpers.align(tab) }
   if stage is :predicting | :discovered { helpers.confirm(tab) }
-  if stage == :discovered { helpers.expose_at(tab, true_places()[3]) }
+  if stage == :discovered { helpers.expose_at(tab, true_places[3]) }
   if stage == :lost { helpers.give_up(tab) }
   helpers.zoom_out(tab)
   tab.press("1")

@@ -1,16 +1,16 @@
 import test_tabs { BrowserTab, css, wait }
 import ./helpers {
   click_at, current_panel, marks, notes_on, open_aligned, pencil_at, penciled_at, shows_from,
-  ticked_panels, true_places,
+  ticked_panels,
 }
 import ./rules/field { Field }
 import ./rules/plate { searched }
+import ./rules/survey13 {
+  dust_on_first, dust_on_second, dust_on_third, test_field, true_places, upper_dust, variable_star,
+}
 
 with test_tabs
 
-const variable = Point { x: 249, y: 329 }
-const wanderer = Point { x: 474, y: 268 }
-const dust = [Point { x: 778, y: 249 }, Point { x: 710, y: 311 }, Point { x: 589, y: 400 }]
 const unmarked: List<Text> = ["Not marked yet", "Not marked yet", "Not marked yet"]
 
 fn chosen_pencil(tab: BrowserTab) -> List<Text> {
@@ -20,51 +20,52 @@ fn chosen_pencil(tab: BrowserTab) -> List<Text> {
 test "notes show on every plate, and the same tool removes one while the other replaces it" {
   set_time_limit(120s)
   tab = open_aligned()
-  specks = [dust[0], wanderer, variable]
-  pencil_at(tab, "Suspect", :first, dust[0])
-  click_at(tab, wanderer)
-  pencil_at(tab, "Rule out", :first, variable)
+  specks = [dust_on_first, true_places[0], variable_star]
+  pencil_at(tab, "Suspect", :first, dust_on_first)
+  click_at(tab, true_places[0])
+  pencil_at(tab, "Rule out", :first, variable_star)
   for _ in searched {
     expect notes_on(tab, specks) == ["suspect", "suspect", "ruled out"] and marks(tab) == unmarked
     expect specks.all(it => penciled_at(tab, it).a == 0 and helpers.note_at(tab, it).a == 0)
     tab.click("Flip")
   }
 
-  pencil_at(tab, "Rule out", :third, variable)
+  pencil_at(tab, "Rule out", :third, variable_star)
   for _ in searched {
     expect notes_on(tab, specks) == ["suspect", "suspect", "none"]
     tab.click("Flip")
   }
 
-  pencil_at(tab, "Rule out", :first, dust[0])
+  pencil_at(tab, "Rule out", :first, dust_on_first)
   expect notes_on(tab, specks) == ["ruled out", "suspect", "none"]
   tab.click("Hide notes")
   expect notes_on(tab, specks) == ["none", "none", "none"]
-  pencil_at(tab, "Suspect", :second, dust[1])
-  expect notes_on(tab, [dust[0], wanderer, dust[1]]) == ["ruled out", "suspect", "suspect"]
+  pencil_at(tab, "Suspect", :second, dust_on_second)
+  expect notes_on(tab, [dust_on_first, true_places[0], dust_on_second])
+    == ["ruled out", "suspect", "suspect"]
 }
 
 test "ruling out and marking undo each other, cost no star, and leave no trace after the report" {
   set_time_limit(120s)
   tab = open_aligned()
-  helpers.mark_each(tab, [variable, variable])
+  helpers.mark_each(tab, [variable_star, variable_star])
   expect marks(tab) == ["Marked", "Marked", "Not marked yet"]
-  pencil_at(tab, "Rule out", :third, variable)
+  pencil_at(tab, "Rule out", :third, variable_star)
   expect marks(tab) == unmarked
-  pencil_at(tab, "Rule out", :first, wanderer)
-  expect notes_on(tab, [variable, wanderer]) == ["ruled out", "ruled out"]
+  pencil_at(tab, "Rule out", :first, true_places[0])
+  expect notes_on(tab, [variable_star, true_places[0]]) == ["ruled out", "ruled out"]
   tab.click("Mark")
-  helpers.mark_each(tab, true_places()[..3])
-  expect notes_on(tab, [variable, wanderer]) == ["ruled out", "none"]
+  helpers.mark_each(tab, true_places[..3])
+  expect notes_on(tab, [variable_star, true_places[0]]) == ["ruled out", "none"]
 
   // Whichever pencil was chosen last, a click now aims the telescope.
   tab.click("Rule out")
   tab.click("Report a wanderer")
   helpers.zoom_out(tab)
-  expect notes_on(tab, [variable]) == ["none"] and chosen_pencil(tab) == []
-  helpers.expose_at(tab, Point { x: 604, y: 238 })
+  expect notes_on(tab, [variable_star]) == ["none"] and chosen_pencil(tab) == []
+  helpers.expose_at(tab, true_places[3])
   helpers.zoom_out(tab)
-  expect tab.texts(css(".logbook .stars")) == ["★★★"] and notes_on(tab, [variable]) == ["none"]
+  expect tab.texts(css(".logbook .stars")) == ["★★★"] and notes_on(tab, [variable_star]) == ["none"]
 }
 
 test "a hunt opens with Mark chosen, and with its notes if it's resumed" {
@@ -73,31 +74,31 @@ test "a hunt opens with Mark chosen, and with its notes if it's resumed" {
   tab.press("x")
   helpers.align(tab)
   expect chosen_pencil(tab) == ["Mark"]
-  pencil_at(tab, "Suspect", :second, dust[1])
+  pencil_at(tab, "Suspect", :second, dust_on_second)
   expect chosen_pencil(tab) == ["Suspect"]
   tab.reload()
-  expect chosen_pencil(tab) == ["Mark"] and notes_on(tab, [dust[1]]) == ["suspect"]
+  expect chosen_pencil(tab) == ["Mark"] and notes_on(tab, [dust_on_second]) == ["suspect"]
 }
 
 test "hidden notes come back at a second press or when a mark changes one, and not otherwise" {
   set_time_limit(120s)
-  tab = helpers.open_after([:suspect(:first, dust[0]), :rule_out(:first, variable)])
+  tab = helpers.open_after([:suspect(:first, dust_on_first), :rule_out(:first, variable_star)])
   tab.click("Hide notes")
   tab.click("Hide notes")
-  expect notes_on(tab, dust[..1]) == ["suspect"]
+  expect notes_on(tab, [dust_on_first]) == ["suspect"]
   tab.click("Hide notes")
-  click_at(tab, dust[0])
+  click_at(tab, dust_on_first)
   tab.click("Flip")
-  expect notes_on(tab, dust[..1]) == ["none"] and marks(tab)[0] == "Marked"
-  click_at(tab, variable)
-  expect notes_on(tab, [dust[0], variable]) == ["suspect", "none"]
+  expect notes_on(tab, [dust_on_first]) == ["none"] and marks(tab)[0] == "Marked"
+  click_at(tab, variable_star)
+  expect notes_on(tab, [dust_on_first, variable_star]) == ["suspect", "none"]
   expect tab.attribute("Hide notes", "aria-pressed") == "false"
 }
 
 test "a false alarm takes its specks' notes, and rubbing out the rest leaves marks and crosses" {
   set_time_limit(120s)
   tab = open_aligned()
-  specks = [wanderer, dust[1], dust[2], Point { x: 379, y: 163 }]
+  specks = [true_places[0], dust_on_second, dust_on_third, upper_dust]
   for i, shown in searched {
     pencil_at(tab, "Suspect", shown, specks[i])
     pencil_at(tab, "Mark", shown, specks[i])
@@ -117,8 +118,8 @@ test "a false alarm takes its specks' notes, and rubbing out the rest leaves mar
   tab.click("Rub them out")
   expect notes_on(tab, specks).all(note => note == "none") and tab.is_disabled("Rub out all")
   expect marks(tab) == ["Marked", verdict, verdict]
-  expect helpers.is_inked(tab, wanderer.plus(Point { x: 12 }))
-  for crossed in dust[1..] {
+  expect helpers.is_inked(tab, true_places[0].plus(Point { x: 12 }))
+  for crossed in [dust_on_second, dust_on_third] {
     tab.press("space")
     cross = helpers.note_at(tab, crossed.plus(Point { x: 7, y: 7 }))
     expect cross.a > 100 and cross.r > cross.b + 100
@@ -130,18 +131,18 @@ const deep = Field { level: :deep, number: 77 }
 test "notes and ticks outlast the tab, the settings don't, and giving up puts the tools away" {
   set_time_limit(120s)
   first = open_aligned()
-  pencil_at(first, "Suspect", :first, dust[0])
-  pencil_at(first, "Rule out", :first, variable)
+  pencil_at(first, "Suspect", :first, dust_on_first)
+  pencil_at(first, "Rule out", :first, variable_star)
   for label in ["Ruler", "Hide notes", "Sweep", "Panel done", "Panel done"] { first.click(label) }
   first.close()
 
   tab = helpers.open_field()
-  expect notes_on(tab, [dust[0], variable]) == ["suspect", "ruled out"]
+  expect notes_on(tab, [dust_on_first, variable_star]) == ["suspect", "ruled out"]
   expect ticked_panels(tab) == [1, 2] and tab.attribute("Ruler", "aria-pressed") == "false"
-  click_at(tab, wanderer)
+  click_at(tab, true_places[0])
   expect marks(tab)[0] == "Marked"
   tab.click("Sweep")
-  expect current_panel(tab) == ["3"] and shows_from(tab, helpers.test_field, Point { x: 400 })
+  expect current_panel(tab) == ["3"] and shows_from(tab, test_field, Point { x: 400 })
 
   helpers.give_up(tab)
   before = (tab.screen(), tab.stored(:session, "speck-hunt"))
@@ -150,8 +151,9 @@ test "notes and ticks outlast the tab, the settings don't, and giving up puts th
     expect (tab.screen(), tab.stored(:session, "speck-hunt")) == before
   }
 
-  expect notes_on(tab, [dust[0], variable]) == ["none", "none"] and tab.count(css(".toolbox")) == 0
-  expect shows_from(tab, helpers.test_field, Point {}, scale: 1)
+  expect notes_on(tab, [dust_on_first, variable_star]) == ["none", "none"]
+    and tab.count(css(".toolbox")) == 0
+  expect shows_from(tab, test_field, Point {}, scale: 1)
 }
 
 test "the sweep goes round the panels while Blink keeps its pace, and then starts again" {

@@ -1,14 +1,13 @@
 import test_tabs { BrowserTab, css, open_tab, wait }
 import ./helpers {
   click_at, current_panel, is_inked, is_ringed, marks, notes_on, open_after, open_aligned,
-  open_field, pencil_at, shown_plate, shows_from, test_field, ticked_panels, true_places,
+  open_field, pencil_at, shown_plate, shows_from, ticked_panels,
+}
+import ./rules/survey13 {
+  dust_on_first, dust_on_second, middle_dust, test_field, true_places, upper_dust, variable_star,
 }
 
 with test_tabs
-
-const variable = Point { x: 249, y: 329 }
-const dust = [Point { x: 778, y: 249 }, Point { x: 379, y: 163 }, Point { x: 420, y: 231 }]
-const dust_on_second = Point { x: 710, y: 311 }
 
 fn marked(tab: BrowserTab) -> List<Bool> { marks(tab).map(it => it == "Marked") }
 
@@ -18,15 +17,15 @@ test "Z puts back a mark that was replaced, and the ruler's ring, while Blink ru
   set_time_limit(120s)
   tab = open_aligned()
   tab.click("Ruler")
-  helpers.mark_each(tab, true_places()[..2])
-  pencil_at(tab, "Mark", :first, dust[2])
+  helpers.mark_each(tab, true_places[..2])
+  pencil_at(tab, "Mark", :first, middle_dust)
   expect is_ringed(tab, Point { x: 660, y: 324 })
   for key in ["3", "b", "z"] { tab.press(key) }
   expect shown_plate(tab) == "III" and tab.attribute("Blink", "aria-pressed") == "true"
-  expect is_ringed(tab, Point { x: 552, y: 250 }) and not is_ringed(tab, Point { x: 660, y: 324 })
+  expect is_ringed(tab, true_places[2]) and not is_ringed(tab, Point { x: 660, y: 324 })
   expect said(tab) == "Took back a mark on I."
   wait(550ms)
-  expect shown_plate(tab) == "I" and is_inked(tab, Point { x: 486, y: 268 })
+  expect shown_plate(tab) == "I" and is_inked(tab, true_places[0].plus(Point { x: 12 }))
 }
 
 // This reaches far enough to take in a note's numeral.
@@ -40,29 +39,29 @@ fn penciling_round(tab: BrowserTab, speck: Point) -> List<Int> {
 test "undoing a ruling out brings back the marks, and the suspect with its own numeral" {
   set_time_limit(120s)
   tab = open_aligned()
-  helpers.mark_each(tab, [variable, variable])
-  pencil_at(tab, "Suspect", :second, variable)
-  suspected = penciling_round(tab, variable)
-  pencil_at(tab, "Rule out", :third, variable)
+  helpers.mark_each(tab, [variable_star, variable_star])
+  pencil_at(tab, "Suspect", :second, variable_star)
+  suspected = penciling_round(tab, variable_star)
+  pencil_at(tab, "Rule out", :third, variable_star)
   expect marked(tab) == [false, false, false]
   tab.click("Undo")
-  expect marked(tab) == [true, true, false] and penciling_round(tab, variable) == suspected
+  expect marked(tab) == [true, true, false] and penciling_round(tab, variable_star) == suspected
   tab.click("Undo")
-  expect marked(tab) == [true, true, false] and notes_on(tab, [variable]) == ["none"]
+  expect marked(tab) == [true, true, false] and notes_on(tab, [variable_star]) == ["none"]
   tab.click("Undo")
   expect marked(tab) == [true, false, false] and shown_plate(tab) == "III"
 
   // The samples above can tell one numeral from another.
-  pencil_at(tab, "Mark", :second, variable)
-  pencil_at(tab, "Suspect", :third, variable)
-  expect penciling_round(tab, variable) != suspected
+  pencil_at(tab, "Mark", :second, variable_star)
+  pencil_at(tab, "Suspect", :third, variable_star)
+  expect penciling_round(tab, variable_star) != suspected
 }
 
 test "one Ctrl+Z brings back all that was rubbed out, and undoing a note shows the hidden ones" {
   set_time_limit(120s)
-  tab = open_after([:suspect(:first, dust[0]), :suspect(:first, dust[1])])
-  specks = [dust[0], dust[1], variable]
-  pencil_at(tab, "Rule out", :first, variable)
+  tab = open_after([:suspect(:first, dust_on_first), :suspect(:first, upper_dust)])
+  specks = [dust_on_first, upper_dust, variable_star]
+  pencil_at(tab, "Rule out", :first, variable_star)
   tab.click("Rub out all")
   tab.click("Rub them out")
   expect notes_on(tab, specks) == ["none", "none", "none"]
@@ -95,7 +94,7 @@ test "undoing Panel done shows that panel again, and undoing a new sweep brings 
 
 test "what isn't a move is neither taken back nor disturbed" {
   set_time_limit(120s)
-  tab = open_after([:suspect(:first, dust[0]), :mark(:first, dust[2])])
+  tab = open_after([:suspect(:first, dust_on_first), :mark(:first, middle_dust)])
   for key in ["2", "w", "x", "v", "u", "z"] { tab.press(key) }
   expect marked(tab) == [false, false, false] and shown_plate(tab) == "II"
   expect current_panel(tab) == ["1"] and shows_from(tab, test_field, Point {})
@@ -107,12 +106,12 @@ test "what isn't a move is neither taken back nor disturbed" {
 test "undoing goes on after a reload or by the link, but not from the catalog or a dialog" {
   set_time_limit(120s)
   first = open_aligned()
-  for speck in dust { pencil_at(first, "Suspect", :first, speck) }
+  specks = [dust_on_first, upper_dust, middle_dust, dust_on_second]
+  for speck in specks[..3] { pencil_at(first, "Suspect", :first, speck) }
   first.click("Undo")
   first.close()
 
   tab = open_field()
-  specks = dust[..] + [dust_on_second]
   expect notes_on(tab, specks) == ["suspect", "suspect", "none", "none"]
   pencil_at(tab, "Suspect", :second, dust_on_second)
   tab.reload()
@@ -151,10 +150,10 @@ test "a loose plate goes back to where it began, and its hunt is still the one t
 test "undoing a mark and an aim costs no star" {
   set_time_limit(120s)
   tab = open_aligned()
-  click_at(tab, dust[2])
+  click_at(tab, middle_dust)
   tab.click("Undo")
   helpers.confirm(tab)
-  click_at(tab, Point { x: 604, y: 238 })
+  click_at(tab, true_places[3])
   click_at(tab, Point { x: 640, y: 200 })
   tab.click("Undo")
   expect is_inked(tab, Point { x: 618, y: 238 }) and not is_inked(tab, Point { x: 654, y: 200 })
@@ -170,14 +169,14 @@ test "undoing a mark and an aim costs no star" {
 test "the page says what each undo took back, until the next move or new plates" {
   set_time_limit(120s)
   moves: List<(Move, Text)> = [
-    (:mark(:third, variable), "a mark on III"),
-    (:mark(:third, variable), "removing the mark on III"),
-    (:suspect(:second, variable), "a suspect on II"),
-    (:suspect(:first, variable), "removing a note"),
-    (:rule_out(:first, variable), "ruling out a speck"),
-    (:rule_out(:first, variable), "removing a note"),
-    (:rule_out(:first, dust[0]), "ruling out a speck"),
-    (:suspect(:first, dust[0]), "a suspect on I"),
+    (:mark(:third, variable_star), "a mark on III"),
+    (:mark(:third, variable_star), "removing the mark on III"),
+    (:suspect(:second, variable_star), "a suspect on II"),
+    (:suspect(:first, variable_star), "removing a note"),
+    (:rule_out(:first, variable_star), "ruling out a speck"),
+    (:rule_out(:first, variable_star), "removing a note"),
+    (:rule_out(:first, dust_on_first), "ruling out a speck"),
+    (:suspect(:first, dust_on_first), "a suspect on I"),
     (:rub_out_notes, "rubbing out the notes"),
     (:tick(7), "the tick on panel 7"),
     (:untick(7), "unticking panel 7"),
@@ -207,27 +206,27 @@ test "a seated plate, a hint, a report and a miss all stand, and the slips cost 
   set_time_limit(120s)
   tab = open_aligned()
   expect_no_undo(tab)
-  click_at(tab, dust[0])
+  click_at(tab, dust_on_first)
   tab.click("Hint (3)")
   expect_no_undo(tab)
   tab.click("Flip")
-  helpers.mark_each(tab, true_places()[1..3])
+  helpers.mark_each(tab, true_places[1..3])
   tab.click("Report a wanderer")
   tab.reload()
   expect_no_undo(tab)
-  click_at(tab, true_places()[0])
+  click_at(tab, true_places[0])
   tab.click("Report a wanderer")
   expect_no_undo(tab)
   helpers.zoom_out(tab)
-  helpers.expose_at(tab, variable)
+  helpers.expose_at(tab, variable_star)
   expect_no_undo(tab)
-  helpers.expose_at(tab, true_places()[3])
+  helpers.expose_at(tab, true_places[3])
   expect tab.texts(css(".logbook .stars")) == ["★☆☆"]
 }
 
 test "neither giving up nor new plates can be undone" {
   set_time_limit(120s)
-  tab = open_after([:mark(:first, dust[0])])
+  tab = open_after([:mark(:first, dust_on_first)])
   if each(true, false) {
     helpers.give_up(tab)
   } else {

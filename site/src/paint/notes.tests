@@ -2,6 +2,7 @@ import test_tabs { BrowserTab, css, open_tab, wait }
 import ../helpers { click_at, drag_by, note_at }
 import ../rules/exposure { Exposure }
 import ../rules/field { Field }
+import ../rules/survey13 { true_places }
 
 with test_tabs
 
@@ -130,7 +131,7 @@ fn is_bare(tab: BrowserTab, place: Point, reach: Int) -> Bool {
 test "the keys' crosshair shows round the wanderer, and leaves its middle bare" {
   tab = helpers.open_aligned()
   tab.press("1")
-  wanderer = Point { x: 474, y: 268 }
+  wanderer = true_places[0]
   steer_to(tab, wanderer)
   for ray in compass { expect helpers.is_inked(tab, wanderer.plus(ray.times(8))) }
   expect is_bare(tab, wanderer, 3)
@@ -138,8 +139,8 @@ test "the keys' crosshair shows round the wanderer, and leaves its middle bare" 
 
 test "a crosshair that's beside the wanderer doesn't cover it with a ray" {
   tab = helpers.open_aligned()
-  steer_to(tab, Point { x: 468, y: 268 })
-  expect note_at(tab, Point { x: 474, y: 268 }).a == 0
+  steer_to(tab, true_places[0].minus(Point { x: 6 }))
+  expect note_at(tab, true_places[0]).a == 0
 }
 
 test "wherever the cursor is, it inks no speck, and the crosshair's own middle is open" {

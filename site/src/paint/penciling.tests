@@ -1,12 +1,9 @@
 import test_tabs { BrowserTab, css }
 import ../helpers { note_at, open_after, penciled_at }
 import ../rules/move { Move }
+import ../rules/survey13 { dust_on_first, true_places, variable_star }
 
 with test_tabs
-
-const dust = Point { x: 778, y: 249 }
-const wanderer = Point { x: 474, y: 268 }
-const variable = Point { x: 249, y: 329 }
 
 fn places_on(hunt: Hunt, shown: plate.Plate) -> List<Point> {
   specks_on(hunt, [shown], 1.0).map(it => it.center).filter(it => plate.is_inside(it, 1))
@@ -14,8 +11,8 @@ fn places_on(hunt: Hunt, shown: plate.Plate) -> List<Point> {
 
 test "a suspect on the wanderer is drawn just as one on dust is" {
   set_time_limit(120s)
-  tab = open_after([:suspect(:first, dust), :suspect(:first, wanderer)])
-  for speck in [dust, wanderer] {
+  tab = open_after([:suspect(:first, dust_on_first), :suspect(:first, true_places[0])])
+  for speck in [dust_on_first, true_places[0]] {
     sides = ink.diagonals.map(it => penciled_at(tab, speck.plus(it.times(9))))
     bold = sides.filter(it => it.a == 255)
 
@@ -28,10 +25,11 @@ test "a suspect on the wanderer is drawn just as one on dust is" {
 test "a suspect's numeral has the strokes of the plate that it was noted on, on every plate" {
   set_time_limit(120s)
   noted = each(searched)
-  tab = open_after([:suspect(noted, variable)])
+  tab = open_after([:suspect(noted, variable_star)])
   pixel = 800.0 / tab.bounding_box(css("#viewer")).width.round()
   specks = specks_on(helpers.answers(), searched, pixel)
-  numeral = numerals.place_beside(Ring { plate: noted, center: variable }, reach, specks, pixel)
+  numeral =
+    numerals.place_beside(Ring { plate: noted, center: variable_star }, reach, specks, pixel)
   for _ in searched {
     expect helpers.count_strokes(tab, "#penciled", numeral, pixel, 0.0) == Int(noted) + 1
     tab.click("Flip")
@@ -65,7 +63,7 @@ test "with a note on every speck round the wanderer, no speck's middle is inked"
   var moves = List<Move>(), crowd = List<Point>()
   for shown in searched {
     for place in places_on(hunt, shown) {
-      if crowd.has(place) or not place.is_within(140, wanderer) { continue }
+      if crowd.has(place) or not place.is_within(140, true_places[0]) { continue }
       moves.push(if crowd.size % 3 == 0 { :rule_out(shown, place) } else { :suspect(shown, place) })
       crowd.push(place)
     }

@@ -1,9 +1,10 @@
 import test_tabs { BrowserTab, css }
-import ../helpers { open_aligned, test_field }
+import ../helpers { open_aligned }
 import ../rules/exposure
 import ../rules/generator
 import ../rules/plate { Plate, is_inside, searched }
 import ../rules/point { Point }
+import ../rules/survey13 { test_field }
 
 with test_tabs
 

@@ -2,24 +2,20 @@ import json
 import ./move { Journal }
 import ./plate { Plate, searched }
 import ./point { Point }
+import ./survey13 { middle_dust, test_field, true_places, variable_star }
 import ./sweep { Panel }
 
-const survey = Field { level: :survey, number: 13 }
-const fresh = Hunt(survey)
-const wanderer = [Point { x: 474, y: 268 }, Point { x: 500, y: 262 }, Point { x: 552, y: 250 }]
-const fourth = Point { x: 604, y: 238 }
-const variable = Point { x: 249, y: 329 }
-const dust = Point { x: 420, y: 231 }
+const fresh = Hunt(test_field)
 
 fn seat(plate: Plate) -> Move { :nudge(plate, fresh.offset_of(plate).times(-1)) }
 
 fn lining_up() -> List<Move> { [seat(:second), seat(:third)] }
 
 fn marking() -> List<Move> {
-  searched.map(plate => Move.mark(plate, wanderer[Int(plate)]))
+  searched.map(plate => Move.mark(plate, true_places[Int(plate)]))
 }
 
-fn played(moves: List<Move>) -> History { Journal { field: survey, moves }.replay() }
+fn played(moves: List<Move>) -> History { Journal { field: test_field, moves }.replay() }
 
 test "each kind of move is taken back in turn, and the hunt is as it was before that move" {
   (start, moves): (List<Move>, List<Move>) = each(
@@ -27,12 +23,21 @@ test "each kind of move is taken back in turn, and the hunt is as it was before 
     (
       lining_up(),
       [
-        :mark(:first, variable), :mark(:first, dust), :mark(:second, variable),
-        :suspect(:second, variable), :rule_out(:third, variable), :mark(:third, variable),
-        :suspect(:first, dust), :rub_out_notes, :tick(3), :tick(4), :untick(3), :clear_ticks,
+        :mark(:first, variable_star),
+        :mark(:first, middle_dust),
+        :mark(:second, variable_star),
+        :suspect(:second, variable_star),
+        :rule_out(:third, variable_star),
+        :mark(:third, variable_star),
+        :suspect(:first, middle_dust),
+        :rub_out_notes,
+        :tick(3),
+        :tick(4),
+        :untick(3),
+        :clear_ticks,
       ],
     ),
-    (lining_up() + marking() + [Move.report], [:aim(fourth), :aim(dust)]),
+    (lining_up() + marking() + [Move.report], [:aim(true_places[3]), :aim(middle_dust)]),
   )
 
   var history = played(start + moves)
@@ -51,11 +56,11 @@ test "undo stops at a final move" {
     [:nudge(:third, Point { x: 1 }), seat(:second)],
     lining_up(),
     searching + [Move.take_hint],
-    searching + [Move.mark(:first, dust), :report],
+    searching + [Move.mark(:first, middle_dust), :report],
     searching + [Move.give_up],
     predicting,
-    predicting + [Move.aim(dust), :expose],
-    predicting + [Move.aim(fourth), :expose],
+    predicting + [Move.aim(middle_dust), :expose],
+    predicting + [Move.aim(true_places[3]), :expose],
   )
 
   expect played(moves).undoable() is none
@@ -63,16 +68,16 @@ test "undo stops at a final move" {
 }
 
 test "undoing a mark puts back the verdict that it took away" {
-  alarmed = lining_up() + marking() + [Move.mark(:first, dust), :report]
-  hunt = played(alarmed + [Move.mark(:first, variable), :undo, :undo]).hunt
+  alarmed = lining_up() + marking() + [Move.mark(:first, middle_dust), :report]
+  hunt = played(alarmed + [Move.mark(:first, variable_star), :undo, :undo]).hunt
   expect hunt.verdict_on(:first) == some(:dust(:first)) and hunt.rating() == 2
 }
 
 // The first versions saved every click and key, whatever came of it.
 test "a saved move that changed nothing is neither taken back nor final" {
-  idle: List<Move> = [:report, :expose, :mark(:fourth, dust), :untick(1), seat(:second)]
-  history = played(lining_up() + [Move.mark(:first, dust)] + idle)
-  expect history.undoable() == some(:mark(:first, dust))
+  idle: List<Move> = [:report, :expose, :mark(:fourth, middle_dust), :untick(1), seat(:second)]
+  history = played(lining_up() + [Move.mark(:first, middle_dust)] + idle)
+  expect history.undoable() == some(:mark(:first, middle_dust))
 }
 
 type Speck = wanderer | variable | dust
@@ -95,8 +100,8 @@ type Act =
 fn place_of(speck: Speck, plate: Plate) -> Point {
   match speck {
     :wanderer => fresh.sky.wanderer.place_on(plate)
-    :variable => variable
-    :dust => dust
+    :variable => variable_star
+    :dust => middle_dust
   }
 }
 
@@ -112,7 +117,7 @@ fn moves_for(act: Act) -> List<Move> {
     :tick(panel, is_ticked) => [if is_ticked { :tick(panel) } else { :untick(panel) }]
     :report => [:report]
     :hint => [:take_hint]
-    :aim(is_right) => [:aim(if is_right { fourth } else { dust })]
+    :aim(is_right) => [:aim(if is_right { true_places[3] } else { middle_dust })]
     :expose => [:expose]
   }
 }
@@ -133,7 +138,7 @@ test "undoing matches a model, and a saved hunt resumes just as it was left" (ac
   set_time_limit(120s)
   opening = (lining_up() + marking() + [Move.report])[..each(0, 2, 5, 6)]
   moves = opening + acts.flat_map(moves_for)
-  var history = History(survey), standing = List<Move>()
+  var history = History(test_field), standing = List<Move>()
   for made in moves {
     now = play_again(standing)
     if made != :undo {
@@ -146,6 +151,6 @@ test "undoing matches a model, and a saved hunt resumes just as it was left" (ac
     expect history.hunt == play_again(standing)
   }
 
-  saved = json.encode(Journal { field: survey, moves })
+  saved = json.encode(Journal { field: test_field, moves })
   expect json.try_decode<Journal>(saved)?.replay() == some(history)
 }

@@ -1,5 +1,6 @@
 import test_tabs { BrowserTab, css, open_blank_tab, role }
 import ../helpers { discover, listed_names, open_aligned, open_field, show_catalog }
+import ../rules/survey13 { true_places }
 
 with test_tabs
 
@@ -82,7 +83,7 @@ test "an empty catalog leads back to the plates, which are as they were left" {
   tab = open_aligned()
   show_catalog(tab)
   tab.click("Back to the plates")
-  expect tab.count(css(".logbook .done")) == 1 and helpers.is_lit(tab, helpers.true_places()[0])
+  expect tab.count(css(".logbook .done")) == 1 and helpers.is_lit(tab, true_places[0])
 }
 
 // A tab that's still open when a level is added would find this, and so would a rollback.

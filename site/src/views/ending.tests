@@ -1,7 +1,6 @@
 import test_tabs { BrowserTab, css, open_tab }
-import ../helpers {
-  align, confirm, discover, expose_at, listed_names, open_confirmed, open_field, true_places,
-}
+import ../helpers { align, confirm, discover, expose_at, listed_names, open_confirmed, open_field }
+import ../rules/survey13 { true_places }
 
 with test_tabs
 
@@ -16,8 +15,8 @@ test "a discovery shows the world's figures" {
 
 test "a miss costs a star" {
   tab = open_confirmed()
-  expose_at(tab, true_places()[0])
-  expose_at(tab, true_places()[3])
+  expose_at(tab, true_places[0])
+  expose_at(tab, true_places[3])
   expect tab.texts(css(".logbook .stars")) == ["★★☆"]
 }
 

@@ -1,6 +1,7 @@
 import test_tabs { BrowserTab, css, open_tab }
-import ../helpers { is_inked, is_lit, open_confirmed, open_field, shown_plate, title, true_places }
+import ../helpers { is_inked, is_lit, open_confirmed, open_field, shown_plate, title }
 import ../rules/point { Point }
+import ../rules/survey13 { true_places }
 
 with test_tabs
 
@@ -26,7 +27,7 @@ test "giving up asks first, shows the wanderer on plates that are in line, and e
   tab.click("Show me")
   expect tab.is_visible("This one got away") and tab.texts(css(".badge")) == ["0"]
   tab.click("Plate II, night 2")
-  expect is_lit(tab, true_places()[1]) and is_inked(tab, true_places()[1].plus(Point { y: 12 }))
+  expect is_lit(tab, true_places[1]) and is_inked(tab, true_places[1].plus(Point { y: 12 }))
 }
 
 test "a copied link opens the same field for a friend" {

@@ -1,8 +1,7 @@
 import test_tabs { css }
-import ../helpers {
-  click_at, expose_at, is_inked, is_lit, note_at, open_confirmed, shown_plate, true_places,
-}
+import ../helpers { click_at, expose_at, is_inked, is_lit, note_at, open_confirmed, shown_plate }
 import ../rules/point { Point }
+import ../rules/survey13 { true_places }
 
 with test_tabs
 
@@ -16,7 +15,7 @@ test "the instructions give the nights that the prediction depends on" {
 
 test "the path has a dot for the night that has no plate, and doesn't give away the fourth place" {
   tab = open_confirmed()
-  [_, second, third, fourth] = true_places() else panic("there are four plates")
+  [_, second, third, fourth] = true_places else panic("there are four plates")
   between = Point { x: (second.x + third.x) / 2, y: (second.y + third.y) / 2 + 2 }
   expect note_at(tab, between).a > 100 and is_inked(tab, third.plus(Point { y: 12 }))
   expect note_at(tab, fourth.plus(Point { y: 12 })).a == 0 and not is_lit(tab, fourth)
@@ -24,7 +23,7 @@ test "the path has a dot for the night that has no plate, and doesn't give away 
 
 test "carrying the line on at the same pace finds the wanderer on the fourth plate" {
   tab = open_confirmed()
-  places = true_places()
+  places = true_places
   click_at(tab, Point { x: 100, y: 100 })
   expect is_inked(tab, Point { x: 114, y: 100 })
   expose_at(tab, places[2].times(2).minus(places[1]))
@@ -38,19 +37,19 @@ test "carrying the line on at the same pace finds the wanderer on the fourth pla
 test "each miss uses up an exposure, and the third loses the wanderer" {
   tab = open_confirmed()
   expect tab.is_visible("You have time for 3 exposures.")
-  expose_at(tab, true_places()[2])
+  expose_at(tab, true_places[2])
   expect tab.is_visible("It wasn't there. You have time for 2 exposures.")
   expect tab.is_disabled("Expose plate IV") and tab.is_disabled("Plate IV, night 6")
   expose_at(tab, Point { x: 100, y: 100 })
   expect tab.is_visible("It wasn't there. You have time for 1 exposure.")
   expose_at(tab, Point { x: 200, y: 100 })
   expect tab.is_visible("This one got away") and shown_plate(tab) == "IV"
-  expect is_inked(tab, true_places()[3].plus(Point { y: 12 }))
+  expect is_inked(tab, true_places[3].plus(Point { y: 12 }))
 }
 
 test "the line to the aim has a dot for the night between, and a miss stays ringed" {
   tab = open_confirmed()
-  third = true_places()[2]
+  third = true_places[2]
   aim = third.plus(Point { y: 120 })
   click_at(tab, aim)
   dots =

@@ -1,10 +1,9 @@
 import test_tabs { BrowserTab, css }
-import ../helpers {
-  answers, click_at, drag_by, is_inked, mark_each, marks, open_aligned, true_places,
-}
+import ../helpers { answers, click_at, drag_by, is_inked, mark_each, marks, open_aligned }
 import ../rules/field { Field }
 import ../rules/hint { Region }
 import ../rules/point { Point }
+import ../rules/survey13 { true_places }
 
 with test_tabs
 
@@ -16,7 +15,7 @@ fn place_of(is_wanted: fn(Nature) -> Bool) -> Point {
 
 test "a click rings the nearest speck on that plate, and a second click rubs the ring out" {
   tab = open_aligned()
-  place = true_places()[0]
+  place = true_places[0]
   ring = place.plus(Point { x: 12 })
   click_at(tab, place.plus(Point { x: -4, y: 4 }))
   expect marks(tab) == ["Marked", "Not marked yet", "Not marked yet"]
@@ -27,9 +26,9 @@ test "a click rings the nearest speck on that plate, and a second click rubs the
 
 test "a drag marks nothing, and no longer moves the plate" {
   tab = open_aligned()
-  drag_by(tab, true_places()[0].minus(Point { x: 400, y: 300 }))
+  drag_by(tab, true_places[0].minus(Point { x: 400, y: 300 }))
   expect marks(tab)[0] == "Not marked yet"
-  expect helpers.is_lit(tab, true_places()[0])
+  expect helpers.is_lit(tab, true_places[0])
 }
 
 test "a false alarm says what each mark was really on" {
@@ -44,7 +43,7 @@ test "a false alarm says what each mark was really on" {
     "That was a variable star. It only flickers.",
   ]
 
-  mark_each(tab, true_places()[..3])
+  mark_each(tab, true_places[..3])
   tab.click("Report a wanderer")
   expect tab.count(css(".logbook .done")) == 2
 }
@@ -55,17 +54,17 @@ test "hints dim the sky round the wanderer, and run out after three" {
   expect tab.color_at(css("#notes"), 30.0, 30.0).a == 0
   for left in [3, 2, 1] { tab.click("Hint ({left})") }
   expect tab.is_disabled("Hint (0)") and helpers.note_at(tab, corner).a > 100
-  for place in true_places()[..3] { expect helpers.note_at(tab, place).a == 0 }
+  for place in true_places[..3] { expect helpers.note_at(tab, place).a == 0 }
 }
 
 test "unmarking the wanderer after a false alarm doesn't say that it was dust" {
   tab = open_aligned()
   dust = place_of(nature => nature == :dust(:first))
-  mark_each(tab, [dust, true_places()[1], true_places()[2]])
+  mark_each(tab, [dust, true_places[1], true_places[2]])
   tab.click("Report a wanderer")
   expect marks(tab)[0] == "That was dust. It's on no other plate."
-  click_at(tab, true_places()[0])
-  click_at(tab, true_places()[0])
+  click_at(tab, true_places[0])
+  click_at(tab, true_places[0])
   expect marks(tab)[0] == "Not marked yet"
 }
 

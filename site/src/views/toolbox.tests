@@ -1,7 +1,10 @@
 import test_tabs { BrowserTab, css }
-import ../helpers { is_ringed, note_at, open_aligned, pencil_at, true_places }
+import ../helpers { is_ringed, note_at, open_aligned, pencil_at }
 import ../rules/plate { searched }
 import ../rules/point { Point }
+import ../rules/survey13 {
+  dust_on_first, dust_on_second, dust_on_third, true_places, upper_dust, variable_star,
+}
 
 with test_tabs
 
@@ -19,19 +22,19 @@ test "the ruler rings the steady place for two marks, and measures II's mark whe
   set_time_limit(120s)
   tab = open_aligned()
   tab.click("Ruler")
-  pencil_at(tab, "Mark", :first, at(778, 249))
+  pencil_at(tab, "Mark", :first, dust_on_first)
   expect reading(tab) == "The ruler needs marks on two plates."
-  pencil_at(tab, "Mark", :second, at(710, 311))
+  pencil_at(tab, "Mark", :second, dust_on_second)
   expect reading(tab) == "The green ring is its steady place on plate III."
   for _ in searched {
     expect is_ringed(tab, at(574, 435))
     tab.click("Flip")
   }
 
-  pencil_at(tab, "Mark", :third, at(589, 400))
+  pencil_at(tab, "Mark", :third, dust_on_third)
   expect is_ringed(tab, at(715, 299)) and is_blank_round(tab, at(574, 435))
   expect reading(tab) == "II's mark is 26\u{2033} from its steady place."
-  pencil_at(tab, "Mark", :first, at(778, 249))
+  pencil_at(tab, "Mark", :first, dust_on_first)
   expect is_ringed(tab, at(771, 267))
   tab.click("Ruler")
   expect not is_ringed(tab, at(771, 267)) and reading(tab) == ""
@@ -40,18 +43,18 @@ test "the ruler rings the steady place for two marks, and measures II's mark whe
 test "the ruler treats the wanderer as any other speck, and draws nothing at its fourth place" {
   set_time_limit(120s)
   tab = open_aligned()
-  helpers.mark_each(tab, true_places()[..2])
-  expect is_blank_round(tab, at(552, 250)) and reading(tab) == ""
+  helpers.mark_each(tab, true_places[..2])
+  expect is_blank_round(tab, true_places[2]) and reading(tab) == ""
   tab.click("Ruler")
-  expect is_ringed(tab, at(552, 250)) and note_at(tab, at(552, 250)).a == 0
+  expect is_ringed(tab, true_places[2]) and note_at(tab, true_places[2]).a == 0
   expect reading(tab) == "The green ring is its steady place on plate III."
-  helpers.click_at(tab, at(552, 250))
-  expect is_ringed(tab, at(500, 262)) and is_blank_round(tab, at(604, 238))
+  helpers.click_at(tab, true_places[2])
+  expect is_ringed(tab, true_places[1]) and is_blank_round(tab, true_places[3])
   expect reading(tab) == "II's mark is 0\u{2033} from its steady place."
 
   tab.click("Report a wanderer")
   helpers.zoom_out(tab)
-  expect not is_ringed(tab, at(500, 262)) and is_blank_round(tab, at(604, 238))
+  expect not is_ringed(tab, true_places[1]) and is_blank_round(tab, true_places[3])
   expect reading(tab) == ""
 }
 
@@ -59,14 +62,13 @@ test "the logbook says why there's no ring" {
   set_time_limit(120s)
   tab = open_aligned()
   tab.click("Ruler")
-  helpers.mark_each(tab, [at(379, 163), at(780, 120)])
+  helpers.mark_each(tab, [upper_dust, at(780, 120)])
   expect reading(tab) == "At that pace, its place would be off plate III."
-  star = at(249, 329)
-  pencil_at(tab, "Mark", :first, star)
+  pencil_at(tab, "Mark", :first, variable_star)
   for shown in searched[1..] {
-    pencil_at(tab, "Mark", shown, star)
+    pencil_at(tab, "Mark", shown, variable_star)
     expect reading(tab) == "That speck hasn't moved, so it has no pace."
-      and not is_ringed(tab, star)
+      and not is_ringed(tab, variable_star)
   }
 }
 
