@@ -101,6 +101,14 @@ fn is_still(tab: BrowserTab) -> Bool {
   shown_plate(tab) == before and tab.attribute("Blink", "aria-pressed") == "false"
 }
 
+test "the negative is switched by its button and by its key" {
+  tab = open_field()
+  tab.click("Negative")
+  expect tab.count(css(".viewer.negative")) == 1
+  tab.press("n")
+  expect tab.count(css(".viewer.negative")) == 0
+}
+
 test "the first plate shows its own dust and the wanderer, and nothing from the other nights" {
   tab = open_field()
   tab.click(css(".plate:first-child"))
