@@ -7,32 +7,19 @@ while there was room to save it.
 import random
 import sys
 from collections import defaultdict
-from dataclasses import dataclass, replace
+from dataclasses import replace
 
-from chromium import DRAGS, NO_PAGES_KEPT, Browser, expect
+from chromium import DRAGS, NO_PAGES_KEPT, Browser, Progress, expect, searching
 
-
-@dataclass(frozen=True)
-class Hunt:
-    step: str = "Line up the plates"
-    ticks: int = 0
-    hints: int = 0
-
-
-LOST = Hunt("This one got away")
+FRESH = Progress()
+LOST = Progress("This one got away")
 ELSEWHERE = "another site"
-
-
-def seen_in(tab):
-    step = tab.texts(".logbook [aria-current] h3, .loss h3")[0].lstrip("1234")
-    hints = [3 - int(label[6]) for label in tab.texts("button") if label.startswith("Hint (")]
-    return Hunt(step, len(tab.texts(".map .ticked")), sum(hints))
 
 
 class Walk:
     def __init__(self, browser, seed):
         self.browser, self.random = browser, random.Random(seed)
-        self.played, self.saved = defaultdict(Hunt), defaultdict(Hunt)
+        self.played, self.saved = defaultdict(Progress), defaultdict(Progress)
         self.field, self.is_full = "survey-13", False
         self.tab = browser.open(self.field)
 
@@ -47,12 +34,12 @@ class Walk:
         # A hunt that has been dropped leaves some room.
         if self.is_full:
             self.tab.fill_storage()
-        if hunt == Hunt():
+        if hunt == FRESH:
             self.tab.line_up()
-            hunt = Hunt("Find the wanderer")
-        elif hunt.hints < 3 and self.random.random() < 0.3:
-            self.tab.click(f"Hint ({3 - hunt.hints})")
-            hunt = replace(hunt, hints=hunt.hints + 1)
+            hunt = searching()
+        elif hunt.hints_left > 0 and self.random.random() < 0.3:
+            self.tab.click(f"Hint ({hunt.hints_left})")
+            hunt = replace(hunt, hints_left=hunt.hints_left - 1)
         else:
             self.tab.click("Sweep")
             self.tab.click("Panel done")
@@ -71,7 +58,7 @@ class Walk:
     def open_link(self):
         field = self.random.choice(list(DRAGS))
         if field != self.field and self.played[field] == LOST:
-            self.played[field] = Hunt()
+            self.played[field] = FRESH
         self.visit(field)
         self.field = field
 
@@ -103,18 +90,18 @@ class Walk:
     def new_plates(self):
         self.tab.click("New plates")
         self.tab.click("Bright field")
-        self.played[self.field] = self.saved[self.field] = Hunt()
+        self.played[self.field] = self.saved[self.field] = FRESH
         self.field = self.tab.field()
 
     def give_up(self):
         if self.played[self.field] != LOST:
             self.tab.click("Give up")
             self.tab.click("Show me")
-            self.played[self.field], self.saved[self.field] = LOST, Hunt()
+            self.played[self.field], self.saved[self.field] = LOST, FRESH
 
     def open_second_tab(self):
         other = self.browser.open(self.field)
-        expect((seen_in(other), other.is_warning()), (self.saved[self.field], False))
+        expect((other.progress(), other.is_warning()), (self.saved[self.field], False))
         other.close()
 
     def take(self, count):
@@ -126,7 +113,7 @@ class Walk:
             self.pages[self.tab.position()] = self.field
             hunt = self.played[self.field]
             print(step.__name__, self.field, hunt)
-            expect((self.tab.field(), seen_in(self.tab)), (self.field, hunt))
+            expect((self.tab.field(), self.tab.progress()), (self.field, hunt))
             expect(self.tab.is_warning(), hunt not in [LOST, self.saved[self.field]])
 
 

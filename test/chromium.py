@@ -13,15 +13,32 @@ import subprocess
 import tempfile
 import threading
 import time
+from dataclasses import dataclass
 
 PATIENCE = 60  # Seconds. The gate runs several browsers side by side.
 
 # With this flag, Back and Forward load a page anew.
 NO_PAGES_KEPT = "--disable-features=BackForwardCache"
 
-# The drags that line up plates II and III, and the four places of survey-13's wanderer.
+# The drags that line up plates II and III.
 DRAGS = {"survey-13": [(17, -4), (17, -13)], "bright-7": [(13, -6), (2, 21)]}
+
+# The four places of survey-13's wanderer, and a speck of dust on its plate I.
 WANDERER = [(474, 268), (500, 262), (552, 250), (604, 238)]
+DUST_ON_FIRST = (778, 249)
+
+
+@dataclass(frozen=True)
+class Progress:
+    """What the logbook shows of a hunt. It has marks, ticks and hints only during the search."""
+    step: str = "Line up the plates"
+    marks: tuple = ()
+    ticks: int = 0
+    hints_left: int | None = None
+
+
+def searching(marks=(False, False, False), ticks=0, hints_left=3):
+    return Progress("Find the wanderer", marks, ticks, hints_left)
 
 
 class Files(http.server.SimpleHTTPRequestHandler):
@@ -173,7 +190,12 @@ class Tab:
         return self.run("JSON.parse(sessionStorage['speck-hunt']).moves")
 
     def marks(self):
-        return [text == "Marked" for text in self.texts(".marks span")]
+        return tuple(text == "Marked" for text in self.texts(".marks span"))
+
+    def progress(self):
+        step = self.texts(".logbook [aria-current] h3, .loss h3")[0].lstrip("1234")
+        hints_left = (int(label[6]) for label in self.texts("button") if label.startswith("Hint ("))
+        return Progress(step, self.marks(), len(self.texts(".map .ticked")), next(hints_left, None))
 
     def is_warning(self):
         return "Your latest moves couldn't be saved" in self.texts(".logbook")[0]
@@ -200,6 +222,10 @@ class Tab:
         for kind, (x, y) in [("mousePressed", start), ("mouseMoved", end), ("mouseReleased", end)]:
             self.call("Input.dispatchMouseEvent", type=kind, button="left", clickCount=1,
                       x=box["x"] + x * scale, y=box["y"] + y * scale)
+        self.settle()
+
+    def show_catalog(self):
+        self.run("document.querySelector('[role=tab]:last-child').click()")
         self.settle()
 
     def show(self, plate):

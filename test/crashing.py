@@ -33,7 +33,7 @@ with Browser() as browser:
     browser.start()
 
     tab = browser.open()
-    tab.run("document.querySelector('[role=tab]:last-child').click()")
+    tab.show_catalog()
     tab.wait_until("document.querySelector('.badge').textContent == '3'")
     expect(tab.texts(".title b"), ["Mine", "Zip", "Slowcoach"])
     expect(tab.texts("tbody .stars"), ["★★★", "★★★", "★☆☆"])

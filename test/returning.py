@@ -1,13 +1,6 @@
 #!/usr/bin/env python3
 """Checks what a tab shows when it comes back to a hunt."""
-from chromium import WANDERER, Browser, expect
-
-DUST = (778, 249)
-
-
-def progress(tab):
-    hint = [label for label in tab.texts("button") if label.startswith("Hint")]
-    return tab.marks(), len(tab.texts(".map .ticked")), hint
+from chromium import DUST_ON_FIRST, WANDERER, Browser, expect, searching
 
 
 def back_shows_the_latest_moves_and_play_goes_on_from_them(browser):
@@ -20,11 +13,11 @@ def back_shows_the_latest_moves_and_play_goes_on_from_them(browser):
     for label in ["Hint (3)", "Sweep", "Panel done", "Panel done"]:
         tab.click(label)
     expect([tab.go(-1), tab.go(-1)], [True, True])
-    expect(progress(tab), ([True, True, False], 2, ["Hint (2)"]))
-    tab.mark(1, DUST)
+    expect(tab.progress(), searching((True, True, False), ticks=2, hints_left=2))
+    tab.mark(1, DUST_ON_FIRST)
 
     other = browser.open("survey-13")
-    expect(progress(other), ([True, True, False], 2, ["Hint (2)"]))
+    expect(other.progress(), searching((True, True, False), ticks=2, hints_left=2))
     expect(other.moves()[-1], {"mark": ["first", {"x": 778, "y": 249}]})
     other.click("Undo")
     other.mark(3, WANDERER[2])
@@ -56,10 +49,10 @@ def back_past_another_site_shows_the_latest_moves(browser):
     tab.fill_storage()
     tab.click("Hint (3)")
     tab.go(-2)
-    expect((progress(tab), tab.is_warning()), (([True, False, False], 0, ["Hint (2)"]), True))
+    expect((tab.progress(), tab.is_warning()), (searching((True, False, False), hints_left=2), True))
     tab.mark(2, WANDERER[1])
     tab.go(2)
-    expect((progress(tab), tab.is_warning()), (([True, True, False], 0, ["Hint (2)"]), True))
+    expect((tab.progress(), tab.is_warning()), (searching((True, True, False), hints_left=2), True))
 
 
 def back_to_an_ended_hunt_that_was_begun_again_seals_plate_four(browser):
@@ -70,7 +63,7 @@ def back_to_an_ended_hunt_that_was_begun_again_seals_plate_four(browser):
     tab.visit("survey-13")
     tab.line_up()
     expect(tab.go(-2), True)
-    expect((progress(tab), tab.texts(".plate[aria-pressed=true] b")), (([False] * 3, 0, ["Hint (3)"]), ["I"]))
+    expect((tab.progress(), tab.texts(".plate[aria-pressed=true] b")), (searching(), ["I"]))
 
 
 def back_shows_this_tabs_hunt_and_a_link_shows_the_one_that_moved_last(browser):
@@ -80,10 +73,10 @@ def back_shows_this_tabs_hunt_and_a_link_shows_the_one_that_moved_last(browser):
     tab.visit("bright-7")
     browser.open("survey-13").mark(2, WANDERER[1])
     tab.go(-1)
-    expect((tab.marks(), tab.is_warning()), ([True, False, False], False))
+    expect((tab.marks(), tab.is_warning()), ((True, False, False), False))
     tab.go(1)
     tab.visit("survey-13")
-    expect(tab.marks(), [True, True, False])
+    expect(tab.marks(), (True, True, False))
 
 
 def a_tab_with_no_room_for_its_own_copy_loses_no_move(browser):
@@ -92,14 +85,14 @@ def a_tab_with_no_room_for_its_own_copy_loses_no_move(browser):
     tab.fill_storage("sessionStorage")
     tab.mark(1, WANDERER[0])
     tab.reload()
-    expect((tab.marks(), tab.is_warning()), ([True, False, False], False))
+    expect((tab.marks(), tab.is_warning()), ((True, False, False), False))
 
     # Now only the page itself has the second mark.
     tab.fill_storage("sessionStorage")
     tab.fill_storage()
     tab.mark(2, WANDERER[1])
     tab.visit("bright-7")
-    expect((tab.go(-1), tab.marks(), tab.is_warning()), (True, [True, True, False], True))
+    expect((tab.go(-1), tab.marks(), tab.is_warning()), (True, (True, True, False), True))
 
 
 def the_warning_lasts_until_the_moves_are_saved(browser):
@@ -110,14 +103,14 @@ def the_warning_lasts_until_the_moves_are_saved(browser):
     tab.mark(2, WANDERER[1])
     for _ in range(2):
         tab.reload()
-        expect((tab.marks(), tab.is_warning()), ([True, True, False], True))
+        expect((tab.marks(), tab.is_warning()), ((True, True, False), True))
 
     tab.make_room()
     tab.mark(3, WANDERER[2])
     expect(tab.is_warning(), False)
     tab.reload()
     expect(tab.is_warning(), False)
-    expect(browser.open("survey-13").marks(), [True, True, True])
+    expect(browser.open("survey-13").marks(), (True, True, True))
 
 
 for case in [
