@@ -1,5 +1,6 @@
 """Plays the built site in a real Chromium, for what a page test can't do: going Back to a page as it
-was left, filling one kind of storage, and being killed.
+was left, filling one kind of storage, turning the wheel with Ctrl, refusing the clipboard, and being
+killed.
 """
 import contextlib
 import functools
@@ -239,6 +240,17 @@ class Tab:
         for plate, (across, down) in zip([2, 3], DRAGS[self.field()]):
             self.show(plate)
             self.drag((400, 300), (400 + across, 300 + down))
+
+    def win(self):
+        """Wins survey-13, once it's lined up."""
+        for plate in [1, 2, 3]:
+            self.mark(plate, WANDERER[plate - 1])
+        self.finish()
+
+    def type_name(self, name):
+        self.run("document.querySelector('.logbook input').select()")
+        self.call("Input.insertText", text=name)
+        self.settle()
 
     def finish(self):
         """Wins survey-13, once its wanderer is marked on each plate."""

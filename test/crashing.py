@@ -3,7 +3,7 @@
 import json
 import time
 
-from chromium import WANDERER, Browser, expect
+from chromium import Browser, expect
 
 # As it was saved before the catalog had a backup.
 EARLIER = {"entries": [
@@ -21,11 +21,8 @@ with Browser() as browser:
     tab = browser.open("survey-13")
     tab.line_up()
     time.sleep(7)
-    for plate in [1, 2, 3]:
-        tab.mark(plate, WANDERER[plate - 1])
-    tab.finish()
-    tab.run("document.querySelector('.logbook input').select()")
-    tab.call("Input.insertText", text="Mine")
+    tab.win()
+    tab.type_name("Mine")
     tab.click("Save name")
     tab.wait_until("document.body.textContent.includes('Mine is in your catalog.')")
     time.sleep(5)

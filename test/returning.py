@@ -1,6 +1,6 @@
 #!/usr/bin/env python3
 """Checks what a tab shows when it comes back to a hunt."""
-from chromium import DUST_ON_FIRST, WANDERER, Browser, expect, searching
+from chromium import DUST_ON_FIRST, WANDERER, Browser, Progress, expect, searching
 
 
 def back_shows_the_latest_moves_and_play_goes_on_from_them(browser):
@@ -66,6 +66,25 @@ def back_to_an_ended_hunt_that_was_begun_again_seals_plate_four(browser):
     expect((tab.progress(), tab.texts(".plate[aria-pressed=true] b")), (searching(), ["I"]))
 
 
+def back_shows_a_won_hunt_and_its_link_starts_afresh(browser):
+    def step_and_name():
+        return tab.progress().step, tab.run("document.querySelector('.logbook input').value")
+
+    tab = browser.open("survey-13")
+    tab.line_up()
+    tab.win()
+    tab.type_name("Mine")
+    tab.visit("deep-5")
+    expect((tab.go(-1), step_and_name()), (True, ("Name your world", "Mine")))
+    tab.reload()
+    expect(step_and_name(), ("Name your world", "Mine"))
+    tab.go(1)
+    tab.visit("survey-13")
+    expect(tab.progress(), Progress("Line up the plates"))
+    tab.show_catalog()
+    expect((tab.texts(".title b"), tab.texts("tbody .stars")), (["Mine"], ["★★★"]))
+
+
 def back_shows_this_tabs_hunt_and_a_link_shows_the_one_that_moved_last(browser):
     tab = browser.open("survey-13")
     tab.line_up()
@@ -118,6 +137,7 @@ for case in [
     a_page_with_no_link_shares_its_hunt_with_that_link,
     back_past_another_site_shows_the_latest_moves,
     back_to_an_ended_hunt_that_was_begun_again_seals_plate_four,
+    back_shows_a_won_hunt_and_its_link_starts_afresh,
     back_shows_this_tabs_hunt_and_a_link_shows_the_one_that_moved_last,
     a_tab_with_no_room_for_its_own_copy_loses_no_move,
     the_warning_lasts_until_the_moves_are_saved,

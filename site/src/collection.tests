@@ -1,5 +1,5 @@
 import test_tabs { BrowserTab, css, open_tab, wait }
-import ./helpers { discover, listed_names, open_field, show_catalog }
+import ./helpers { discover, listed_names, open_field, rename_listed, show_catalog }
 import ./rules/move { Move }
 import ./rules/plate { searched }
 import ./rules/survey13 { test_field }
@@ -53,13 +53,6 @@ fn open_discovered(field: Field) -> BrowserTab {
   tab = helpers.open_after(marks + [:report, :aim(wanderer.place_on(:fourth))], field)
   tab.click("Expose plate IV")
   tab
-}
-
-fn rename_listed(tab: BrowserTab, name: Str, new_name: Str) {
-  show_catalog(tab)
-  tab.click("Rename {name}")
-  tab.type("Name", new_name)
-  tab.click("Save name")
 }
 
 type Snapshot = List<(Text, Text?)>

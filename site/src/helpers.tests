@@ -3,6 +3,7 @@ import json
 import test_tabs { BrowserTab, TestColor, css, open_blank_tab, open_tab, wait }
 import ./paint/numerals { Numeral }
 import ./rules/field { Field }
+import ./rules/hint { Region }
 import ./rules/hunt { Hunt }
 import ./rules/move { Journal, Move }
 import ./rules/plate { Plate }
@@ -44,6 +45,13 @@ pub fn show_catalog(tab: BrowserTab) { tab.click(css("[role=tab]:last-child")) }
 pub fn listed_names(tab: BrowserTab) -> List<Text> {
   show_catalog(tab)
   tab.texts(css(".title b"))
+}
+
+pub fn rename_listed(tab: BrowserTab, name: Str, new_name: Str) {
+  show_catalog(tab)
+  tab.click("Rename {name}")
+  tab.type("Name", new_name)
+  tab.click("Save name")
 }
 
 pub fn shown_plate(tab: BrowserTab) -> Text {
@@ -117,6 +125,15 @@ pub fn note_at(tab: BrowserTab, place: Point) -> TestColor {
 
 // Whether there's a bold stroke here.
 pub fn is_inked(tab: BrowserTab, place: Point) -> Bool { note_at(tab, place).a > 220 }
+
+// Whether the eyepiece is clear in each corner of this part of it, and dim just to the left.
+pub fn shows_box(tab: BrowserTab, box: Region) -> Bool {
+  tab.hover("Flip")
+  [box.top + 6, box.bottom - 6].all(y => {
+    [box.left + 6, box.right - 6].all(x => note_at(tab, Point { x, y }).a == 0)
+      and note_at(tab, Point { x: box.left - 6, y }).a > 100
+  })
+}
 
 fn is_green(tab: BrowserTab, place: Point) -> Bool {
   color = note_at(tab, place)

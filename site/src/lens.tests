@@ -4,7 +4,7 @@ import ./helpers { click_at, drag_by, is_lit, mark_each, marks, open_aligned }
 import ./rules/field { Field, Level }
 import ./rules/hint { Region }
 import ./rules/hunt { Hunt, Stage }
-import ./rules/survey13 { true_places }
+import ./rules/survey13 { test_field, true_places }
 
 with test_tabs
 
@@ -38,6 +38,27 @@ test "a pinch zooms, and neither moves a loose plate nor marks anything" {
   helpers.align(tab)
   expect marks(tab).all(text => text == "Not marked yet")
   expect tab.count(css(".logbook .done")) == 1
+}
+
+fn zoom_buttons(tab: BrowserTab) -> List<Text> {
+  labels: List<Text> = ["Zoom in", "Zoom out", "Show all"]
+  labels.filter(label => tab.is_enabled(label))
+}
+
+// A page test can't hold Ctrl as it turns the wheel, so test/controls.py does that.
+test "a plain turn of the wheel begins no zoom, and the buttons are disabled at the zoom's limits" {
+  set_time_limit(120s)
+  tab = open_aligned()
+  tab.scroll_by(css("#viewer"), 0.0, -100.0)
+  expect zoom_buttons(tab) == ["Zoom in"]
+  for _ in 0..2 { tab.press("+") }
+  expect zoom_buttons(tab) == ["Zoom out", "Show all"]
+  tab.press("-")
+  expect zoom_buttons(tab) == ["Zoom in", "Zoom out", "Show all"]
+  tab.press("+")
+  tab.click("Show all")
+  expect zoom_buttons(tab) == ["Zoom in"]
+    and helpers.shows_from(tab, test_field, Point {}, scale: 1)
 }
 
 test "a confirmed report closes in on the third mark, and new plates zoom out again" {

@@ -166,6 +166,18 @@ test "undoing a mark and an aim costs no star" {
   expect tab.value("Name") == "Ozz" and tab.is_disabled("Undo")
 }
 
+test "each arrow key's aim is undone by itself, and with none left Enter exposes nothing" {
+  set_time_limit(120s)
+  tab = helpers.open_confirmed()
+  for key in ["shift+right", "shift+right", "z"] { tab.press(key) }
+  expect tab.is_enabled("Expose plate IV") and tab.is_enabled("Undo")
+  tab.press("z")
+  expect tab.is_disabled("Expose plate IV") and tab.is_disabled("Undo")
+  expect said(tab) == "Took back the last aim."
+  tab.press("enter")
+  expect tab.is_visible("You have time for 3 exposures.")
+}
+
 test "the page says what each undo took back, until the next move or new plates" {
   set_time_limit(120s)
   moves: List<(Move, Text)> = [

@@ -1,5 +1,6 @@
 import test_tabs { BrowserTab, css }
 import ../helpers { note_at, open_after, penciled_at }
+import ../rules/hint { Region }
 import ../rules/move { Move }
 import ../rules/survey13 { dust_on_first, true_places, variable_star }
 
@@ -73,4 +74,34 @@ test "with a note on every speck round the wanderer, no speck's middle is inked"
   tab.resize(each(1280, 360), 800)
   expect crowd.size > 30 and crowd.all(it => penciled_at(tab, it).a == 0)
   expect crowd.count(it => penciled_at(tab, it.plus(Point { x: 11, y: 7 })).a > 0) > 20
+}
+
+// A hint's shade is on the sheet above, so this looks at both sheets, along a diamond's four sides.
+fn look_of(tab: BrowserTab, speck: Point) -> Text {
+  sides = ink.diagonals.map(it => speck.plus(it.times(9)))
+  if sides.all(it => penciled_at(tab, it).a == 0) { return "hidden" }
+  expect sides.count(it => penciled_at(tab, it).a == 255) >= 3
+  if sides.all(it => note_at(tab, it).a == 0) { return "bright" }
+  expect sides.all(it => 100 < note_at(tab, it).a < 220)
+    and tab.count(css("#penciled ~ #notes")) == 1
+  "dimmed"
+}
+
+test "a hint dims just the notes outside its box, and hiding them leaves the sky there dim" {
+  set_time_limit(120s)
+  specks = [dust_on_first, true_places[0]]
+  tab = helpers.open_aligned()
+  for speck in specks { helpers.pencil_at(tab, "Suspect", :first, speck) }
+  tab.hover("Flip")
+  expect specks.map(it => look_of(tab, it)) == ["bright", "bright"]
+  tab.click("Hint (3)")
+  expect helpers.shows_box(tab, Region { left: 248, top: 0, right: 658, bottom: 344 })
+  for shown in ["1", "2"] {
+    tab.press(shown)
+    expect specks.map(it => look_of(tab, it)) == ["dimmed", "bright"]
+  }
+
+  tab.click("Hide notes")
+  expect specks.map(it => look_of(tab, it)) == ["hidden", "hidden"]
+  expect note_at(tab, dust_on_first).a > 100 and note_at(tab, true_places[0]).a == 0
 }

@@ -79,6 +79,16 @@ test "two tabs that are open at once both keep their discoveries" {
   expect listed_names(librarian) == ["Alaepe", "Hare", "Slowcoach"]
 }
 
+test "Rename's box follows another tab's rename too, until it's edited" {
+  (tab, other) = (open_catalog(two_worlds), open_catalog(two_worlds))
+  tab.click("Rename Zip")
+  helpers.rename_listed(other, "Zip", "Hare")
+  expect tab.value("Name") == "Hare"
+  tab.type("Name", "Dash")
+  helpers.rename_listed(other, "Hare", "Bolt")
+  expect tab.value("Name") == "Dash" and tab.is_visible("Rename Bolt")
+}
+
 test "an empty catalog leads back to the plates, which are as they were left" {
   tab = open_aligned()
   show_catalog(tab)

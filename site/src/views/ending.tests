@@ -1,5 +1,8 @@
 import test_tabs { BrowserTab, css, open_tab }
-import ../helpers { align, confirm, discover, expose_at, listed_names, open_confirmed, open_field }
+import ../helpers {
+  align, confirm, discover, expose_at, listed_names, open_confirmed, open_field, rename_listed,
+}
+import ../rules/point { Point }
 import ../rules/survey13 { true_places }
 
 with test_tabs
@@ -104,4 +107,38 @@ test "while the box is blank or too long, the world has the name that it had bef
   tab.type("Name", "Other")
   tab.click("Cancel")
   expect listed_names(tab) == ["Last Hope"] and listed_names(open_tab("/")) == ["Last Hope"]
+}
+
+fn heading_and_box(tab: BrowserTab) -> (Text, Text) {
+  (tab.texts(css(".world h4"))[0], tab.value("Name"))
+}
+
+test "the name box follows another tab's rename, unless it has been changed to something else" {
+  set_time_limit(120s)
+  player = open_field()
+  discover(player)
+  librarian = open_tab("/")
+  rename_listed(librarian, "Alaepe", "Other")
+  expect heading_and_box(player) == ("Other", "Other")
+  player.click("Save name")
+  expect heading_and_box(player) == ("Other", "Other") and listed_names(librarian) == ["Other"]
+  player.type("Name", "   ")
+  player.click("Flip")
+  rename_listed(librarian, "Other", "Third")
+  expect heading_and_box(player) == ("Third", "   ")
+}
+
+test "the logbook blames the dawn after three misses, but not after giving up" {
+  set_time_limit(120s)
+  dawn = "Dawn came before the telescope found it."
+  tab = open_confirmed()
+  for x in [100, 200, 300] { expose_at(tab, Point { x, y: 100 }) }
+  expect tab.has_text(css(".logbook"), dawn)
+  tab.reload()
+  expect tab.has_text(css(".logbook"), dawn) and listed_names(tab) == []
+
+  quitter = open_field()
+  expect helpers.is_at(quitter, "Line up the plates")
+  helpers.give_up(quitter)
+  expect quitter.is_visible("This one got away") and not quitter.has_text(css(".logbook"), "Dawn")
 }

@@ -1,5 +1,7 @@
 import test_tabs { BrowserTab, css }
-import ../helpers { answers, click_at, drag_by, is_inked, mark_each, marks, open_aligned }
+import ../helpers {
+  answers, click_at, drag_by, is_inked, mark_each, marks, open_aligned, shows_box,
+}
 import ../rules/field { Field }
 import ../rules/hint { Region }
 import ../rules/point { Point }
@@ -69,15 +71,6 @@ test "unmarking the wanderer after a false alarm doesn't say that it was dust" {
 }
 
 const bright = Field { level: :bright, number: 7 }
-
-// Whether the eyepiece is clear in each corner of this part of it, and dim just to the left.
-fn shows_box(tab: BrowserTab, box: Region) -> Bool {
-  tab.hover("Flip")
-  [box.top + 6, box.bottom - 6].all(y => {
-    [box.left + 6, box.right - 6].all(x => helpers.note_at(tab, Point { x, y }).a == 0)
-      and helpers.note_at(tab, Point { x: box.left - 6, y }).a > 100
-  })
-}
 
 test "a hint leaves the sweep only if its box doesn't fit the panel, and keeps the ticks" {
   set_time_limit(120s)
