@@ -1,15 +1,15 @@
 // The hunt that's under way.
 import browser
-import router
 import storage
-import widgets/toasts
 import ./collection
 import ./kept
+import ./link { forget_link, linked_field }
 import ./rules/field { Field, Level, most_fields }
 import ./rules/history { History }
 import ./rules/hunt { Hunt }
 import ./rules/move { Journal, Move }
 import ./session
+import ./tab_history
 
 var journal = opening_journal()
 var history: History = @journal.replay()
@@ -28,7 +28,7 @@ pub var is_unsaved = false
 pub var taken_back: Move? = none
 
 fn opening_journal() -> Journal {
-  (earlier, revisited) = (session.current(), session.field_of_page())
+  (earlier, revisited) = (session.current(), tab_history.field_of_page())
   field = linked_field()
     else revisited
     else return earlier else kept.played_last() else Journal { field: random_field(:bright) }
@@ -71,6 +71,7 @@ task arrive {
 fn turn_tab_here() {
   @is_unsaved = session.is_unsaved(@journal)
   session.turn_to(@journal, @is_unsaved)
+  tab_history.set_field_of_page(@journal.field)
 }
 
 fn open(take next: Journal) {
@@ -124,8 +125,8 @@ pub fn start(level: Level) {
   open(journal_for(random_field(level)))
   turn_tab_here()
 
-  // A link's field would come back at a reload, so this empties the query and keeps the path.
-  if router.query("field") is not none { router.replace("?") }
+  // A link's field would come back at a reload.
+  forget_link()
 }
 
 // Another tab may have moved in this field since, or begun it again.
@@ -133,13 +134,5 @@ fn is_own_hunt_kept() -> Bool {
   found = kept.find(@hunt.field) else return false
   not @hunt.is_over() and @journal.moves.starts_with(found.moves)
 }
-
-task explain_bad_link {
-  if router.query("field") is not none and linked_field() is none {
-    toasts.show("That link doesn't name a field, so here's another.", kind: :warning)
-  }
-}
-
-fn linked_field() -> Field? { Field.from_code(try router.query("field")) }
 
 fn random_field(level: Level) -> Field { Field { level, number: 1 + Random.below(most_fields) } }

@@ -4,6 +4,7 @@ import icons { Icon }
 import widgets/dialog
 import widgets/toasts
 import ../game
+import ../link { link_to }
 import ../rules/field { Level }
 
 pub view FieldActions() {
@@ -38,7 +39,7 @@ action ask_to_give_up() {
 action copy_link() {
   skip if running
 
-  link = "{window.location.origin}{window.location.pathname}?field={game.hunt.field.code()}"
+  link = link_to(game.hunt.field)
   if await Clipboard.write(link) {
     toasts.show("Copied. Whoever opens the link gets these same plates.")
   } else {
