@@ -2,6 +2,7 @@
 import icons { Icon }
 import ../game
 import ../rules/hunt { Stage }
+import ../saving
 import ./aligning { Aligning }
 import ./ending { Discovery, Loss }
 import ./field_actions { FieldActions }
@@ -15,7 +16,7 @@ pub view Logbook() {
       <p>"Three nights, one patch of sky. One of these specks is a world that nobody has seen."</p>
     </header>
     if game.hunt.stage == :lost { <Loss/> } else { <Steps/> }
-    if game.is_unsaved {
+    if saving.has_unsaved_moves {
       <p class="danger" role="status">
         "Your latest moves couldn't be saved, so keep this tab open."
       </p>

@@ -162,7 +162,7 @@ test "a hunt of thousands of moves is resumed and kept whole" {
   set_time_limit(120s)
   moves = List.filled_by(5000, i => Move.nudge(:second, Point { x: 1 - 2 * (i % 2) }))
   open_blank_tab()
-    .store(:local, key_of(test_field), json.encode(Journal { field: test_field, moves }))
+    .store(:local, kept_key(test_field), json.encode(Journal { field: test_field, moves }))
   open_aligned().close()
   tab = open_tab("/")
   expect is_at(tab, "Find the wanderer") and moves_of(tab)[..5000] == moves
