@@ -118,25 +118,25 @@ pub fn open_after(moves: [Move], field: Field = test_field) -> BrowserTab {
   tab
 }
 
-pub fn note_at(tab: BrowserTab, place: Point) -> TestColor {
+pub fn overlay_at(tab: BrowserTab, place: Point) -> TestColor {
   (x, y) = pixel_of(tab, place)
-  tab.color_at(css("#notes"), x, y)
+  tab.color_at(css("#overlay"), x, y)
 }
 
 // Whether there's a bold stroke here.
-pub fn is_inked(tab: BrowserTab, place: Point) -> Bool { note_at(tab, place).a > 220 }
+pub fn is_inked(tab: BrowserTab, place: Point) -> Bool { overlay_at(tab, place).a > 220 }
 
 // Whether the eyepiece is clear in each corner of this part of it, and dim just to the left.
 pub fn shows_box(tab: BrowserTab, box: Region) -> Bool {
   tab.hover("Flip")
   [box.top + 6, box.bottom - 6].all(y => {
-    [box.left + 6, box.right - 6].all(x => note_at(tab, Point { x, y }).a == 0)
-      and note_at(tab, Point { x: box.left - 6, y }).a > 100
+    [box.left + 6, box.right - 6].all(x => overlay_at(tab, Point { x, y }).a == 0)
+      and overlay_at(tab, Point { x: box.left - 6, y }).a > 100
   })
 }
 
 fn is_green(tab: BrowserTab, place: Point) -> Bool {
-  color = note_at(tab, place)
+  color = overlay_at(tab, place)
   color.a > 200 and color.g > color.r + 40
 }
 

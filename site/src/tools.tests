@@ -26,7 +26,7 @@ test "notes show on every plate, and the same tool removes one while the other r
   pencil_at(tab, "Rule out", :first, variable_star)
   for _ in searched {
     expect notes_on(tab, specks) == ["suspect", "suspect", "ruled out"] and marks(tab) == unmarked
-    expect specks.all(it => penciled_at(tab, it).a == 0 and helpers.note_at(tab, it).a == 0)
+    expect specks.all(it => penciled_at(tab, it).a == 0 and helpers.overlay_at(tab, it).a == 0)
     tab.click("Flip")
   }
 
@@ -121,7 +121,7 @@ test "a false alarm takes its specks' notes, and rubbing out the rest leaves mar
   expect helpers.is_inked(tab, true_places[0].plus(Point { x: 12 }))
   for crossed in [dust_on_second, dust_on_third] {
     tab.press("space")
-    cross = helpers.note_at(tab, crossed.plus(Point { x: 7, y: 7 }))
+    cross = helpers.overlay_at(tab, crossed.plus(Point { x: 7, y: 7 }))
     expect cross.a > 100 and cross.r > cross.b + 100
   }
 }

@@ -1,4 +1,4 @@
-// The strokes that the player's notes are made of. They keep their weight at any size or zoom.
+// The strokes of the notes and the overlay. They keep their weight at any size or zoom.
 import browser
 import math { tau }
 import ../rules/point { Point }

@@ -1,4 +1,4 @@
-// What the two canvases of the viewer have in common. Both are painted in plate units.
+// What the viewer's three canvases have in common. Each is painted in plate units.
 import browser
 import extra/zoomable/zoom { Zoom }
 import ../rules/plate { height, width }

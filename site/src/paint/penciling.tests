@@ -1,5 +1,5 @@
 import test_tabs { BrowserTab, css }
-import ../helpers { note_at, open_after, penciled_at }
+import ../helpers { overlay_at, open_after, penciled_at }
 import ../rules/hint { Region }
 import ../rules/move { Move }
 import ../rules/survey13 { dust_on_first, true_places, variable_star }
@@ -19,7 +19,7 @@ test "a suspect on the wanderer is drawn just as one on dust is" {
 
     // A neighbor may have made a gap in one side.
     expect bold.size >= 3 and bold.all(it => (it.r, it.g, it.b) == (227, 155, 255))
-    expect penciled_at(tab, speck).a == 0 and note_at(tab, speck.plus(Point { x: 12 })).a == 0
+    expect penciled_at(tab, speck).a == 0 and overlay_at(tab, speck.plus(Point { x: 12 })).a == 0
   }
 }
 
@@ -81,9 +81,9 @@ fn look_of(tab: BrowserTab, speck: Point) -> Text {
   sides = ink.diagonals.map(it => speck.plus(it.times(9)))
   if sides.all(it => penciled_at(tab, it).a == 0) { return "hidden" }
   expect sides.count(it => penciled_at(tab, it).a == 255) >= 3
-  if sides.all(it => note_at(tab, it).a == 0) { return "bright" }
-  expect sides.all(it => 100 < note_at(tab, it).a < 220)
-    and tab.count(css("#penciled ~ #notes")) == 1
+  if sides.all(it => overlay_at(tab, it).a == 0) { return "bright" }
+  expect sides.all(it => 100 < overlay_at(tab, it).a < 220)
+    and tab.count(css("#penciled ~ #overlay")) == 1
   "dimmed"
 }
 
@@ -103,5 +103,5 @@ test "a hint dims just the notes outside its box, and hiding them leaves the sky
 
   tab.click("Hide notes")
   expect specks.map(it => look_of(tab, it)) == ["hidden", "hidden"]
-  expect note_at(tab, dust_on_first).a > 100 and note_at(tab, true_places[0]).a == 0
+  expect overlay_at(tab, dust_on_first).a > 100 and overlay_at(tab, true_places[0]).a == 0
 }

@@ -338,7 +338,7 @@ spec fn is_nearest(
   }
 }
 
-// Checks all three marks. A wrong one is rubbed out, and what it was on is noted.
+// Checks all three marks. A wrong one is rubbed out, and gets a verdict of what it was on.
 pub fn Hunt.report(edit self) {
   claim if old @stage == :searching {
     (@stage == :predicting) == are_all_right(old @marks, old @sky)

@@ -1,5 +1,5 @@
 import test_tabs { css }
-import ../helpers { click_at, expose_at, is_inked, is_lit, note_at, open_confirmed, shown_plate }
+import ../helpers { click_at, expose_at, is_inked, is_lit, overlay_at, open_confirmed, shown_plate }
 import ../rules/point { Point }
 import ../rules/survey13 { true_places }
 
@@ -17,8 +17,8 @@ test "the path has a dot for the night that has no plate, and doesn't give away 
   tab = open_confirmed()
   [_, second, third, fourth] = true_places else panic("there are four plates")
   between = Point { x: (second.x + third.x) / 2, y: (second.y + third.y) / 2 + 2 }
-  expect note_at(tab, between).a > 100 and is_inked(tab, third.plus(Point { y: 12 }))
-  expect note_at(tab, fourth.plus(Point { y: 12 })).a == 0 and not is_lit(tab, fourth)
+  expect overlay_at(tab, between).a > 100 and is_inked(tab, third.plus(Point { y: 12 }))
+  expect overlay_at(tab, fourth.plus(Point { y: 12 })).a == 0 and not is_lit(tab, fourth)
 }
 
 test "carrying the line on at the same pace finds the wanderer on the fourth plate" {
@@ -53,10 +53,10 @@ test "the line to the aim has a dot for the night between, and a miss stays ring
   aim = third.plus(Point { y: 120 })
   click_at(tab, aim)
   dots =
-    [20, 24, 30, 40, 48, 60, 80].filter(y => note_at(tab, third.plus(Point { x: 2, y })).a > 100)
+    [20, 24, 30, 40, 48, 60, 80].filter(y => overlay_at(tab, third.plus(Point { x: 2, y })).a > 100)
   expect dots == [60]
 
   tab.click("Expose plate IV")
-  ring = note_at(tab, aim.plus(Point { x: 10, y: 10 }))
+  ring = overlay_at(tab, aim.plus(Point { x: 10, y: 10 }))
   expect ring.a > 50 and ring.r > ring.b
 }

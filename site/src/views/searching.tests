@@ -53,10 +53,10 @@ test "a false alarm says what each mark was really on" {
 test "hints dim the sky round the wanderer, and run out after three" {
   tab = open_aligned()
   corner = Point { x: 30, y: 30 }
-  expect tab.color_at(css("#notes"), 30.0, 30.0).a == 0
+  expect tab.color_at(css("#overlay"), 30.0, 30.0).a == 0
   for left in [3, 2, 1] { tab.click("Hint ({left})") }
-  expect tab.is_disabled("Hint (0)") and helpers.note_at(tab, corner).a > 100
-  for place in true_places[..3] { expect helpers.note_at(tab, place).a == 0 }
+  expect tab.is_disabled("Hint (0)") and helpers.overlay_at(tab, corner).a > 100
+  for place in true_places[..3] { expect helpers.overlay_at(tab, place).a == 0 }
 }
 
 test "unmarking the wanderer after a false alarm doesn't say that it was dust" {

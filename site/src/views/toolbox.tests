@@ -1,5 +1,5 @@
 import test_tabs { BrowserTab, css }
-import ../helpers { is_ringed, note_at, open_aligned, pencil_at }
+import ../helpers { is_ringed, overlay_at, open_aligned, pencil_at }
 import ../rules/plate { searched }
 import ../rules/point { Point }
 import ../rules/survey13 {
@@ -15,7 +15,7 @@ fn reading(tab: BrowserTab) -> Text { tab.texts(css(".reading")).join(" ") }
 // The pointer is moved off the plate first, so that there's no cursor.
 fn is_blank_round(tab: BrowserTab, center: Point) -> Bool {
   tab.hover("Flip")
-  List.filled_by(51, i => center.plus(at(i - 25, 0))).all(it => note_at(tab, it).a == 0)
+  List.filled_by(51, i => center.plus(at(i - 25, 0))).all(it => overlay_at(tab, it).a == 0)
 }
 
 test "the ruler rings the steady place for two marks, and measures II's mark when there are three" {
@@ -46,7 +46,7 @@ test "the ruler treats the wanderer as any other speck, and draws nothing at its
   helpers.mark_each(tab, true_places[..2])
   expect is_blank_round(tab, true_places[2]) and reading(tab) == ""
   tab.click("Ruler")
-  expect is_ringed(tab, true_places[2]) and note_at(tab, true_places[2]).a == 0
+  expect is_ringed(tab, true_places[2]) and overlay_at(tab, true_places[2]).a == 0
   expect reading(tab) == "The green ring is its steady place on plate III."
   helpers.click_at(tab, true_places[2])
   expect is_ringed(tab, true_places[1]) and is_blank_round(tab, true_places[3])
@@ -82,7 +82,7 @@ test "where the ruler's ring crosses a speck, it leaves the middle bare" {
     crossed = stars.first_where(it => 21.5 < it.minus(center).length() < 22.5) else continue
     tab = helpers.open_after([:mark(:first, stars[0]), :mark(:third, star)])
     tab.click("Ruler")
-    expect is_ringed(tab, center) and note_at(tab, crossed).a == 0
+    expect is_ringed(tab, center) and overlay_at(tab, crossed).a == 0
     return
   }
 

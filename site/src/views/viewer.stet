@@ -5,7 +5,7 @@ import ../eyepiece
 import ../game
 import ../lens
 import ../paint/ink { Ink }
-import ../paint/notes { Findings, Notes }
+import ../paint/overlay { Findings, Overlay }
 import ../paint/pen
 import ../paint/photograph { Photograph }
 import ../rules/plate { width }
@@ -26,7 +26,7 @@ pub view Viewer() {
     ruler_ring: tools.ruler_ring,
   }
 
-  live notes = Notes {
+  live overlay = Overlay {
     findings: @findings,
     plate: comparator.shown,
     cursor: eyepiece.cursor,
@@ -41,12 +41,12 @@ pub view Viewer() {
     @photograph.paint(pen.begin(canvas, lens.zoom) else return)
   }
 
-  task paint_notes {
-    restart on @notes, lens.zoom
+  task paint_overlay {
+    restart on @overlay, lens.zoom
 
     await next_draw()
     loop {
-      @notes.paint(ink_for(document.element("canvas#notes")) else return)
+      @overlay.paint(ink_for(document.element("canvas#overlay")) else return)
       await Window.wait_for(["resize"])
     }
   }
@@ -85,7 +85,7 @@ pub view Viewer() {
       aria-label="The stars on plate {comparator.shown.numeral}"
     ></canvas>
     <canvas id="penciled" width="1600" height="1200" aria-hidden="true"></canvas>
-    <canvas id="notes" width="1600" height="1200" aria-hidden="true"></canvas>
+    <canvas id="overlay" width="1600" height="1200" aria-hidden="true"></canvas>
   </div>
 }
 

@@ -1,4 +1,6 @@
-// Paints the player's notes, on a clear sheet over the photograph.
+// Paints the top sheet, which lies over the photograph and the notes. During the search it has the
+// marks, the crosses of false alarms, the ruler's ring, the cursor and the hint. Then it has the
+// path.
 import browser
 import ../rules/hint { Region }
 import ../rules/hunt { Hunt }
@@ -19,9 +21,9 @@ const ruler_radius = 22
 pub data Findings { hunt: Hunt, penciled: Map<Point, Note>, ruler_ring: Point? }
 
 // `cursor` is where the pointer is, or where the keys have put it.
-pub data Notes { findings: Findings, plate: Plate, cursor: Point?, shows_cursor: Bool }
+pub data Overlay { findings: Findings, plate: Plate, cursor: Point?, shows_cursor: Bool }
 
-pub fn Notes.paint(self, ink: Ink) {
+pub fn Overlay.paint(self, ink: Ink) {
   hunt = @findings.hunt
   match hunt.stage {
     :aligning => return
@@ -31,7 +33,7 @@ pub fn Notes.paint(self, ink: Ink) {
   }
 }
 
-fn Notes.paint_search(self, ink: Ink) {
+fn Overlay.paint_search(self, ink: Ink) {
   hunt = @findings.hunt
   ink.choose(:red, :faint)
   for mistake in hunt.mistakes {
@@ -81,7 +83,7 @@ pub fn Findings.paint_penciled(self, ink: Ink) {
 }
 
 // The ring shows which speck a click would choose.
-fn Notes.paint_cursor(self, ink: Ink, cursor: Point) {
+fn Overlay.paint_cursor(self, ink: Ink, cursor: Point) {
   ink.choose(:chalk, :faint)
   if @findings.hunt.speck_near(@plate, cursor) is some(speck) { ink.ring(speck, mark_radius + 3) }
   ink.choose(:chalk, :bold)

@@ -1,5 +1,5 @@
 import test_tabs { BrowserTab, css, open_tab, wait }
-import ../helpers { click_at, drag_by, note_at }
+import ../helpers { click_at, drag_by, overlay_at }
 import ../rules/exposure { Exposure }
 import ../rules/field { Field }
 import ../rules/survey13 { true_places }
@@ -16,7 +16,7 @@ test "the numeral of plate I's mark doesn't cover the wanderer on plate II" {
 
   click_at(tab, hunt.sky.wanderer.place_on(:first))
   tab.click("Flip")
-  expect note_at(tab, hunt.sky.wanderer.place_on(:second)).a == 0
+  expect overlay_at(tab, hunt.sky.wanderer.place_on(:second)).a == 0
 }
 
 // A numeral is written about this far above its mark, if there's room.
@@ -44,7 +44,7 @@ test "no mark, numeral or cross is inked over any speck, on a wide screen or a p
   for shown in searched {
     for image in exposure.images(sky, shown, Exposure { depth: 100, blur: 10 }) {
       if awkward[..6].any(mark => mark.is_within(50, image.place)) {
-        expect note_at(tab, image.place).a == 0
+        expect overlay_at(tab, image.place).a == 0
       }
     }
 
@@ -61,7 +61,7 @@ test "the largest star keeps its ring, and a hint dims the specks outside it" {
   click_at(tab, star.place)
   for left in [3, 2, 1] { tab.click("Hint ({left})") }
   expect helpers.is_inked(tab, star.place.plus(Point { x: 12 }))
-  expect 100 < note_at(tab, star.place).a < 220
+  expect 100 < overlay_at(tab, star.place).a < 220
 }
 
 // Its wanderer goes straight up, by about as far as a numeral is from its mark.
@@ -82,7 +82,7 @@ test "neither of two close marks has its numeral inside the other's ring" {
   for _ in searched {
     for mark in climbing_marks {
       for y in -8..=8 by 2 {
-        for x in -4..=4 by 2 { expect note_at(tab, mark.plus(Point { x, y })).a == 0 }
+        for x in -4..=4 by 2 { expect overlay_at(tab, mark.plus(Point { x, y })).a == 0 }
       }
     }
 
@@ -100,12 +100,12 @@ test "on each plate, both numerals have all their strokes and the specks round t
   for shown in searched {
     for i, numeral in numerals.place(rings, specks_on(hunt, searched, pixel), upward, pixel) {
       for drop in [-2.5, 0.0, 2.5] {
-        expect helpers.count_strokes(tab, "#notes", numeral, pixel, drop) == i + 1
+        expect helpers.count_strokes(tab, "#overlay", numeral, pixel, drop) == i + 1
       }
     }
 
     for image in exposure.images(hunt.sky, shown, Exposure { depth: 100, blur: 10 }) {
-      if image.place.is_within(90, climbing_marks[0]) { expect note_at(tab, image.place).a == 0 }
+      if image.place.is_within(90, climbing_marks[0]) { expect overlay_at(tab, image.place).a == 0 }
     }
 
     tab.click("Flip")
@@ -124,7 +124,7 @@ fn is_bare(tab: BrowserTab, place: Point, reach: Int) -> Bool {
   compass.all(
     ray => List
       .filled_by(reach + 1, i => place.plus(ray.times(i)))
-      .all(it => note_at(tab, it).a == 0)
+      .all(it => overlay_at(tab, it).a == 0)
   )
 }
 
@@ -140,7 +140,7 @@ test "the keys' crosshair shows round the wanderer, and leaves its middle bare" 
 test "a crosshair that's beside the wanderer doesn't cover it with a ray" {
   tab = helpers.open_aligned()
   steer_to(tab, true_places[0].minus(Point { x: 6 }))
-  expect note_at(tab, true_places[0]).a == 0
+  expect overlay_at(tab, true_places[0]).a == 0
 }
 
 test "wherever the cursor is, it inks no speck, and the crosshair's own middle is open" {
@@ -157,7 +157,7 @@ test "wherever the cursor is, it inks no speck, and the crosshair's own middle i
   for ray in compass {
     steer_to(tab, crowded.plus(ray.times(7)))
     for speck in specks {
-      if speck.is_within(40, crowded) { expect note_at(tab, speck).a == 0 }
+      if speck.is_within(40, crowded) { expect overlay_at(tab, speck).a == 0 }
     }
   }
 
