@@ -146,9 +146,9 @@ pub fn is_ringed(tab: BrowserTab, center: Point) -> Bool {
   sides.count(side => is_green(tab, center.plus(side))) >= 3
 }
 
-pub fn penciled_at(tab: BrowserTab, place: Point) -> TestColor {
+pub fn note_ink_at(tab: BrowserTab, place: Point) -> TestColor {
   (x, y) = pixel_of(tab, place)
-  tab.color_at(css("#penciled"), x, y)
+  tab.color_at(css("#notes"), x, y)
 }
 
 // What's drawn round each speck: a suspect's diamond, a ruled-out place's square, or nothing.
@@ -166,7 +166,7 @@ pub fn notes_on(tab: BrowserTab, specks: [Point]) -> List<Text> {
 
 // A neighbor may have made a gap on one side.
 fn is_outlined(tab: BrowserTab, speck: Point, steps: [Point]) -> Bool {
-  steps.all(step => [step, step.times(-1)].any(it => penciled_at(tab, speck.plus(it)).a > 60))
+  steps.all(step => [step, step.times(-1)].any(it => note_ink_at(tab, speck.plus(it)).a > 60))
 }
 
 // Counts the upright strokes that a line through a numeral crosses, `drop` pixels below its middle.

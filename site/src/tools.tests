@@ -1,6 +1,6 @@
 import test_tabs { BrowserTab, css, wait }
 import ./helpers {
-  click_at, current_panel, marks, notes_on, open_aligned, pencil_at, penciled_at, shows_from,
+  click_at, current_panel, marks, notes_on, open_aligned, pencil_at, note_ink_at, shows_from,
   ticked_panels,
 }
 import ./rules/field { Field }
@@ -26,7 +26,7 @@ test "notes show on every plate, and the same tool removes one while the other r
   pencil_at(tab, "Rule out", :first, variable_star)
   for _ in searched {
     expect notes_on(tab, specks) == ["suspect", "suspect", "ruled out"] and marks(tab) == unmarked
-    expect specks.all(it => penciled_at(tab, it).a == 0 and helpers.overlay_at(tab, it).a == 0)
+    expect specks.all(it => note_ink_at(tab, it).a == 0 and helpers.overlay_at(tab, it).a == 0)
     tab.click("Flip")
   }
 

@@ -29,10 +29,10 @@ test "Z puts back a mark that was replaced, and the ruler's ring, while Blink ru
 }
 
 // This reaches far enough to take in a note's numeral.
-fn penciling_round(tab: BrowserTab, speck: Point) -> List<Int> {
+fn note_ink_round(tab: BrowserTab, speck: Point) -> List<Int> {
   (x, y) = helpers.pixel_of(tab, speck)
   List.filled_by(9 * 33, i => {
-    tab.color_at(css("#penciled"), x + F64(i % 33 * 2 - 32), y + F64(i / 33 * 8 - 32)).a
+    tab.color_at(css("#notes"), x + F64(i % 33 * 2 - 32), y + F64(i / 33 * 8 - 32)).a
   })
 }
 
@@ -41,11 +41,11 @@ test "undoing a ruling out brings back the marks, and the suspect with its own n
   tab = open_aligned()
   helpers.mark_each(tab, [variable_star, variable_star])
   pencil_at(tab, "Suspect", :second, variable_star)
-  suspected = penciling_round(tab, variable_star)
+  suspected = note_ink_round(tab, variable_star)
   pencil_at(tab, "Rule out", :third, variable_star)
   expect marked(tab) == [false, false, false]
   tab.click("Undo")
-  expect marked(tab) == [true, true, false] and penciling_round(tab, variable_star) == suspected
+  expect marked(tab) == [true, true, false] and note_ink_round(tab, variable_star) == suspected
   tab.click("Undo")
   expect marked(tab) == [true, true, false] and notes_on(tab, [variable_star]) == ["none"]
   tab.click("Undo")
@@ -54,7 +54,7 @@ test "undoing a ruling out brings back the marks, and the suspect with its own n
   // The samples above can tell one numeral from another.
   pencil_at(tab, "Mark", :second, variable_star)
   pencil_at(tab, "Suspect", :third, variable_star)
-  expect penciling_round(tab, variable_star) != suspected
+  expect note_ink_round(tab, variable_star) != suspected
 }
 
 test "one Ctrl+Z brings back all that was rubbed out, and undoing a note shows the hidden ones" {

@@ -3,22 +3,12 @@
 // path.
 import browser
 import ../rules/hint { Region }
-import ../rules/hunt { Hunt }
-import ../rules/pencil { Note }
-import ../rules/plate { Plate, height, searched, width }
+import ../rules/plate { Plate, height, width }
 import ../rules/point { Point }
+import ./findings { Findings, ruler_radius }
 import ./ink { Ink, compass, diagonals, mark_radius }
-import ./numerals { Numeral, Ring, Speck, specks_on }
+import ./numerals { specks_on }
 import ./path
-import ./penciling
-
-const upward = Point { y: -1 }
-
-// The ruler's ring goes outside a mark and a note, which may have the same center.
-const ruler_radius = 22
-
-// What stays as it is through a flip. `penciled` has the suspects and ruled-out places that show.
-pub data Findings { hunt: Hunt, penciled: Map<Point, Note>, ruler_ring: Point? }
 
 // `cursor` is where the pointer is, or where the keys have put it.
 pub data Overlay { findings: Findings, plate: Plate, cursor: Point?, shows_cursor: Bool }
@@ -58,28 +48,6 @@ fn Overlay.paint_search(self, ink: Ink) {
   // Any speck may be the wanderer, so the ink is rubbed off them all alike.
   ink.rub_off(specks_on(hunt, [@plate], ink.pixel))
   if hunt.hinted_region() is some(region) { paint_hint(ink, region) }
-}
-
-fn Findings.marks(self) -> List<Ring> {
-  searched.filter_map(plate => some(Ring { plate, center: try @hunt.mark_on(plate) }))
-}
-
-fn Findings.ruler_outline(self) -> List<Speck> {
-  center = @ruler_ring else return []
-  [Speck { center, radius: F64(ruler_radius) }]
-}
-
-// The numerals keep off the specks of all three plates, so that they don't jump at a flip.
-fn Findings.mark_numerals(self, pixel: F64) -> List<Numeral> {
-  obstacles = specks_on(@hunt, searched, pixel) + penciling.outlines(@penciled) + @ruler_outline()
-  numerals.place(@marks(), obstacles, upward, pixel)
-}
-
-pub fn Findings.paint_penciled(self, ink: Ink) {
-  if @penciled.is_empty() { return }
-  rings = @marks().map(ring => Speck { center: ring.center, radius: F64(mark_radius) })
-  taken = rings + @ruler_outline() + @mark_numerals(ink.pixel).map(numeral => numeral.outline())
-  penciling.paint(ink, @hunt, @penciled, taken)
 }
 
 // The ring shows which speck a click would choose.

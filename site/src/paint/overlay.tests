@@ -2,7 +2,10 @@ import test_tabs { BrowserTab, css, open_tab, wait }
 import ../helpers { click_at, drag_by, overlay_at }
 import ../rules/exposure { Exposure }
 import ../rules/field { Field }
+import ../rules/hunt { Hunt }
+import ../rules/plate { searched }
 import ../rules/survey13 { true_places }
+import ./numerals { Ring }
 
 with test_tabs
 
@@ -97,8 +100,9 @@ test "on each plate, both numerals have all their strokes and the specks round t
   pixel = 800.0 / tab.bounding_box(css("#viewer")).width.round()
   hunt = Hunt(climbing_field)
   rings = List.filled_by(2, i => Ring { plate: searched[i], center: climbing_marks[i] })
+  placed = numerals.place(rings, numerals.specks_on(hunt, searched, pixel), Point { y: -1 }, pixel)
   for shown in searched {
-    for i, numeral in numerals.place(rings, specks_on(hunt, searched, pixel), upward, pixel) {
+    for i, numeral in placed {
       for drop in [-2.5, 0.0, 2.5] {
         expect helpers.count_strokes(tab, "#overlay", numeral, pixel, drop) == i + 1
       }

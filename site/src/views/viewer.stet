@@ -4,8 +4,9 @@ import ../comparator
 import ../eyepiece
 import ../game
 import ../lens
+import ../paint/findings { Findings }
 import ../paint/ink { Ink }
-import ../paint/overlay { Findings, Overlay }
+import ../paint/overlay { Overlay }
 import ../paint/pen
 import ../paint/photograph { Photograph }
 import ../rules/plate { width }
@@ -22,7 +23,7 @@ pub view Viewer() {
 
   live findings = Findings {
     hunt: game.hunt,
-    penciled: tools.shown_notes,
+    notes: tools.shown_notes,
     ruler_ring: tools.ruler_ring,
   }
 
@@ -51,12 +52,12 @@ pub view Viewer() {
     }
   }
 
-  task paint_penciled {
+  task paint_notes {
     restart on @findings, lens.zoom
 
     await next_draw()
     loop {
-      @findings.paint_penciled(ink_for(document.element("canvas#penciled")) else return)
+      @findings.paint_notes(ink_for(document.element("canvas#notes")) else return)
       await Window.wait_for(["resize"])
     }
   }
@@ -84,7 +85,7 @@ pub view Viewer() {
       role="img"
       aria-label="The stars on plate {comparator.shown.numeral}"
     ></canvas>
-    <canvas id="penciled" width="1600" height="1200" aria-hidden="true"></canvas>
+    <canvas id="notes" width="1600" height="1200" aria-hidden="true"></canvas>
     <canvas id="overlay" width="1600" height="1200" aria-hidden="true"></canvas>
   </div>
 }

@@ -1,5 +1,5 @@
 import test_tabs { BrowserTab, css }
-import ../helpers { overlay_at, open_after, penciled_at }
+import ../helpers { overlay_at, open_after, note_ink_at }
 import ../rules/hint { Region }
 import ../rules/move { Move }
 import ../rules/survey13 { dust_on_first, true_places, variable_star }
@@ -14,12 +14,12 @@ test "a suspect on the wanderer is drawn just as one on dust is" {
   set_time_limit(120s)
   tab = open_after([:suspect(:first, dust_on_first), :suspect(:first, true_places[0])])
   for speck in [dust_on_first, true_places[0]] {
-    sides = ink.diagonals.map(it => penciled_at(tab, speck.plus(it.times(9))))
+    sides = ink.diagonals.map(it => note_ink_at(tab, speck.plus(it.times(9))))
     bold = sides.filter(it => it.a == 255)
 
     // A neighbor may have made a gap in one side.
     expect bold.size >= 3 and bold.all(it => (it.r, it.g, it.b) == (227, 155, 255))
-    expect penciled_at(tab, speck).a == 0 and overlay_at(tab, speck.plus(Point { x: 12 })).a == 0
+    expect note_ink_at(tab, speck).a == 0 and overlay_at(tab, speck.plus(Point { x: 12 })).a == 0
   }
 }
 
@@ -32,7 +32,7 @@ test "a suspect's numeral has the strokes of the plate that it was noted on, on 
   numeral =
     numerals.place_beside(Ring { plate: noted, center: variable_star }, reach, specks, pixel)
   for _ in searched {
-    expect helpers.count_strokes(tab, "#penciled", numeral, pixel, 0.0) == Int(noted) + 1
+    expect helpers.count_strokes(tab, "#notes", numeral, pixel, 0.0) == Int(noted) + 1
     tab.click("Flip")
   }
 }
@@ -50,11 +50,11 @@ test "a ruled-out place looks the same on each plate, though one plate's dust li
     [Point { x: i, y: 11 }, Point { x: i, y: -11 }, Point { x: 11, y: i }, Point { x: -11, y: i }]
   })
 
-  first = edge.map(it => penciled_at(tab, star.plus(it)))
-  expect first.any(it => it.a > 100) and penciled_at(tab, gap).a == 0
+  first = edge.map(it => note_ink_at(tab, star.plus(it)))
+  expect first.any(it => it.a > 100) and note_ink_at(tab, gap).a == 0
   for _ in 0..2 {
     tab.click("Flip")
-    expect edge.map(it => penciled_at(tab, star.plus(it))) == first
+    expect edge.map(it => note_ink_at(tab, star.plus(it))) == first
   }
 }
 
@@ -72,18 +72,18 @@ test "with a note on every speck round the wanderer, no speck's middle is inked"
 
   tab = open_after(moves)
   tab.resize(each(1280, 360), 800)
-  expect crowd.size > 30 and crowd.all(it => penciled_at(tab, it).a == 0)
-  expect crowd.count(it => penciled_at(tab, it.plus(Point { x: 11, y: 7 })).a > 0) > 20
+  expect crowd.size > 30 and crowd.all(it => note_ink_at(tab, it).a == 0)
+  expect crowd.count(it => note_ink_at(tab, it.plus(Point { x: 11, y: 7 })).a > 0) > 20
 }
 
 // A hint's shade is on the sheet above, so this looks at both sheets, along a diamond's four sides.
 fn look_of(tab: BrowserTab, speck: Point) -> Text {
   sides = ink.diagonals.map(it => speck.plus(it.times(9)))
-  if sides.all(it => penciled_at(tab, it).a == 0) { return "hidden" }
-  expect sides.count(it => penciled_at(tab, it).a == 255) >= 3
+  if sides.all(it => note_ink_at(tab, it).a == 0) { return "hidden" }
+  expect sides.count(it => note_ink_at(tab, it).a == 255) >= 3
   if sides.all(it => overlay_at(tab, it).a == 0) { return "bright" }
   expect sides.all(it => 100 < overlay_at(tab, it).a < 220)
-    and tab.count(css("#penciled ~ #overlay")) == 1
+    and tab.count(css("#notes ~ #overlay")) == 1
   "dimmed"
 }
 

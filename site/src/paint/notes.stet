@@ -1,5 +1,5 @@
-// Paints the suspects and the ruled-out places. They have a sheet of their own, which is the same
-// over each plate, so that nothing on it winks.
+// Paints the notes, which are the suspects and the ruled-out places. They have a sheet of their
+// own, which is the same over each plate, so that nothing on it winks.
 import ../rules/hunt { Hunt }
 import ../rules/pencil { Note }
 import ../rules/plate { searched }
