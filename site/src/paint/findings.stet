@@ -6,7 +6,7 @@ import ../rules/plate { searched }
 import ../rules/point { Point }
 import ./ink { Ink, mark_radius }
 import ./notes
-import ./numerals { Numeral, Ring, Speck, specks_on }
+import ./numerals { Disc, Numeral, Ring, specks_on }
 
 const upward = Point { y: -1 }
 
@@ -20,9 +20,9 @@ pub fn Findings.marks(self) -> List<Ring> {
   searched.filter_map(plate => some(Ring { plate, center: try @hunt.mark_on(plate) }))
 }
 
-fn Findings.ruler_outline(self) -> List<Speck> {
+fn Findings.ruler_outline(self) -> List<Disc> {
   center = @ruler_ring else return []
-  [Speck { center, radius: F64(ruler_radius) }]
+  [Disc { center, radius: F64(ruler_radius) }]
 }
 
 // The numerals keep off the specks of all three plates, so that they don't jump at a flip.
@@ -33,7 +33,7 @@ pub fn Findings.mark_numerals(self, pixel: F64) -> List<Numeral> {
 
 pub fn Findings.paint_notes(self, ink: Ink) {
   if @notes.is_empty() { return }
-  rings = @marks().map(ring => Speck { center: ring.center, radius: F64(mark_radius) })
+  rings = @marks().map(ring => Disc { center: ring.center, radius: F64(mark_radius) })
   taken = rings + @ruler_outline() + @mark_numerals(ink.pixel).map(numeral => numeral.outline())
   notes.paint(ink, @hunt, @notes, taken)
 }

@@ -2,7 +2,7 @@
 import browser
 import math { tau }
 import ../rules/point { Point }
-import ./numerals { Numeral, Speck }
+import ./numerals { Disc, Numeral }
 import ./pen { Pen }
 
 pub const mark_radius = 12
@@ -44,9 +44,9 @@ pub fn Ink.ring(self, center: Point, radius: Int) {
   @pen.stroke()
 }
 
-fn Ink.disc(self, center: Point, radius: F64) {
+fn Ink.fill(self, disc: Disc) {
   @pen.begin_path()
-  @pen.arc(center.x, center.y, radius, 0, tau)
+  @pen.arc(disc.center.x, disc.center.y, disc.radius, 0, tau)
   @pen.fill()
 }
 
@@ -80,10 +80,10 @@ pub fn Ink.write(self, text: Str, room: Numeral) {
   @pen.fill_text(text, F64(room.center.x), F64(room.center.y) + 5.0 * @pixel, 2.0 * room.across)
 }
 
-pub fn Ink.rub_off(self, specks: [Speck]) {
+pub fn Ink.rub_off(self, discs: [Disc]) {
   @pen.save()
   @pen.global_composite_operation = :destination_out
   @choose(:chalk, :bold)
-  for speck in specks { @disc(speck.center, speck.radius) }
+  for disc in discs { @fill(disc) }
   @pen.restore()
 }

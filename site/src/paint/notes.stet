@@ -5,7 +5,7 @@ import ../rules/pencil { Note }
 import ../rules/plate { searched }
 import ../rules/point { Point }
 import ./ink { Ink }
-import ./numerals { Ring, Speck, specks_on }
+import ./numerals { Disc, Ring, specks_on }
 
 // How far a note reaches from its speck. A mark's ring fits inside a diamond.
 const reach = 18
@@ -20,12 +20,12 @@ const square = [
 ]
 
 // What a numeral should keep off, as it keeps off the specks.
-pub fn outlines(notes: Map<Point, Note>) -> List<Speck> {
-  notes.map((center, _) => Speck { center, radius: F64(reach) })
+pub fn outlines(notes: Map<Point, Note>) -> List<Disc> {
+  notes.map((center, _) => Disc { center, radius: F64(reach) })
 }
 
 // `taken` is where there's other ink, such as a mark's.
-pub fn paint(ink: Ink, hunt: Hunt, notes: Map<Point, Note>, taken: [Speck]) {
+pub fn paint(ink: Ink, hunt: Hunt, notes: Map<Point, Note>, taken: [Disc]) {
   specks = specks_on(hunt, searched, ink.pixel)
   var obstacles = specks + outlines(notes) + taken
   for center, note in notes {

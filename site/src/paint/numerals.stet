@@ -8,16 +8,17 @@ import ./ink { mark_radius }
 
 pub data Ring { plate: Plate, center: Point }
 
-// The bright part of an image, which has to be left bare.
-pub data Speck { center: Point, radius: F64 }
+// A round patch to keep off. It may cover a speck, a ring, a note or a numeral.
+pub data Disc { center: Point, radius: F64 }
 
-// `pixel` is the size of one of the screen's pixels.
-pub fn specks_on(hunt: Hunt, plates: [Plate], pixel: F64) -> List<Speck> {
+// The bright part of each image, which has to be left bare. `pixel` is the size of one of the
+// screen's pixels.
+pub fn specks_on(hunt: Hunt, plates: [Plate], pixel: F64) -> List<Disc> {
   conditions = exposure.exposures(hunt.field)
   images = plates.flat_map(plate => exposure.images(hunt.sky, plate, conditions[Int(plate)]))
 
   // The whole of a large star's core would take its own ring with it.
-  images.map(image => Speck {
+  images.map(image => Disc {
     center: image.place,
     radius: 0.45 * F64(min(image.radius, mark_radius)) + 0.6 * pixel,
   })
@@ -41,11 +42,11 @@ table half_width(plate: Plate) -> F64 {
 }
 
 // There's a numeral for each ring, in order. Each goes toward `side` if there's room there.
-pub fn place(rings: [Ring], specks: [Speck], side: Point, pixel: F64) -> List<Numeral> {
+pub fn place(rings: [Ring], obstacles: [Disc], side: Point, pixel: F64) -> List<Numeral> {
   var placed = List<Numeral>()
   for ring in rings {
     choices = choices_round(ring, mark_radius, gaps, side, pixel)
-    near = within_reach(specks, ring, choices)
+    near = within_reach(obstacles, ring, choices)
     others = rings.filter(it => it.center != ring.center)
 
     // In a crowd every choice has some fault, so they're weighed with the worst first. A numeral
@@ -69,16 +70,16 @@ pub fn place(rings: [Ring], specks: [Speck], side: Point, pixel: F64) -> List<Nu
 
 // There may be hundreds of suspects, so a numeral of theirs tries only the places that are right by
 // its outline. It goes below if there's room.
-pub fn place_beside(ring: Ring, radius: Int, obstacles: [Speck], pixel: F64) -> Numeral {
+pub fn place_beside(ring: Ring, radius: Int, obstacles: [Disc], pixel: F64) -> Numeral {
   choices = choices_round(ring, radius, [2.0], Point { y: 1 }, pixel)
   near = within_reach(obstacles, ring, choices)
   choices.min_by(it => (not it.is_on_plate(), it.depth_in(near))) else panic("there are no choices")
 }
 
-fn within_reach(specks: [Speck], ring: Ring, choices: [Numeral]) -> List<Speck> {
+fn within_reach(obstacles: [Disc], ring: Ring, choices: [Numeral]) -> List<Disc> {
   reach = choices.map(it => it.distance_to(ring) + it.across + it.down).max()
     else panic("there are no choices")
-  specks.filter(it => it.center.minus(ring.center).length() < reach + it.radius)
+  obstacles.filter(it => it.center.minus(ring.center).length() < reach + it.radius)
 }
 
 // The closest come first, and of those, the ones that turn least from `side`.
@@ -100,10 +101,10 @@ fn choices_round(
 }
 
 // A disc round it, for other numerals to keep off.
-pub fn Numeral.outline(self) -> Speck { Speck { center: @center, radius: @across + @down } }
+pub fn Numeral.outline(self) -> Disc { Disc { center: @center, radius: @across + @down } }
 
-fn Numeral.depth_in(self, specks: [Speck]) -> F64 {
-  specks.sum(it => max(it.radius - @gap_to(it.center), 0.0))
+fn Numeral.depth_in(self, obstacles: [Disc]) -> F64 {
+  obstacles.sum(it => max(it.radius - @gap_to(it.center), 0.0))
 }
 
 fn Numeral.is_on_plate(self) -> Bool {

@@ -11,15 +11,15 @@ import ./track { Track }
 // How many places a light is offered before it's dropped.
 const tries_per_light = 40
 
-// Dust and variable stars are of the wanderer's own size, so that size doesn't give it away.
-table suspect_radii(level: Level) -> (Radius, Radius) {
+// The wanderer, the dust and the variable stars all have these sizes, so size gives nothing away.
+table lookalike_radii(level: Level) -> (Radius, Radius) {
   :bright => (9, 12)
   :survey => (7, 10)
   :deep   => (6, 8)
 }
 
-spec fn is_suspect_size(radius: Int, level: Level) -> Bool {
-  suspect_radii(level).0 <= radius <= suspect_radii(level).1
+spec fn is_lookalike_size(radius: Int, level: Level) -> Bool {
+  lookalike_radii(level).0 <= radius <= lookalike_radii(level).1
 }
 
 // On one of the plates that are searched it's as bright as the wanderer, and on another it's faint.
@@ -28,12 +28,12 @@ spec fn flares_and_fades(curve: [Percent; 4]) -> Bool {
 }
 
 spec fn imitates_wanderer(radius: Radius, nature: Nature, level: Level) -> Bool {
-  is_suspect_size(radius, level) and if nature is :variable(curve) { flares_and_fades(curve) }
+  is_lookalike_size(radius, level) and if nature is :variable(curve) { flares_and_fades(curve) }
 }
 
 // All the dust and the variable stars imitate the wanderer, and are wholly on the glass as it is.
 spec fn has_good_impostors(sky: Sky, level: Level) -> Bool {
-  is_suspect_size(sky.wanderer.radius, level) and every light in sky.lights {
+  is_lookalike_size(sky.wanderer.radius, level) and every light in sky.lights {
     light.nature is :star
       or (imitates_wanderer(light.radius, light.nature, level)
         and is_inside(light.place, light.radius))
@@ -54,7 +54,7 @@ pub fn generate(field: Field) -> Sky {
     // Each light that's added keeps the claim above.
     invariant has_good_impostors(sky, level)
 
-    scatter(edit sky, edit rng, suspect_radius(edit rng, level), :variable(light_curve(edit rng)))
+    scatter(edit sky, edit rng, lookalike_radius(edit rng, level), :variable(light_curve(edit rng)))
   }
 
   // The plates take turns, or the last would get only the places that the others had left safe.
@@ -62,7 +62,7 @@ pub fn generate(field: Field) -> Sky {
     invariant has_good_impostors(sky, level)
 
     for plate in Plate.all {
-      scatter(edit sky, edit rng, suspect_radius(edit rng, level), :dust(plate))
+      scatter(edit sky, edit rng, lookalike_radius(edit rng, level), :dust(plate))
     }
   }
 
@@ -101,7 +101,7 @@ fn random_wanderer(edit rng: Rng, level: Level) -> Wanderer {
     y: random_start(edit rng, travel.y, height),
   }
 
-  Wanderer { track: Track { start, step, nights }, radius: suspect_radius(edit rng, level) }
+  Wanderer { track: Track { start, step, nights }, radius: lookalike_radius(edit rng, level) }
 }
 
 // A start along one axis, from which the whole journey stays inside the margins.
@@ -115,8 +115,8 @@ fn random_nights(edit rng: Rng, level: Level) -> Nights {
   Nights { second, third, fourth: third + rng.between(1, level.longest_gap + 1) }
 }
 
-fn suspect_radius(edit rng: Rng, level: Level) -> Radius {
-  (smallest, largest) = suspect_radii(level)
+fn lookalike_radius(edit rng: Rng, level: Level) -> Radius {
+  (smallest, largest) = lookalike_radii(level)
   rng.between(smallest, largest)
 }
 

@@ -68,16 +68,16 @@ fn leaves_in_view(light: Light, wanderer: Wanderer) -> Bool {
 fn are_apart(a: Light, b: Light) -> Bool { a.is_clear_of(b.place, b.radius) }
 
 // The places that wink on a plate: the variable stars, its own dust and the wanderer.
-fn suspects(wanderer: Wanderer, lights: [Light], plate: Plate) -> List<Point> {
+fn winking_places(wanderer: Wanderer, lights: [Light], plate: Plate) -> List<Point> {
   lights.filter(light => light.winks_on(plate)).map(light => light.place)
     + [wanderer.place_on(plate)]
 }
 
 // A false run may borrow one or two of the wanderer's own places.
 fn has_false_run(wanderer: Wanderer, lights: [Light]) -> Bool {
-  firsts = suspects(wanderer, lights, :first)
-  seconds = suspects(wanderer, lights, :second)
-  thirds = suspects(wanderer, lights, :third)
+  firsts = winking_places(wanderer, lights, :first)
+  seconds = winking_places(wanderer, lights, :second)
+  thirds = winking_places(wanderer, lights, :third)
   firsts.any(a => seconds.any(b => thirds.any(c => is_false_run(wanderer, a, b, c))))
 }
 
@@ -122,9 +122,9 @@ pub proof fn only_the_wanderer_moves_steadily(sky: Sky, a: Point, b: Point, c: P
       and b == track.place_on(:second)
       and c == track.place_on(:third))
 
-  prove suspects(sky.wanderer, sky.lights, :first).has(a)
-  prove suspects(sky.wanderer, sky.lights, :second).has(b)
-  prove suspects(sky.wanderer, sky.lights, :third).has(c)
+  prove winking_places(sky.wanderer, sky.lights, :first).has(a)
+  prove winking_places(sky.wanderer, sky.lights, :second).has(b)
+  prove winking_places(sky.wanderer, sky.lights, :third).has(c)
   prove not is_false_run(sky.wanderer, a, b, c)
 }
 
