@@ -10,7 +10,8 @@ import ../rules/catalog { Entry }
 import ../rules/field { Field }
 import ../rules/hunt { Rating }
 import ../rules/world
-import ./entry { CrashWarning, NameForm, Portrait, Stars }
+import ./entry { CrashWarning, Portrait, Stars }
+import ./naming { NameForm }
 
 // An entry, with a field for each column to sort by.
 data Row {
@@ -104,7 +105,7 @@ view Worlds(entries: [Entry]) {
   if @renaming is some(field) and collection.catalog.entry_for(field) is some(entry) {
     <dialog.Dialog aria-label="Rename a world" on.close={@renaming = none}>
       <h2>"Rename {entry.name}"</h2>
-      <NameForm entry={entry} on.done={@renaming = none}/>
+      <NameForm entry={entry} on.save={@renaming = none}/>
       <footer><button class="ghost" on.click={@renaming = none}>"Cancel"</button></footer>
     </dialog.Dialog>
   }

@@ -4,13 +4,14 @@ import ../game
 import ../rules/catalog { Entry }
 import ../rules/hunt
 import ../rules/world
-import ./entry { CrashWarning, NameForm, Portrait, Stars }
+import ./entry { CrashWarning, Portrait, Stars }
+import ./naming { NameAsTyped }
 
 pub view Discovery() {
   <p role="status">"There it is on plate IV, just where you said. You've found a new world."</p>
   if collection.catalog.entry_for(game.hunt.field) is some(entry) {
     <World entry={entry}/>
-    <NameForm entry={entry} saves_as_typed={true}/>
+    <NameAsTyped entry={entry}/>
     <CrashWarning/>
   }
 }
