@@ -36,7 +36,8 @@ var is_recovered = false
 // Whether the catalog is saved, but might not outlast a crash.
 pub live is_at_risk = @is_saved and @has_backup_failed and not @catalog.entries.is_empty()
 
-task back_up {
+// A crash can leave either one behind the other, so each takes what only the other has.
+task match_backup {
   restart on @catalog, @is_saved
 
   // One that can't be read may have the only copy of a world, so it isn't replaced.
@@ -46,14 +47,25 @@ task back_up {
   }
 
   merged = merge(@catalog, backup)
-  if not @is_recovered {
-    @is_recovered = true
-    if merged != @catalog { @saved.change(it => it = merge(it, backup)) }
+  recover_once(backup, merged)
+  if @is_saved { await back_up(backup, merged) }
+}
+
+// This takes back what a crash took, the first time that the page can read the backup.
+fn recover_once(backup: Catalog, merged: Catalog) {
+  if @is_recovered { return }
+  @is_recovered = true
+  if merged != @catalog { @saved.change(it => it = merge(it, backup)) }
+}
+
+fn back_up(backup: Catalog, merged: Catalog) {
+  if merged == backup {
+    @has_backup_failed = false
+    return
   }
 
-  if not @is_saved { return }
-  @has_backup_failed = merged != backup
-    and not await Storage.set_file(backup_key, File([json.encode(merged)], "catalog.json"))
+  is_written = await Storage.set_file(backup_key, File([json.encode(merged)], "catalog.json"))
+  @has_backup_failed = not is_written
 }
 
 fn read_backup() -> Catalog? {
