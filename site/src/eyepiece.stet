@@ -98,14 +98,14 @@ pub fn steer(step: Point) {
       place = plate.nearest_inside((@cursor else lens.center()).plus(step))
       @cursor = place
       @is_steering = true
-      lens.keep_in_view(place)
+      lens.pan_after(place)
     }
     :predicting => {
       from = game.hunt.aim else game.hunt.sky.wanderer.place_on(:third)
       place = plate.nearest_inside(from.plus(step))
       @cursor = none
       game.play(:aim(place))
-      lens.keep_in_view(place)
+      lens.pan_after(place)
     }
     :aligning | :discovered | :lost => lens.pan(step)
   }

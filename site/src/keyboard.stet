@@ -4,6 +4,7 @@ import widgets/shortcuts { Command }
 import ./comparator
 import ./eyepiece
 import ./game
+import ./hinting
 import ./lens
 import ./rules/direction { Direction }
 import ./rules/plate { Plate }
@@ -102,7 +103,7 @@ fn obey(order: Order) {
     :steer(direction, is_far) => eyepiece.steer(direction.step(if is_far { 20 } else { 4 }))
     :choose => eyepiece.act_at_cursor()
     :report => game.play(:report)
-    :hint => tools.take_hint()
+    :hint => hinting.take_hint()
     :magnify(factor) => lens.magnify(factor)
     :pencil(pencil) => tools.choose_pencil(pencil)
     :hide_notes => tools.toggle_notes()

@@ -99,14 +99,8 @@ fn sweep_from(start: Panel) {
   if next_unticked(game.hunt.ticks, start) is some(next) {
     lens.show_panel(next)
   } else {
-    lens.magnify(0.0)
+    lens.show_all()
   }
-}
-
-pub fn take_hint() {
-  if not game.hunt.can_take_hint() { return }
-  game.play(:take_hint)
-  lens.bring_into_view(game.hunt.hinted_region() else panic("a hint has a box"))
 }
 
 task put_away {

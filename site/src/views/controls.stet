@@ -69,11 +69,16 @@ pub view Toolbar() {
       <buttons.Buttons
         can_zoom_in={lens.zoom.scale < lens.strongest}
         can_zoom_out={lens.is_zoomed}
-        on.zoom={lens.magnify(value)}
+        on.zoom={zoom_by(value)}
       />
     </div>
     <TakenBack/>
   </div>
+}
+
+// The zoom's buttons send a factor, or 0 for "Show all".
+fn zoom_by(factor: F64) {
+  if factor == 0.0 { lens.show_all() } else { lens.magnify(factor) }
 }
 
 // The key makes each undo a new line, which is seen and heard even if its words are the same.

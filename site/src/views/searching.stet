@@ -1,10 +1,10 @@
 // The second step's instructions, and what has come of the player's marks.
 import icons { Icon }
 import ../game
+import ../hinting
 import ../rules/hint { most_hints }
 import ../rules/light { Nature }
 import ../rules/plate { Plate, searched }
-import ../tools
 import ./toolbox { Toolbox }
 
 pub view Searching() {
@@ -26,7 +26,7 @@ pub view Searching() {
     >
       "Report a wanderer"
     </button>
-    <button class="ghost" disabled={not game.hunt.can_take_hint()} on.click={tools.take_hint()}>
+    <button class="ghost" disabled={not game.hunt.can_take_hint()} on.click={hinting.take_hint()}>
       <Icon name={icons.lightbulb}/>
       "Hint ({@hints_left})"
     </button>
