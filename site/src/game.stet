@@ -2,6 +2,7 @@
 import browser
 import ./collection
 import ./link { forget_link }
+import ./rules/change { Change }
 import ./rules/field { Field, Level, most_fields }
 import ./rules/history { History }
 import ./rules/hunt { Hunt }
@@ -19,10 +20,10 @@ pub live move_count = @journal.moves.size
 pub var openings = 0
 
 // What Undo has just taken back, until the next move.
-pub var taken_back: Move? = none
+pub var taken_back: Change? = none
 
 pub fn play(made: Move) {
-  last = @history.undoable()
+  last = @history.last_change()
 
   // A stray click or key mustn't replace the hunt that another tab has kept.
   if not @history.play(made) { return }

@@ -3,9 +3,12 @@ import ./helpers {
   click_at, current_panel, is_inked, is_ringed, marks, notes_on, open_after, open_aligned,
   open_field, pencil_at, shown_plate, shows_from, ticked_panels,
 }
+import ./rules/move { Move }
+import ./rules/point { Point }
 import ./rules/survey13 {
   dust_on_first, dust_on_second, middle_dust, test_field, true_places, upper_dust, variable_star,
 }
+import ./rules/plate
 
 with test_tabs
 

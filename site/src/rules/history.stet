@@ -1,10 +1,11 @@
 // A hunt, and the way back through the moves that Undo can take back.
+import ./change { Change, undoable_change }
 import ./field { Field }
 import ./hunt { Hunt, too_many_false_alarms }
 import ./move { Move, after_move }
 import ./plate { Plate }
 
-data Step { move: Move, before: Hunt }
+data Step { move: Move, change: Change, before: Hunt }
 
 pub type History { pub readonly hunt: Hunt, steps: List<Step> = [] }
   // However far back Undo goes, it gives back no slip, and loses nothing that has been achieved.
@@ -29,6 +30,9 @@ pub fn History.new(field: Field) -> History {
 
 // The move that Undo would take back.
 pub fn History.undoable(self) -> Move? { @steps.last()?.move }
+
+// What that move did.
+pub fn History.last_change(self) -> Change? { @steps.last()?.change }
 
 // The page changes a hunt only through this. It returns false if the move changed nothing.
 pub fn History.play(edit self, move: Move) -> ignorable Bool {
@@ -55,7 +59,11 @@ pub fn History.play(edit self, move: Move) -> ignorable Bool {
   next = after_move(@hunt, move)
   if next == @hunt { return false }
   before = replace(edit @hunt, next)
-  if is_final(move, @hunt) { @steps.clear() } else { @steps.push(Step { move, before }) }
+  match undoable_change(move, before, @hunt) {
+    some(change) => @steps.push(Step { move, change, before })
+    none => @steps.clear()
+  }
+
   true
 }
 
@@ -74,13 +82,4 @@ pub proof fn undo_puts_everything_back(history: History, move: Move) {
   require if move is :nudge(plate, _) { not moved.hunt.is_seated(plate) }
 
   claim identical(moved.after(:undo), history)
-}
-
-// What the player has been told can't be untold, and a plate that's in line stays in line.
-fn is_final(move: Move, after: Hunt) -> Bool {
-  match move {
-    :report | :take_hint | :expose | :give_up => true
-    :nudge(plate, _) => after.is_seated(plate)
-    else => false
-  }
 }

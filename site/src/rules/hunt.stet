@@ -144,6 +144,8 @@ pub fn Hunt.open_notes(self) -> Map<Point, Note> {
   if @stage == :searching { @notes } else { Map() }
 }
 
+pub fn Hunt.note_count(self) -> Int { @notes.size }
+
 pub fn Hunt.next_loose_plate(self) -> Plate? {
   searched.first_where(plate => not @is_seated(plate))
 }

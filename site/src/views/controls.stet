@@ -84,8 +84,8 @@ fn zoom_by(factor: F64) {
 // The key makes each undo a new line, which is seen and heard even if its words are the same.
 view TakenBack() {
   <div class="taken-back" role="status">
-    if game.taken_back is some(move) {
-      <p key={game.move_count}>"Took back {undoing.describe(move, game.hunt)}."</p>
+    if game.taken_back is some(change) {
+      <p key={game.move_count}>"Took back {undoing.describe(change)}."</p>
     }
   </div>
 }
