@@ -25,6 +25,9 @@ pub type Move =
 
 pub Move is Json
 
+// A hunt has no past of its own, so it takes only these. Its History does the undoing.
+pub type ForwardMove = Move where it is not :undo
+
 // A hunt is saved as its moves, so a saved one can't be in any state that play couldn't reach.
 // An undo is added like any other move, so a journal only grows, and shows which tab is ahead.
 pub data Journal { field: Field, moves: List<Move> = [] }
@@ -53,12 +56,12 @@ spec fn as_played(start: History, moves: [Move]) -> History {
   as_played(start, moves[..moves.size - 1]).after(last)
 }
 
-pub fn after_move(take hunt: Hunt, move: Move) -> Hunt {
+pub fn after_move(take hunt: Hunt, move: ForwardMove) -> Hunt {
   apply(edit hunt, move)
   hunt
 }
 
-pub fn apply(edit hunt: Hunt, move: Move) {
+pub fn apply(edit hunt: Hunt, move: ForwardMove) {
   // A saved hunt is replayed as the page opens, so a move that panicked would do so at each reload.
   claim never panics except [too_many_false_alarms]
 
@@ -96,7 +99,7 @@ pub fn apply(edit hunt: Hunt, move: Move) {
     :tick(panel) => hunt.set_tick(panel, true)
     :untick(panel) => hunt.set_tick(panel, false)
     :clear_ticks => hunt.clear_ticks()
-    :undo => return  // A hunt has no past of its own, so its History does this.
+    :undo => panic("a ForwardMove is never an undo")  // The first claim proves that it isn't.
   }
 }
 

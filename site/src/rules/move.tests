@@ -1,5 +1,3 @@
-import ./helpers
-
 test "any journal reads back from JSON, and replays without a panic" (moves: List<Move>) {
   journal = Journal { field: Field { level: :bright, number: 1 }, moves }
   expect json.try_decode<Journal>(json.encode(journal)) == journal
@@ -7,11 +5,14 @@ test "any journal reads back from JSON, and replays without a panic" (moves: Lis
 }
 
 test "no moves at all can take a world away once it's discovered" (moves: List<Move>) {
-  var hunt = helpers.confirmed_hunt(Field { level: :bright, number: 1 })
-  helpers.expose_beside(edit hunt, 0)
-  discovered = copy hunt
-  for move in moves { apply(edit hunt, move) }
-  expect hunt == discovered
+  loose = Hunt(Field { level: :bright, number: 1 })
+  nudges = searched.map(plate => Move.nudge(plate, loose.offset_of(plate).times(-1)))
+  marks = searched.map(plate => Move.mark(plate, loose.sky.wanderer.place_on(plate)))
+  winning = nudges + marks + [:report, :aim(loose.sky.wanderer.place_on(:fourth)), :expose]
+  var history = Journal { field: loose.field, moves: winning }.replay()
+  discovered = copy history.hunt
+  for move in moves { history.play(move) }
+  expect discovered.stage == :discovered and history.hunt == discovered
 }
 
 // This has every kind of move but giving up, and some of them only just succeed.
